@@ -1,0 +1,30 @@
+import server/scenarios { anonymous, kill, start }
+import ./scenes { operator, reader, supervisor, with_server }
+
+with scenarios
+
+const drill = `{"id":"drill","snapshot_at":10,"essential":["chart"]}`
+
+test "a recovery survives a crash, and its id can't be used again" {
+  with_server(() => {
+    expect operator().post("/recoveries", drill).status() == 201
+    kill()
+    start([])
+    expect operator().post("/recoveries", drill).text_at("error") == "id_taken"
+  })
+}
+
+test "only an operator opens a recovery" {
+  with_server(() => {
+    expect anonymous().post("/recoveries", drill).status() == 401
+    expect reader().post("/recoveries", drill).status() == 403
+    expect supervisor().post("/recoveries", drill).status() == 403
+  })
+}
+
+test "a name has one spelling" {
+  with_server(() => {
+    misspelled = drill.replace("chart", each("Chart", "chart ", "", "chärt"))
+    expect operator().post("/recoveries", misspelled).text_at("field") == "essential[0]"
+  })
+}

@@ -1,0 +1,32 @@
+// The stored data, and the rules that every change to it has to pass.
+import server/saved_state { Tx }
+import server/store
+import ./callers
+import ./grants { Name, Position }
+
+// One failover, from loading the snapshot to returning to the main site.
+pub data Recovery {
+  snapshot_at: Position,  // The snapshot includes every entry up to this one.
+  essential: Set<Name>,   // The permissions that still work in a limited department.
+}
+
+pub type State { pub recoveries: store.Table<Text, Recovery> = store.Table() }
+pub State is store.Tables
+
+pub const database = saved_state.Database<State>.new()
+
+pub State is saved_state.Stored {
+  fn rules(before: State, after: State, edit tx: Tx) {
+    // A new table won't compile until it's listed here.
+    State { recoveries } = after
+
+    terms_are_fixed = recoveries.all_changes(before.recoveries, (_, was, now) => {
+      earlier = was else return tx.role == callers.operator_role
+      now is some(later)
+        and later.snapshot_at == earlier.snapshot_at
+        and later.essential == earlier.essential
+    })
+
+    tx.guard_rule("an operator opens a recovery, and its terms never change", terms_are_fixed)
+  }
+}
