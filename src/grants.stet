@@ -1,4 +1,5 @@
 // The words that the rest of the program is written in.
+import json { Json }
 
 const name_characters = ascii_set("abcdefghijklmnopqrstuvwxyz0123456789._@:-")
 
@@ -13,3 +14,21 @@ pub const max_number = (1 << 53) - 1
 
 // A point in the main site's journal: the number of an entry, or 0 for before the first.
 pub type Position = Int where 0 <= it <= max_number
+
+// One person's permission in one department.
+pub data Grant is Json { department: Name, person: Name, permission: Name }
+
+// The people and permissions of one department's grants, in a copy of the main directory.
+pub type Roster = Set<(Name, Name)>
+
+// A whole copy of the main directory, as it's sent.
+pub type Grants = List<Grant> where it.size <= 200_000
+
+pub fn rosters(grants: [Grant]) -> Map<Name, Roster> {
+  var found = Map<Name, Roster>()
+  for grant in grants {
+    found.get_or_insert(grant.department, Set()).add((grant.person, grant.permission))
+  }
+
+  found
+}

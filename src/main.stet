@@ -8,11 +8,13 @@ import server/config
 import server/http
 import server/saved_state
 import ./callers
+import ./directory
 import ./recoveries
 import ./state { database }
 
 fn add_routes(edit router: http.Router<Text>) {
   recoveries.add_routes(edit router)
+  directory.add_routes(edit router)
   router.health("/healthz", () => true)
 }
 

@@ -4,14 +4,19 @@ import json { Json }
 import server/http { Created, Reply, Request, Response }
 import server/verbs { Verbs }
 import ./callers { Operator }
-import ./grants { Name, Position }
+import ./grants { Grants, Name, Position }
 import ./state { database, Recovery }
 
-pub fn add_routes(edit router: http.Router<Text>) { router.write("POST /recoveries", open) }
+// Room for a whole directory, with every name at its longest.
+pub const whole_directory = http.Options { max_body: 64 << 20, memory: 1 << 30, cpu: 10s }
+
+pub fn add_routes(edit router: http.Router<Text>) {
+  router.with(whole_directory, group => group.write("POST /recoveries", open))
+}
 
 type Essential = List<Name> where it.size <= 1_000
 
-data NewRecovery is Json { id: Name, snapshot_at: Position, essential: Essential }
+data NewRecovery is Json { id: Name, snapshot_at: Position, essential: Essential, grants: Grants }
 data RecoveryView is Json { id: Text, snapshot_at: Int, essential: List<Name> }
 
 fn view(id: Str, recovery: Recovery) -> RecoveryView {
@@ -23,10 +28,15 @@ fn view(id: Str, recovery: Recovery) -> RecoveryView {
 }
 
 fn open(operator: Operator, request: Request, new: NewRecovery) -> Response {
+  rosters = grants.rosters(new.grants)
   database.write(request, operator.caller, (state, _) => {
     if state.recoveries.has(new.id) { fail error.conflict(code: "id_taken") }
     recovery = Recovery { snapshot_at: new.snapshot_at, essential: Set.of(new.essential) }
     state.recoveries.insert(new.id, recovery)
+    for department, roster in rosters {
+      state.snapshots.insert((new.id, department), Frozen.of(roster))
+    }
+
     Created(view(new.id, recovery)).respond()
   })
 }

@@ -3,7 +3,7 @@ import ./scenes { operator, reader, supervisor, with_server }
 
 with scenarios
 
-const drill = `{"id":"drill","snapshot_at":10,"essential":["chart"]}`
+const drill = `{"id":"drill","snapshot_at":10,"essential":["chart"],"grants":[]}`
 
 test "a recovery survives a crash, and its id can't be used again" {
   with_server(() => {

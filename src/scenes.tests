@@ -1,5 +1,7 @@
 // Helpers for tests that run the real server on a simulated network, disk and clock.
+import json
 import server/scenarios { TestClient, as_user }
+import ./grants { Grant }
 import ./main
 
 const tokens = """
@@ -20,3 +22,29 @@ fn client(name: Str) -> TestClient {
 pub fn reader() -> TestClient { client("door") }
 pub fn operator() -> TestClient { client("olga") }
 pub fn supervisor() -> TestClient { client("sam") }
+
+// Reads a grant that's written as "icu/ann/chart".
+pub fn grant(path: Str) -> Grant {
+  [department, person, permission] = path.split('/').list() else panic("a grant has three parts")
+  Grant { department, person, permission }
+}
+
+// Opens the recovery "r" from a snapshot at entry 10. Its only essential permission is "chart".
+pub fn open(paths: [Str]) {
+  body = json.object()
+    .put("id", "r")
+    .put("snapshot_at", 10)
+    .put("essential", ["chart"])
+    .put("grants", paths.map(path => grant(path)))
+
+  expect operator().post("/recoveries", body.finish()).status() == 201
+}
+
+// Asks whether a grant works, and returns the answer as in "yes held" or "no withdrawn".
+pub fn access(path: Str) -> Text {
+  Grant { department, person, permission } = grant(path)
+  query = "department={department}&person={person}&permission={permission}"
+  reply = reader().get("/recoveries/r/access?{query}")
+  answer = if reply.json_at("allowed") == "true" { "yes" } else { "no" }
+  "{answer} {reply.text_at("status")}"
+}

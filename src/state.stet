@@ -2,7 +2,7 @@
 import server/saved_state { Tx }
 import server/store
 import ./callers
-import ./grants { Name, Position }
+import ./grants { Name, Position, Roster }
 
 // One failover, from loading the snapshot to returning to the main site.
 pub data Recovery {
@@ -10,7 +10,14 @@ pub data Recovery {
   essential: Set<Name>,   // The permissions that still work in a limited department.
 }
 
-pub type State { pub recoveries: store.Table<Text, Recovery> = store.Table() }
+// Every key begins with a recovery's id.
+pub type State {
+  pub recoveries: store.Table<Text, Recovery> = store.Table(),
+
+  // By department. A row for each grant would be too many for the one change that loads them.
+  pub snapshots: store.Table<(Text, Text), Frozen<Roster>> = store.Table(),
+}
+
 pub State is store.Tables
 
 pub const database = saved_state.Database<State>.new()
@@ -18,7 +25,7 @@ pub const database = saved_state.Database<State>.new()
 pub State is saved_state.Stored {
   fn rules(before: State, after: State, edit tx: Tx) {
     // A new table won't compile until it's listed here.
-    State { recoveries } = after
+    State { recoveries, snapshots } = after
 
     terms_are_fixed = recoveries.all_changes(before.recoveries, (_, was, now) => {
       earlier = was else return tx.role == callers.operator_role
@@ -28,5 +35,10 @@ pub State is saved_state.Stored {
     })
 
     tx.guard_rule("an operator opens a recovery, and its terms never change", terms_are_fixed)
+
+    snapshot_is_fixed =
+      snapshots.all_changes(before.snapshots, ((id, _), _, _) => not before.recoveries.has(id))
+
+    tx.guard_rule("a snapshot is only loaded as its recovery opens", snapshot_is_fixed)
   }
 }
