@@ -1,16 +1,52 @@
 // Whether a grant works, decided from plain facts.
 import json { Json }
+import ./grants { Position }
+import ./journal { Standing }
 
 pub table Status | is_allowed: Bool {
   held           | true
+  withdrawn      | false
   no_grant       | false
 }
 
 pub Status is Json
 
 // All that a recovery knows about one grant.
-pub data Facts { is_in_snapshot: Bool }
+pub data Facts { snapshot_at: Position, is_in_snapshot: Bool, standing: Standing }
+
+// Whether the snapshot and the fragments leave the grant in place. The snapshot has the last word
+// on grants up to its own number: one that it lacks was withdrawn, even if that entry is lost.
+pub fn Facts.is_restored(self) -> Bool {
+  Standing { granted_at, withdrawn_at } = @standing
+  if granted_at > @snapshot_at { return granted_at > withdrawn_at }
+  @is_in_snapshot and (withdrawn_at == 0 or @snapshot_at > withdrawn_at)
+}
+
+// Whether a fragment withdraws the grant, and nothing newer gives it back.
+pub fn Facts.is_withdrawn(self) -> Bool { @standing.withdrawn_at > 0 and not @is_restored() }
+
+// Whether the snapshot or a fragment has the grant at a later point than this one.
+pub spec fn Facts.is_granted_after(self, number: Int) -> Bool {
+  @standing.granted_at > number or (@is_in_snapshot and @snapshot_at > number)
+}
 
 pub fn decide(facts: Facts) -> Status {
-  if facts.is_in_snapshot { :held } else { :no_grant }
+  // A withdrawal is undone only by a newer grant.
+  claim if result.is_allowed and facts.standing.withdrawn_at > 0 {
+    facts.is_granted_after(facts.standing.withdrawn_at)
+  }
+
+  // An entry from before the snapshot never brings back what the snapshot lacks.
+  claim if result.is_allowed {
+    facts.is_in_snapshot or facts.standing.granted_at > facts.snapshot_at
+  }
+
+  // Nobody loses a grant that wasn't withdrawn.
+  claim if facts.is_in_snapshot and facts.standing.withdrawn_at == 0 { result.is_allowed }
+  claim if facts.standing.granted_at > max(facts.snapshot_at, facts.standing.withdrawn_at) {
+    result.is_allowed
+  }
+
+  if facts.is_restored() { return :held }
+  if facts.is_withdrawn() { :withdrawn } else { :no_grant }
 }

@@ -17,8 +17,8 @@ data Answer is Json { allowed: Bool, status: Status }
 fn check_access(_: SignedIn<Text>, request: Request, id: Str, question: Question) -> Answer {
   Question { department, person, permission } = question
   status = database.read(request, state => {
-    _ = lookup.recovery(state, id)
-    decision.decide(lookup.facts(state, id, Grant { department, person, permission }))
+    recovery = lookup.recovery(state, id)
+    decision.decide(lookup.facts(state, id, recovery, Grant { department, person, permission }))
   })
 
   Answer { allowed: status.is_allowed, status }

@@ -2,11 +2,16 @@
 import error
 import ./decision { Facts }
 import ./grants { Grant }
+import ./replay
 import ./state { Recovery, State }
 
 pub fn recovery(state: State, id: Str) -> Recovery { error.found(state.recoveries.get(id)) }
 
-pub fn facts(state: State, id: Str, grant: Grant) -> Facts {
+pub fn facts(state: State, id: Str, recovery: Recovery, grant: Grant) -> Facts {
   roster = state.snapshots.get((id, grant.department))
-  Facts { is_in_snapshot: roster is some(listed) and listed.has((grant.person, grant.permission)) }
+  Facts {
+    snapshot_at: recovery.snapshot_at,
+    is_in_snapshot: roster is some(listed) and listed.has((grant.person, grant.permission)),
+    standing: replay.standing(state.standings, id, grant),
+  }
 }

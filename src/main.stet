@@ -9,11 +9,13 @@ import server/http
 import server/saved_state
 import ./callers
 import ./directory
+import ./fragments
 import ./recoveries
 import ./state { database }
 
 fn add_routes(edit router: http.Router<Text>) {
   recoveries.add_routes(edit router)
+  fragments.add_routes(edit router)
   directory.add_routes(edit router)
   router.health("/healthz", () => true)
 }

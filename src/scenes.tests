@@ -2,6 +2,7 @@
 import json
 import server/scenarios { TestClient, as_user }
 import ./grants { Grant }
+import ./journal { Entry, Fragment }
 import ./main
 
 const tokens = """
@@ -47,4 +48,16 @@ pub fn access(path: Str) -> Text {
   reply = reader().get("/recoveries/r/access?{query}")
   answer = if reply.json_at("allowed") == "true" { "yes" } else { "no" }
   "{answer} {reply.text_at("status")}"
+}
+
+// Reads a change that's written as "+icu/ann/chart" to grant, or "-icu/ann/chart" to withdraw.
+pub fn entry(number: Int, change: Str) -> Entry {
+  Grant { department, person, permission } = grant(change[1..])
+  action: journal.Action = if change.starts_with("+") { :grant } else { :withdraw }
+  Entry { number, action, department, person, permission }
+}
+
+pub fn load(entries: [Entry]) {
+  fragment = Fragment { entries: copy entries }
+  expect operator().post("/recoveries/r/fragments", json.encode(fragment)).status() == 204
 }

@@ -2,7 +2,8 @@
 import server/saved_state { Tx }
 import server/store
 import ./callers
-import ./grants { Name, Position, Roster }
+import ./grants { Grant, Name, Position, Roster }
+import ./journal { Standing }
 
 // One failover, from loading the snapshot to returning to the main site.
 pub data Recovery {
@@ -10,12 +11,23 @@ pub data Recovery {
   essential: Set<Name>,   // The permissions that still work in a limited department.
 }
 
+// A recovery's id, and then a department, a person and a permission.
+pub type GrantKey = (Text, Text, Text, Text)
+
+pub fn key_of(id: Str, grant: Grant) -> GrantKey {
+  (id, grant.department, grant.person, grant.permission)
+}
+
+pub type Standings = store.Table<GrantKey, Standing>
+
 // Every key begins with a recovery's id.
 pub type State {
   pub recoveries: store.Table<Text, Recovery> = store.Table(),
 
   // By department. A row for each grant would be too many for the one change that loads them.
   pub snapshots: store.Table<(Text, Text), Frozen<Roster>> = store.Table(),
+
+  pub standings: Standings = store.Table(),
 }
 
 pub State is store.Tables
@@ -25,7 +37,7 @@ pub const database = saved_state.Database<State>.new()
 pub State is saved_state.Stored {
   fn rules(before: State, after: State, edit tx: Tx) {
     // A new table won't compile until it's listed here.
-    State { recoveries, snapshots } = after
+    State { recoveries, snapshots, standings } = after
 
     terms_are_fixed = recoveries.all_changes(before.recoveries, (_, was, now) => {
       earlier = was else return tx.role == callers.operator_role
@@ -40,5 +52,11 @@ pub State is saved_state.Stored {
       snapshots.all_changes(before.snapshots, ((id, _), _, _) => not before.recoveries.has(id))
 
     tx.guard_rule("a snapshot is only loaded as its recovery opens", snapshot_is_fixed)
+
+    withdrawals_are_kept = standings.all_changes(before.standings, (_, was, now) => {
+      (now?.withdrawn_at else 0) >= (was?.withdrawn_at else 0)
+    })
+
+    tx.guard_rule("a withdrawal that was found is never forgotten", withdrawals_are_kept)
   }
 }

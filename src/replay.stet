@@ -1,0 +1,74 @@
+// Replays entries onto the stored standings.
+import ./grants { Grant }
+import ./journal { Action, Entry, Standing }
+import ./state { key_of, Standings }
+
+pub fn standing(standings: Standings, id: Str, grant: Grant) -> Standing {
+  standings.get(key_of(id, grant)) else Standing {}
+}
+
+// The highest number at which these entries do that to the grant, or 0 if they don't.
+spec fn latest(entries: [Entry], grant: Grant, action: Action) -> Int {
+  claim result >= 0
+  claim every entry in entries {
+    if entry.grant() == grant and entry.action == action { entry.number <= result }
+  }
+
+  last = entries.last() else return 0
+  earlier = latest(entries[..entries.size - 1], grant, action)
+  if last.grant() == grant and last.action == action { max(earlier, last.number) } else { earlier }
+}
+
+spec fn is_replayed(was: Standing, now: Standing, entries: [Entry], grant: Grant) -> Bool {
+  now.granted_at == max(was.granted_at, latest(entries, grant, :grant))
+    and now.withdrawn_at == max(was.withdrawn_at, latest(entries, grant, :withdraw))
+}
+
+pub fn replay(edit standings: Standings, id: Str, entries: [Entry]) {
+  claim every grant: Grant {
+    is_replayed(standing(old standings, id, grant), standing(standings, id, grant), entries, grant)
+  }
+
+  // No withdrawal is missed.
+  claim every entry in entries {
+    if entry.action is :withdraw {
+      standing(standings, id, entry.grant()).withdrawn_at >= entry.number
+    }
+  }
+
+  for done, entry in entries {
+    invariant every grant: Grant {
+      is_replayed(
+        standing(old standings, id, grant),
+        standing(standings, id, grant),
+        entries[..done],
+        grant,
+      )
+    }
+
+    standings.put(key_of(id, entry.grant()), standing(standings, id, entry.grant()).after(entry))
+  }
+}
+
+// Swapping two fragments changes no grant's standing, whatever was loaded before them. Any order
+// can be reached by such swaps.
+pub fn order_is_irrelevant(
+  start: Standings,
+  id: Str,
+  a: [Entry],
+  b: [Entry],
+  grant: Grant,
+) -> Bool {
+  claim result
+
+  var one_way = copy start, other_way = copy start
+
+  // allow(lost-edit): these copies are only made to be compared.
+  replay(edit one_way, id, a)
+  replay(edit one_way, id, b)
+
+  // allow(lost-edit): the same.
+  replay(edit other_way, id, b)
+  replay(edit other_way, id, a)
+  standing(one_way, id, grant) == standing(other_way, id, grant)
+}
