@@ -14,7 +14,10 @@ pub fn Entry.grant(self) -> Grant {
 pub type Entries = List<Entry> where it.size <= 2_000
 
 // A piece of the journal that survived. Its entries may be in any order, and may skip numbers.
-pub data Fragment is Json { entries: Entries }
+pub data Fragment is Json {
+  entries: Entries,
+  journal_end: Position? = none,  // The last number that the main site wrote, if that's known.
+}
 
 // The latest entries found that grant and withdraw one grant, or 0 where none has been. Keeping
 // just the highest number of each is what makes the order of loading irrelevant.

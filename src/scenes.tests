@@ -57,7 +57,11 @@ pub fn entry(number: Int, change: Str) -> Entry {
   Entry { number, action, department, person, permission }
 }
 
-pub fn load(entries: [Entry]) {
-  fragment = Fragment { entries: copy entries }
-  expect operator().post("/recoveries/r/fragments", json.encode(fragment)).status() == 204
+pub fn load_json(fragment: Str) {
+  expect operator().post("/recoveries/r/fragments", fragment).status() == 204
 }
+
+pub fn load(entries: [Entry]) { load_json(json.encode(Fragment { entries: copy entries })) }
+
+// One field of the recovery, as JSON.
+pub fn recovery(field: Str) -> Text { reader().get("/recoveries/r").json_at(field) }

@@ -2,6 +2,7 @@
 import server/saved_state { Tx }
 import server/store
 import ./callers
+import ./coverage { Account, Coverage }
 import ./grants { Grant, Name, Position, Roster }
 import ./journal { Standing }
 
@@ -9,6 +10,7 @@ import ./journal { Standing }
 pub data Recovery {
   snapshot_at: Position,  // The snapshot includes every entry up to this one.
   essential: Set<Name>,   // The permissions that still work in a limited department.
+  coverage: Coverage,
 }
 
 // A recovery's id, and then a department, a person and a permission.
@@ -28,6 +30,7 @@ pub type State {
   pub snapshots: store.Table<(Text, Text), Frozen<Roster>> = store.Table(),
 
   pub standings: Standings = store.Table(),
+  pub accounts: store.Table<(Text, Int), Account> = store.Table(),  // by the entry's number
 }
 
 pub State is store.Tables
@@ -37,7 +40,7 @@ pub const database = saved_state.Database<State>.new()
 pub State is saved_state.Stored {
   fn rules(before: State, after: State, edit tx: Tx) {
     // A new table won't compile until it's listed here.
-    State { recoveries, snapshots, standings } = after
+    State { recoveries, snapshots, standings, accounts: _ } = after
 
     terms_are_fixed = recoveries.all_changes(before.recoveries, (_, was, now) => {
       earlier = was else return tx.role == callers.operator_role

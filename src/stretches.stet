@@ -1,4 +1,5 @@
 // Sets of journal numbers, kept as runs so that a gap of any length costs the same.
+import json { Json }
 import server/store
 import ./grants { Position }
 
@@ -112,4 +113,17 @@ pub fn Stretches.minus(self, holes: Stretches) -> Stretches {
   }
 
   left
+}
+
+// A run as clients see it. One that has no known end has no `last`.
+pub data StretchView { first: Position, last: Position? }
+pub StretchView is Json { writes_null = true }
+
+pub fn Stretches.view(self) -> List<StretchView> {
+  @runs.map(run => {
+    StretchView {
+      first: run.first,
+      last: if run.last < grants.max_number { run.last } else { none },
+    }
+  })
 }

@@ -1,0 +1,77 @@
+// Which numbers of the journal have been found, and which stretches are missing.
+import ./grants { max_number, Grant, Position }
+import ./journal { Action }
+import ./stretches { Stretches }
+
+// What the fragments say happened at one number.
+pub type Account = seen(Action, Grant) | disputed
+
+// Neither of two differing accounts is believed over the other, since preferring the first would
+// make the order of loading matter.
+pub fn combine(a: Account, b: Account) -> Account {
+  if a == b { a } else { :disputed }
+}
+
+pub proof fn accounts_combine_in_any_order(a: Account, b: Account, c: Account) {
+  claim combine(a, b) == combine(b, a)
+  claim combine(combine(a, b), c) == combine(a, combine(b, c))
+  claim combine(a, a) == a
+}
+
+const every_number = stretches.between(0, max_number)
+
+// Both sets start full and only shrink.
+pub data Coverage {
+  unseen: Stretches = every_number,
+  undisputed: Stretches = every_number,
+  highest: Position = 0,           // The journal is known to have reached this number.
+  declared_end: Position? = none,  // The highest that an operator has given as its last.
+}
+
+// What one fragment adds to a Coverage.
+pub data Findings {
+  seen: List<Position>,
+  disputed: List<Position>,
+  highest: Position,
+  declared_end: Position?,
+}
+
+pub fn Coverage.add(edit self, findings: Findings) {
+  claim every number: Position {
+    @is_found(number)
+      == ((not (old @unseen).has(number) or findings.seen.has(number))
+        and (old @undisputed).has(number)
+        and not findings.disputed.has(number))
+  }
+
+  @unseen = @unseen.minus(stretches.of_numbers(findings.seen))
+  @undisputed = @undisputed.minus(stretches.of_numbers(findings.disputed))
+  @highest = max(@highest, findings.highest)
+  if findings.declared_end is some(end) { @declared_end = max(end, @declared_end else end) }
+}
+
+// Whether a fragment has this entry, and none disagrees with it.
+pub spec fn Coverage.is_found(self, number: Int) -> Bool {
+  not @unseen.has(number) and @undisputed.has(number)
+}
+
+// The journal's last number, unless nobody has declared it or something later has turned up.
+pub fn Coverage.end(self) -> Position? {
+  end = try @declared_end
+  if end >= @highest { end } else { none }
+}
+
+// The numbers after the snapshot that haven't been found. If the journal's end isn't known, they
+// include all that could have followed the last fragment.
+pub fn Coverage.missing(self, snapshot_at: Position) -> Stretches {
+  claim every number: Position {
+    result.has(number)
+      == (number > snapshot_at
+        and not @is_found(number)
+        and not (@declared_end is some(end) and @highest <= end < number))
+  }
+
+  stretches.between(snapshot_at, @end() else max_number).minus(@undisputed.minus(@unseen))
+}
+
+pub fn Coverage.disputed(self) -> Stretches { every_number.minus(@undisputed) }

@@ -1,0 +1,42 @@
+import server/scenarios
+import ./scenes { entry, load, load_json, open, recovery, with_server }
+
+with scenarios
+
+test "all that follows the last fragment is missing, until the journal's end is declared" {
+  with_server(() => {
+    open([])
+    expect recovery("missing") == `[{"first":11,"last":null}]`
+    load([entry(3, "+icu/ann/chart"), entry(11, "+icu/ann/chart"), entry(14, "+icu/bo/chart")])
+    expect recovery("missing") == `[{"first":12,"last":13},{"first":15,"last":null}]`
+    load_json(`{"entries":[],"journal_end":15}`)
+    expect recovery("missing") == `[{"first":12,"last":13},{"first":15,"last":15}]`
+  })
+}
+
+test "a declared end isn't believed if the snapshot or an entry is past it" {
+  with_server(() => {
+    open([])
+    load_json(`{"entries":[],"journal_end":9}`)
+    expect recovery("journal_end") == "null"
+    load_json(`{"entries":[],"journal_end":10}`)
+    expect recovery("missing") == "[]"
+    load([entry(11, "+icu/ann/chart")])
+    expect recovery("missing") == `[{"first":12,"last":null}]`
+  })
+}
+
+test "fragments may overlap, but a number that they disagree on counts as missing" {
+  with_server(() => {
+    open([])
+    for _ in 0..2 {
+      load([entry(11, "+icu/ann/chart"), entry(12, "+icu/bo/chart")])
+    }
+
+    expect recovery("disputed") == "[]"
+    load([entry(11, "-icu/ann/chart")])
+    load([entry(11, "+icu/ann/chart")])
+    expect recovery("disputed") == `[{"first":11,"last":11}]`
+    expect recovery("missing") == `[{"first":11,"last":11},{"first":13,"last":null}]`
+  })
+}
