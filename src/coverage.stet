@@ -1,15 +1,19 @@
 // Which numbers of the journal have been found, and which stretches are missing.
-import ./grants { max_number, Grant, Position }
+import ./grants { max_number, Grant, Name, Position }
 import ./journal { Action }
 import ./stretches { Stretches }
 
-// What the fragments say happened at one number.
-pub type Account = seen(Action, Grant) | disputed
+// What the fragments say happened at one number. A link or a checkpoint only mentions whose it was.
+pub type Account = mentioned(Name) | seen(Action, Grant) | disputed
 
 // Neither of two differing accounts is believed over the other, since preferring the first would
 // make the order of loading matter.
 pub fn combine(a: Account, b: Account) -> Account {
-  if a == b { a } else { :disputed }
+  match (a, b) {
+    (:mentioned(department), :seen(_, grant)) if department == grant.department => b
+    (:seen(_, grant), :mentioned(department)) if department == grant.department => a
+    else => if a == b { a } else { :disputed }
+  }
 }
 
 pub proof fn accounts_combine_in_any_order(a: Account, b: Account, c: Account) {

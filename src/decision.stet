@@ -1,10 +1,12 @@
 // Whether a grant works, decided from plain facts.
 import json { Json }
+import ./doubts { Trust }
 import ./grants { Position }
 import ./journal { Standing }
 
 pub table Status | is_allowed: Bool {
   held           | true
+  limited        | false  // It's held, but isn't essential, and its department is in doubt.
   withdrawn      | false
   no_grant       | false
 }
@@ -12,7 +14,12 @@ pub table Status | is_allowed: Bool {
 pub Status is Json
 
 // All that a recovery knows about one grant.
-pub data Facts { snapshot_at: Position, is_in_snapshot: Bool, standing: Standing }
+pub data Facts {
+  snapshot_at: Position,
+  is_in_snapshot: Bool,
+  standing: Standing,
+  is_essential: Bool,
+}
 
 // Whether the snapshot and the fragments leave the grant in place. The snapshot has the last word
 // on grants up to its own number: one that it lacks was withdrawn, even if that entry is lost.
@@ -30,7 +37,7 @@ pub spec fn Facts.is_granted_after(self, number: Int) -> Bool {
   @standing.granted_at > number or (@is_in_snapshot and @snapshot_at > number)
 }
 
-pub fn decide(facts: Facts) -> Status {
+pub fn decide(facts: Facts, trust: Trust) -> Status {
   // A withdrawal is undone only by a newer grant.
   claim if result.is_allowed and facts.standing.withdrawn_at > 0 {
     facts.is_granted_after(facts.standing.withdrawn_at)
@@ -41,12 +48,17 @@ pub fn decide(facts: Facts) -> Status {
     facts.is_in_snapshot or facts.standing.granted_at > facts.snapshot_at
   }
 
-  // Nobody loses a grant that wasn't withdrawn.
-  claim if facts.is_in_snapshot and facts.standing.withdrawn_at == 0 { result.is_allowed }
-  claim if facts.standing.granted_at > max(facts.snapshot_at, facts.standing.withdrawn_at) {
-    result.is_allowed
+  // A limited department has only its essential grants.
+  claim if result.is_allowed and trust is :limited { facts.is_essential }
+
+  // Apart from that, nobody loses a grant that wasn't withdrawn.
+  claim if facts.is_essential or trust is not :limited {
+    Standing { granted_at, withdrawn_at } = facts.standing
+    is_newest = granted_at > max(facts.snapshot_at, withdrawn_at)
+    if is_newest or (facts.is_in_snapshot and withdrawn_at == 0) { result.is_allowed }
   }
 
-  if facts.is_restored() { return :held }
-  if facts.is_withdrawn() { :withdrawn } else { :no_grant }
+  if facts.is_withdrawn() { return :withdrawn }
+  if not facts.is_restored() { return :no_grant }
+  if trust is :limited and not facts.is_essential { :limited } else { :held }
 }

@@ -18,7 +18,11 @@ fn check_access(_: SignedIn<Text>, request: Request, id: Str, question: Question
   Question { department, person, permission } = question
   status = database.read(request, state => {
     recovery = lookup.recovery(state, id)
-    decision.decide(lookup.facts(state, id, recovery, Grant { department, person, permission }))
+    trust = lookup.department(state, id, department).trust(recovery.missing())
+    decision.decide(
+      lookup.facts(state, id, recovery, Grant { department, person, permission }),
+      trust,
+    )
   })
 
   Answer { allowed: status.is_allowed, status }

@@ -3,7 +3,8 @@ import server/http { Request, Response }
 import server/verbs { Verbs }
 import ./callers { Operator }
 import ./coverage { Account, Findings }
-import ./grants { Position }
+import ./doubts { Sighting }
+import ./grants { Name, Position }
 import ./journal { Fragment }
 import ./lookup
 import ./replay
@@ -26,19 +27,48 @@ pub fn apply(edit state: State, id: Str, fragment: Fragment) {
   var recovery = lookup.recovery(state, id)
   replay.replay(edit state.standings, id, fragment.entries)
   recovery.coverage.add(record_accounts(edit state, id, fragment))
+  record_sightings(edit state, id, fragment)
   state.recoveries.put(id, recovery)
 }
 
 // Compares the fragment with what others have said about the same numbers.
 fn record_accounts(edit state: State, id: Str, fragment: Fragment) -> Findings {
+  var accounts = fragment.entries.map(entry => {
+    (Position(entry.number), Account.seen(entry.action, entry.grant()))
+  })
+
+  for (department, sighting) in fragment.sightings() {
+    if sighting.changed_at > 0 { accounts.push((sighting.changed_at, :mentioned(department))) }
+  }
+
   var disputed = List<Position>()
-  for entry in fragment.entries {
-    account = Account.seen(entry.action, entry.grant())
-    combined = coverage.combine(account, state.accounts.get((id, entry.number)) else account)
-    if combined is :disputed { disputed.push(entry.number) }
-    state.accounts.put((id, entry.number), combined)
+  for (number, account) in accounts {
+    combined = coverage.combine(account, state.accounts.get((id, number)) else account)
+    if combined is :disputed { disputed.push(number) }
+    state.accounts.put((id, number), combined)
   }
 
   seen = fragment.entries.map(entry => Position(entry.number))
-  Findings { seen, disputed, highest: seen.max() else 0, declared_end: fragment.journal_end }
+  highest = max(seen.max() else 0, fragment.checkpoint?.at else 0)
+  Findings { seen, disputed, highest, declared_end: fragment.journal_end }
+}
+
+// Saves the sightings, and works out again when each of their departments was quiet.
+fn record_sightings(edit state: State, id: Str, fragment: Fragment) {
+  var sighted = Set<Name>()
+  for (department, sighting) in fragment.sightings() {
+    key = (id, department, Int(sighting.changed_at))
+    state.sightings.put(key, max(sighting.quiet_through, state.sightings.get(key) else 0))
+    sighted.add(department)
+  }
+
+  for name in sighted {
+    sightings = state.sightings.all().under((id, name)).map(row => {
+      Sighting { changed_at: row.key().2, quiet_through: row.value() }
+    })
+
+    var department = lookup.department(state, id, name)
+    department.quiet = doubts.quiet_stretches(sightings)
+    state.departments.put((id, name), department)
+  }
 }

@@ -12,6 +12,8 @@ pub type Name = Text
 // The largest integer that every JSON reader holds exactly.
 pub const max_number = (1 << 53) - 1
 
+pub const max_departments = 2_000
+
 // A point in the main site's journal: the number of an entry, or 0 for before the first.
 pub type Position = Int where 0 <= it <= max_number
 

@@ -1,11 +1,19 @@
 // The main site's change journal, and what its entries say about a grant.
 import json { Json }
+import ./doubts { Sighting }
 import ./grants { Grant, Name, Position }
 
 pub type Number = Int where 1 <= it <= grants.max_number
 pub type Action = grant | withdraw
 
-pub data Entry { number: Number, action: Action, department: Name, person: Name, permission: Name }
+pub data Entry {
+  number: Number,
+  action: Action,
+  department: Name,
+  person: Name,
+  permission: Name,
+  previous: Position? = none,  // The number of the same department's previous entry.
+} where (previous else 0) < number, "previous must be less than number"
 
 pub fn Entry.grant(self) -> Grant {
   Grant { department: @department, person: @person, permission: @permission }
@@ -13,10 +21,37 @@ pub fn Entry.grant(self) -> Grant {
 
 pub type Entries = List<Entry> where it.size <= 2_000
 
+pub type Latest = Map<Name, Position> where it.size <= grants.max_departments
+
+// The number of each listed department's latest entry, as of entry `at`.
+pub data Checkpoint { at: Position, latest: Latest }
+  where latest.all((_, number) => number <= at), "no number in latest may be past at"
+
 // A piece of the journal that survived. Its entries may be in any order, and may skip numbers.
 pub data Fragment is Json {
   entries: Entries,
+  checkpoint: Checkpoint? = none,
   journal_end: Position? = none,  // The last number that the main site wrote, if that's known.
+}
+
+// All that the fragment says about when each department changed.
+pub fn Fragment.sightings(self) -> List<(Name, Sighting)> {
+  var found = List<(Name, Sighting)>()
+  for entry in @entries {
+    Entry { department, number, previous, .. } = entry
+    found.push((department, Sighting { changed_at: number, quiet_through: number }))
+    if previous is some(changed_at) {
+      found.push((department, Sighting { changed_at, quiet_through: number - 1 }))
+    }
+  }
+
+  if @checkpoint is some(checkpoint) {
+    for department, changed_at in checkpoint.latest {
+      found.push((department, Sighting { changed_at, quiet_through: checkpoint.at }))
+    }
+  }
+
+  found
 }
 
 // The latest entries found that grant and withdraw one grant, or 0 where none has been. Keeping

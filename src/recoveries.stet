@@ -40,7 +40,7 @@ fn view(id: Str, recovery: Recovery) -> RecoveryView {
     snapshot_at: recovery.snapshot_at,
     essential: recovery.essential.keys().sorted(),
     journal_end: recovery.coverage.end(),
-    missing: recovery.coverage.missing(recovery.snapshot_at).view(),
+    missing: recovery.missing().view(),
     disputed: recovery.coverage.disputed().view(),
   }
 }

@@ -1,7 +1,7 @@
 // Helpers for tests that run the real server on a simulated network, disk and clock.
 import json
 import server/scenarios { TestClient, as_user }
-import ./grants { Grant }
+import ./grants { Grant, Position }
 import ./journal { Entry, Fragment }
 import ./main
 
@@ -55,6 +55,11 @@ pub fn entry(number: Int, change: Str) -> Entry {
   Grant { department, person, permission } = grant(change[1..])
   action: journal.Action = if change.starts_with("+") { :grant } else { :withdraw }
   Entry { number, action, department, person, permission }
+}
+
+// An entry that gives the number of its department's previous one.
+pub fn linked(number: Int, change: Str, previous: Position) -> Entry {
+  Entry { ..entry(number, change), previous }
 }
 
 pub fn load_json(fragment: Str) {

@@ -3,8 +3,10 @@ import server/saved_state { Tx }
 import server/store
 import ./callers
 import ./coverage { Account, Coverage }
+import ./doubts { Department }
 import ./grants { Grant, Name, Position, Roster }
 import ./journal { Standing }
+import ./stretches { Stretches }
 
 // One failover, from loading the snapshot to returning to the main site.
 pub data Recovery {
@@ -12,6 +14,8 @@ pub data Recovery {
   essential: Set<Name>,   // The permissions that still work in a limited department.
   coverage: Coverage,
 }
+
+pub fn Recovery.missing(self) -> Stretches { @coverage.missing(@snapshot_at) }
 
 // A recovery's id, and then a department, a person and a permission.
 pub type GrantKey = (Text, Text, Text, Text)
@@ -31,6 +35,11 @@ pub type State {
 
   pub standings: Standings = store.Table(),
   pub accounts: store.Table<(Text, Int), Account> = store.Table(),  // by the entry's number
+
+  // Each sighting's `quiet_through`, by its department and its `changed_at`.
+  pub sightings: store.Table<(Text, Text, Int), Position> = store.Table(),
+
+  pub departments: store.Table<(Text, Text), Department> = store.Table(),
 }
 
 pub State is store.Tables
@@ -40,7 +49,7 @@ pub const database = saved_state.Database<State>.new()
 pub State is saved_state.Stored {
   fn rules(before: State, after: State, edit tx: Tx) {
     // A new table won't compile until it's listed here.
-    State { recoveries, snapshots, standings, accounts: _ } = after
+    State { recoveries, snapshots, standings, accounts: _, sightings: _, departments: _ } = after
 
     terms_are_fixed = recoveries.all_changes(before.recoveries, (_, was, now) => {
       earlier = was else return tx.role == callers.operator_role

@@ -11,6 +11,8 @@ pub type Stretches { pub readonly runs: List<Stretch> = [] }
 
 pub Stretches is store.Row
 
+pub fn Stretches.new() -> Stretches { Stretches {} }
+
 pub spec fn Stretches.has(self, number: Int) -> Bool {
   any run in @runs { run.first <= number <= run.last }
 }

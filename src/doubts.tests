@@ -1,0 +1,80 @@
+import server/scenarios
+import ./scenes { access, entry, linked, load, load_json, open, operator, recovery, with_server }
+
+with scenarios
+
+fn open_wards() {
+  open(["icu/ann/chart", "icu/ann/order", "lab/bo/order", "xray/cy/order"])
+}
+
+test "a gap limits a department to its essential grants, until the gap is filled" {
+  with_server(() => {
+    open_wards()
+    load([entry(12, "+icu/dee/order")])
+    load_json(`{"entries":[],"journal_end":12}`)
+    expect access("icu/ann/chart") == "yes held"
+    expect access("icu/ann/order") == "no limited" and access("icu/dee/order") == "no limited"
+
+    // Being essential doesn't give a permission to someone who lacks it.
+    expect access("icu/dee/chart") == "no no_grant"
+
+    load([entry(11, "-lab/bo/order")])
+    expect access("icu/ann/order") == "yes held" and access("icu/dee/order") == "yes held"
+  })
+}
+
+test "a link across a gap clears just its own department" {
+  with_server(() => {
+    open_wards()
+    load([linked(13, "+icu/dee/chart", 4), linked(14, "+lab/dee/chart", 11)])
+    load_json(`{"entries":[],"journal_end":14}`)
+    expect access("icu/ann/order") == "yes held"
+    expect access("lab/bo/order") == "no limited"
+    expect access("xray/cy/order") == "no limited"
+  })
+}
+
+test "a checkpoint clears the departments that didn't change in the gap" {
+  with_server(() => {
+    open_wards()
+    load_json(`{"entries":[],"checkpoint":{"at":20,"latest":{"icu":0,"lab":15}}}`)
+    expect access("icu/ann/order") == "no limited"  // Something may have followed the checkpoint.
+    load_json(`{"entries":[],"journal_end":20}`)
+    expect access("icu/ann/order") == "yes held"
+    expect access("lab/bo/order") == "no limited"
+    load([linked(15, "+lab/dee/chart", 10)])
+    expect access("lab/bo/order") == "yes held"
+  })
+}
+
+test "a checkpoint that an entry contradicts clears nothing" {
+  with_server(() => {
+    open_wards()
+    load_json(`{"entries":[],"checkpoint":{"at":20,"latest":{"icu":0}},"journal_end":20}`)
+    load([entry(20, "+icu/dee/chart")])
+    expect access("icu/ann/order") == "no limited"
+  })
+}
+
+test "a link to another department's entry disputes that number" {
+  with_server(() => {
+    open_wards()
+    load([entry(11, "+lab/dee/chart"), linked(12, "+icu/dee/chart", 11)])
+    load_json(`{"entries":[],"checkpoint":{"at":12,"latest":{"xray":2}},"journal_end":12}`)
+    expect recovery("disputed") == `[{"first":11,"last":11}]`
+    expect access("icu/ann/order") == "no limited" and access("lab/bo/order") == "no limited"
+    expect access("xray/cy/order") == "yes held"
+  })
+}
+
+test "a link or a checkpoint can't point ahead" {
+  with_server(() => {
+    open_wards()
+    fragment = each(
+      `{"entries":[],"checkpoint":{"at":20,"latest":{"icu":21}}}`,
+      `{"entries":[{"number":12,"previous":12,"action":"grant","department":"a","person":"b","permission":"c"}]}`,
+    )
+
+    expect operator().post("/recoveries/r/fragments", fragment).status() == 400
+  })
+}
