@@ -2,7 +2,7 @@
 import error
 import ./decision { Facts }
 import ./doubts { Department }
-import ./grants { Grant }
+import ./grants { Grant, Name }
 import ./replay
 import ./state { Recovery, State }
 
@@ -20,4 +20,17 @@ pub fn facts(state: State, id: Str, recovery: Recovery, grant: Grant) -> Facts {
     standing: replay.standing(state.standings, id, grant),
     is_essential: recovery.essential.has(grant.permission),
   }
+}
+
+// Every grant in the department that anything has mentioned, by person and then permission.
+pub fn grants_of(state: State, id: Str, name: Str) -> List<Grant> {
+  var found = Set<(Name, Name)>()
+  if state.snapshots.get((id, name)) is some(roster) { found.add_all(roster) }
+  for (_, _, person, permission) in state.standings.all().under((id, name)).keys() {
+    found.add((person, permission))
+  }
+
+  found.keys()
+    .sorted()
+    .map(((person, permission)) => Grant { department: name, person, permission })
 }

@@ -8,6 +8,7 @@ import server/config
 import server/http
 import server/saved_state
 import ./callers
+import ./departments
 import ./directory
 import ./fragments
 import ./recoveries
@@ -17,6 +18,7 @@ fn add_routes(edit router: http.Router<Text>) {
   recoveries.add_routes(edit router)
   fragments.add_routes(edit router)
   directory.add_routes(edit router)
+  departments.add_routes(edit router)
   router.health("/healthz", () => true)
 }
 
