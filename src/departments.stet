@@ -3,6 +3,7 @@ import error
 import json { Json }
 import server/http { Request, SignedIn }
 import server/verbs { Verbs }
+import ./callers { Signature }
 import ./decision { Status }
 import ./doubts { Trust }
 import ./lookup
@@ -40,6 +41,8 @@ data GrantView is Json { person: Text, permission: Text, allowed: Bool, status: 
 data DepartmentView is Json {
   name: Text,
   trust: Trust,
+  revision: Int,
+  confirmed: Signature?,
   doubts: List<StretchView>,
   grants: List<GrantView>,
 }
@@ -61,6 +64,13 @@ fn show(_: SignedIn<Text>, request: Request, id: Str, name: Str) -> DepartmentVi
       }
     })
 
-    DepartmentView { name, trust, doubts: department.doubts(missing).view(), grants }
+    DepartmentView {
+      name,
+      trust,
+      revision: recovery.revision,
+      confirmed: if trust is :confirmed { department.confirmation?.signed } else { none },
+      doubts: department.doubts(missing).view(),
+      grants,
+    }
   })
 }

@@ -1,5 +1,6 @@
 // Which missing entries could have changed a department.
 import json { Json }
+import ./callers { Signature }
 import ./grants { Position }
 import ./stretches { Stretches }
 
@@ -57,16 +58,29 @@ proof fn neighbors_suffice(sightings: [Sighting]) {
   if sightings.size > 0 { neighbors_suffice(sightings[..sightings.size - 1]) }
 }
 
+// A supervisor's word that a department's grants are right, despite these missing entries.
+pub data Confirmation { signed: Signature, doubts: Stretches }
+
 // A department that no fragment mentions has the defaults, so any missing entry could be its own.
-pub data Department { quiet: Stretches = Stretches() }
+pub data Department { quiet: Stretches = Stretches(), confirmation: Confirmation? = none }
 
 pub fn Department.doubts(self, missing: Stretches) -> Stretches { missing.minus(@quiet) }
 
-pub type Trust = complete | limited
+pub type Trust = complete | confirmed | limited
 pub Trust is Json
 
 pub fn Department.trust(self, missing: Stretches) -> Trust {
   claim (result is :complete) == every number: Int { not missing.has(number) or @quiet.has(number) }
 
-  if @doubts(missing).is_empty() { :complete } else { :limited }
+  // It's limited unless each missing entry is ruled out, or was allowed for by a supervisor.
+  claim (result is not :limited) == every number: Int {
+    not missing.has(number)
+      or @quiet.has(number)
+      or (@confirmation is some(given) and given.doubts.has(number))
+  }
+
+  doubts = @doubts(missing)
+  if doubts.is_empty() { return :complete }
+  confirmation = @confirmation else return :limited
+  if doubts.minus(confirmation.doubts).is_empty() { :confirmed } else { :limited }
 }

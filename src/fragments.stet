@@ -5,10 +5,10 @@ import ./callers { Operator }
 import ./coverage { Account, Findings }
 import ./doubts { Sighting }
 import ./grants { Name, Position }
-import ./journal { Fragment }
+import ./journal { Entry, Fragment }
 import ./lookup
 import ./replay
-import ./state { database, State }
+import ./state { database, Recovery, State }
 
 pub fn add_routes(edit router: http.Router<Text>) {
   router.with(http.Options { max_body: 2 << 20, cpu: 2s }, group => {
@@ -25,10 +25,25 @@ fn add_fragment(operator: Operator, request: Request, id: Str, fragment: Fragmen
 
 pub fn apply(edit state: State, id: Str, fragment: Fragment) {
   var recovery = lookup.recovery(state, id)
-  replay.replay(edit state.standings, id, fragment.entries)
+  replay_entries(edit state, id, recovery, fragment.entries)
   recovery.coverage.add(record_accounts(edit state, id, fragment))
   record_sightings(edit state, id, fragment)
+  recovery.revision += 1
   state.recoveries.put(id, recovery)
+}
+
+// A department that gains a grant loses its confirmation, since the supervisor never saw that grant
+// and its withdrawal may be among the missing entries.
+fn replay_entries(edit state: State, id: Str, recovery: Recovery, entries: [Entry]) {
+  lacking = entries
+    .map(entry => entry.grant())
+    .filter(grant => not lookup.facts(state, id, recovery, grant).is_restored())
+
+  replay.replay(edit state.standings, id, entries)
+  gained = lacking.filter(grant => lookup.facts(state, id, recovery, grant).is_restored())
+  for name in Set.of(gained.map(grant => grant.department)) {
+    _ = state.departments.update((id, name), department => { department.confirmation = none })
+  }
 }
 
 // Compares the fragment with what others have said about the same numbers.

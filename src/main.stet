@@ -8,6 +8,7 @@ import server/config
 import server/http
 import server/saved_state
 import ./callers
+import ./confirmations
 import ./departments
 import ./directory
 import ./fragments
@@ -19,6 +20,7 @@ fn add_routes(edit router: http.Router<Text>) {
   fragments.add_routes(edit router)
   directory.add_routes(edit router)
   departments.add_routes(edit router)
+  confirmations.add_routes(edit router)
   router.health("/healthz", () => true)
 }
 

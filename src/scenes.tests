@@ -1,6 +1,6 @@
 // Helpers for tests that run the real server on a simulated network, disk and clock.
 import json
-import server/scenarios { TestClient, as_user }
+import server/scenarios { Reply, TestClient, as_user }
 import ./grants { Grant, Position }
 import ./journal { Entry, Fragment }
 import ./main
@@ -70,3 +70,10 @@ pub fn load(entries: [Entry]) { load_json(json.encode(Fragment { entries: copy e
 
 // One field of the recovery, as JSON.
 pub fn recovery(field: Str) -> Text { reader().get("/recoveries/r").json_at(field) }
+
+// Reviews a department as it is now, and confirms it.
+pub fn confirm(department: Str) -> Reply {
+  path = "/recoveries/r/departments/{department}"
+  revision = supervisor().get(path).int_at("revision")
+  supervisor().post("{path}/confirm", json.object().put("revision", revision).finish())
+}

@@ -13,6 +13,7 @@ pub data Recovery {
   snapshot_at: Position,  // The snapshot includes every entry up to this one.
   essential: Set<Name>,   // The permissions that still work in a limited department.
   coverage: Coverage,
+  revision: Int = 0,  // How many fragments have been loaded.
 }
 
 pub fn Recovery.missing(self) -> Stretches { @coverage.missing(@snapshot_at) }
@@ -49,7 +50,7 @@ pub const database = saved_state.Database<State>.new()
 pub State is saved_state.Stored {
   fn rules(before: State, after: State, edit tx: Tx) {
     // A new table won't compile until it's listed here.
-    State { recoveries, snapshots, standings, accounts: _, sightings: _, departments: _ } = after
+    State { recoveries, snapshots, standings, accounts: _, sightings: _, departments } = after
 
     terms_are_fixed = recoveries.all_changes(before.recoveries, (_, was, now) => {
       earlier = was else return tx.role == callers.operator_role
@@ -70,5 +71,12 @@ pub State is saved_state.Stored {
     })
 
     tx.guard_rule("a withdrawal that was found is never forgotten", withdrawals_are_kept)
+
+    is_supervisor = tx.role == callers.supervisor_role
+    supervisors_confirm = departments.all_changes(before.departments, (_, was, now) => {
+      is_supervisor or now?.confirmation is none or now?.confirmation == was?.confirmation
+    })
+
+    tx.guard_rule("only a supervisor confirms a department", supervisors_confirm)
   }
 }

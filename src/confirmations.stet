@@ -1,0 +1,45 @@
+// The route by which a supervisor lifts a department's limit.
+import error
+import json { Json }
+import server/http { Request, Response }
+import server/verbs { Verbs }
+import ./callers { Signature, Supervisor }
+import ./doubts { Confirmation }
+import ./lookup
+import ./state { database, State }
+
+pub fn add_routes(edit router: http.Router<Text>) {
+  router.write("POST /recoveries/:id/departments/:name/confirm", add_confirmation)
+}
+
+// The revision of the department's page that the supervisor reviewed.
+data Reviewed is Json { revision: Int }
+
+fn add_confirmation(
+  supervisor: Supervisor,
+  request: Request,
+  id: Str,
+  name: Str,
+  reviewed: Reviewed,
+) -> Response {
+  database.write(request, supervisor.caller, (state, tx) => {
+    confirm_department(edit state, id, name, reviewed.revision, callers.signature(tx))
+    http.empty(204)
+  })
+}
+
+pub fn confirm_department(edit state: State, id: Str, name: Str, revision: Int, signed: Signature) {
+  recovery = lookup.recovery(state, id)
+  var department = error.found(state.departments.get((id, name)))
+  if revision != recovery.revision {
+    fail error.conflict("a fragment was loaded since that review", code: "stale_review")
+  }
+
+  missing = recovery.missing()
+  if department.trust(missing) is not :limited {
+    fail error.conflict("the department isn't limited", code: "not_limited")
+  }
+
+  department.confirmation = Confirmation { signed, doubts: department.doubts(missing) }
+  state.departments.put((id, name), department)
+}

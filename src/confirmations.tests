@@ -1,0 +1,74 @@
+import tasks
+import server/scenarios
+import ./scenes {
+  access, confirm, entry, load, load_json, open, operator, reader, supervisor, with_server,
+}
+
+with scenarios
+
+const confirm_icu = "/recoveries/r/departments/icu/confirm"
+
+fn open_wards() { open(["icu/ann/order", "icu/cy/order", "lab/bo/order"]) }
+
+test "a confirmation lifts one department's limit, and revives nothing" {
+  with_server(() => {
+    open_wards()
+    load([entry(12, "-icu/cy/order")])
+    expect confirm("icu").status() == 204
+    expect access("icu/ann/order") == "yes held"
+    expect access("icu/cy/order") == "no withdrawn"
+    expect access("lab/bo/order") == "no limited"
+    expect reader().get("/recoveries/r/departments/icu").text_at("confirmed.by") == "sam"
+    expect confirm("icu").text_at("error") == "not_limited"
+  })
+}
+
+test "only a supervisor confirms, and only what they've seen" {
+  with_server(() => {
+    open_wards()
+    expect each(reader(), operator()).post(confirm_icu, `{"revision":0}`).status() == 403
+    load([entry(12, "+icu/dee/order")])
+    expect supervisor().post(confirm_icu, `{"revision":0}`).text_at("error") == "stale_review"
+    expect access("icu/ann/order") == "no limited"
+  })
+}
+
+test "a confirmation outlasts a late withdrawal, but not a late grant" {
+  with_server(() => {
+    open_wards()
+    expect confirm("icu").status() == 204
+    load([entry(12, "-icu/cy/order"), entry(13, "+lab/dee/order")])
+    load([entry(15, "+icu/dee/order"), entry(16, "-icu/dee/order")])
+    expect access("icu/cy/order") == "no withdrawn" and access("icu/ann/order") == "yes held"
+
+    // What withdrew this one may still be missing, and the supervisor never saw it.
+    load([entry(18, "+icu/eve/order")])
+    expect access("icu/eve/order") == "no limited"
+  })
+}
+
+test "a confirmation doesn't cover a gap that's found later" {
+  with_server(() => {
+    open_wards()
+    load_json(`{"entries":[],"journal_end":12}`)
+    expect confirm("icu").status() == 204
+    load([entry(20, "+lab/dee/order")])
+    expect access("icu/ann/order") == "no limited"
+  })
+}
+
+test "a confirmation that races with a fragment never covers its grant" {
+  with_server(() => {
+    open_wards()
+    (reply, _) = simulate(
+      only: [],
+      () => tasks.all(
+        () => supervisor().post(confirm_icu, `{"revision":0}`),
+        () => load([entry(12, "+icu/dee/order")]),
+      ),
+    )
+
+    expect reply.status() == 204 or reply.text_at("error") == "stale_review"
+    expect access("icu/dee/order") == "no limited"
+  })
+}
