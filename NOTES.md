@@ -12,7 +12,7 @@ SPEC.md is a brief, so these were decided here. Each leans toward refusing acces
 ## Rules that must always hold
 1. A withdrawal found in any fragment is never undone by an older grant.
 2. Loading the same fragments in any order gives the same directory.
-3. If a missing stretch could have changed a department, only its essential grants work until a supervisor confirms it.
+3. If a missing stretch could have changed a department, only its essential grants work until a supervisor confirms it, or grants more in an emergency.
 4. Emergency grants end on the return to the main site, unless someone explicitly keeps them.
 5. The return never quietly gives back access that either site withdrew. It's listed as a conflict.
 6. Only a supervisor confirms a department, or makes or keeps an emergency change.

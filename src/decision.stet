@@ -1,11 +1,13 @@
 // Whether a grant works, decided from plain facts.
 import json { Json }
 import ./doubts { Trust }
+import ./emergency { Emergency }
 import ./grants { Position }
 import ./journal { Standing }
 
 pub table Status | is_allowed: Bool {
   held           | true
+  emergency      | true
   limited        | false  // It's held, but isn't essential, and its department is in doubt.
   withdrawn      | false
   no_grant       | false
@@ -19,6 +21,7 @@ pub data Facts {
   is_in_snapshot: Bool,
   standing: Standing,
   is_essential: Bool,
+  emergency: Emergency,
 }
 
 // Whether the snapshot and the fragments leave the grant in place. The snapshot has the last word
@@ -32,33 +35,48 @@ pub fn Facts.is_restored(self) -> Bool {
 // Whether a fragment withdraws the grant, and nothing newer gives it back.
 pub fn Facts.is_withdrawn(self) -> Bool { @standing.withdrawn_at > 0 and not @is_restored() }
 
+// Whether an emergency grant is in force. One stops if a withdrawal turns up that its supervisor
+// didn't know of.
+pub fn Facts.has_emergency_grant(self) -> Bool {
+  given = @emergency.grant else return false
+  not @is_withdrawn() or given.overrides >= @standing.withdrawn_at
+}
+
+// Whether a supervisor granted it while knowing of the journal's latest withdrawal.
+pub spec fn Facts.is_overridden(self) -> Bool {
+  @emergency.grant is some(given) and given.overrides >= @standing.withdrawn_at
+}
+
 // Whether the snapshot or a fragment has the grant at a later point than this one.
 pub spec fn Facts.is_granted_after(self, number: Int) -> Bool {
   @standing.granted_at > number or (@is_in_snapshot and @snapshot_at > number)
 }
 
 pub fn decide(facts: Facts, trust: Trust) -> Status {
-  // A withdrawal is undone only by a newer grant.
+  // A withdrawal is undone only by a newer grant, or on purpose.
   claim if result.is_allowed and facts.standing.withdrawn_at > 0 {
-    facts.is_granted_after(facts.standing.withdrawn_at)
+    facts.is_granted_after(facts.standing.withdrawn_at) or facts.is_overridden()
   }
 
-  // An entry from before the snapshot never brings back what the snapshot lacks.
-  claim if result.is_allowed {
-    facts.is_in_snapshot or facts.standing.granted_at > facts.snapshot_at
+  claim if result.is_allowed and facts.emergency.grant is none {
+    // An entry from before the snapshot never brings back what the snapshot lacks.
+    (facts.is_in_snapshot or facts.standing.granted_at > facts.snapshot_at)
+      // A limited department has only its essential grants.
+      and (facts.is_essential or trust is not :limited)
+      and facts.emergency.withdrawal is none
   }
-
-  // A limited department has only its essential grants.
-  claim if result.is_allowed and trust is :limited { facts.is_essential }
 
   // Apart from that, nobody loses a grant that wasn't withdrawn.
-  claim if facts.is_essential or trust is not :limited {
+  claim if facts.emergency.withdrawal is none and (facts.is_essential or trust is not :limited) {
     Standing { granted_at, withdrawn_at } = facts.standing
     is_newest = granted_at > max(facts.snapshot_at, withdrawn_at)
     if is_newest or (facts.is_in_snapshot and withdrawn_at == 0) { result.is_allowed }
   }
 
-  if facts.is_withdrawn() { return :withdrawn }
+  claim if facts.is_overridden() { result.is_allowed }
+
+  if facts.has_emergency_grant() { return :emergency }
+  if facts.is_withdrawn() or facts.emergency.withdrawal is not none { return :withdrawn }
   if not facts.is_restored() { return :no_grant }
   if trust is :limited and not facts.is_essential { :limited } else { :held }
 }

@@ -1,4 +1,4 @@
-// The routes that read the restored directory.
+// The route that answers whether a grant works.
 import json { Json }
 import server/http { Request, SignedIn }
 import server/verbs { Verbs }
@@ -16,14 +16,7 @@ data Answer is Json { allowed: Bool, status: Status }
 
 fn check_access(_: SignedIn<Text>, request: Request, id: Str, question: Question) -> Answer {
   Question { department, person, permission } = question
-  status = database.read(request, state => {
-    recovery = lookup.recovery(state, id)
-    trust = lookup.department(state, id, department).trust(recovery.missing())
-    decision.decide(
-      lookup.facts(state, id, recovery, Grant { department, person, permission }),
-      trust,
-    )
-  })
-
+  grant = Grant { department, person, permission }
+  status = database.read(request, state => lookup.status(state, id, grant))
   Answer { allowed: status.is_allowed, status }
 }

@@ -11,6 +11,7 @@ import ./callers
 import ./confirmations
 import ./departments
 import ./directory
+import ./emergencies
 import ./fragments
 import ./recoveries
 import ./state { database }
@@ -21,6 +22,7 @@ fn add_routes(edit router: http.Router<Text>) {
   directory.add_routes(edit router)
   departments.add_routes(edit router)
   confirmations.add_routes(edit router)
+  emergencies.add_routes(edit router)
   router.health("/healthz", () => true)
 }
 

@@ -5,7 +5,6 @@ import server/http { Created, Reply, Request, Response, SignedIn }
 import server/verbs { Verbs }
 import ./callers { Operator }
 import ./coverage { Coverage }
-import ./doubts { Department }
 import ./grants { Grants, Name, Position }
 import ./lookup
 import ./state { database, Recovery }
@@ -63,7 +62,7 @@ fn open(operator: Operator, request: Request, new: NewRecovery) -> Response {
     state.recoveries.insert(new.id, recovery)
     for department, roster in rosters {
       state.snapshots.insert((new.id, department), Frozen.of(roster))
-      state.departments.insert((new.id, department), Department {})
+      state.list_department(new.id, department)
     }
 
     Created(view(new.id, recovery)).respond()

@@ -77,3 +77,19 @@ pub fn confirm(department: Str) -> Reply {
   revision = supervisor().get(path).int_at("revision")
   supervisor().post("{path}/confirm", json.object().put("revision", revision).finish())
 }
+
+pub fn emergency_body(path: Str) -> json.Writer {
+  Grant { department, person, permission } = grant(path)
+  json.object().put("department", department).put("person", person).put("permission", permission)
+}
+
+pub fn give(path: Str, overrides: Bool = false) -> Reply {
+  body =
+    emergency_body(path).put("reason", "covering a shift").put("overrides_withdrawal", overrides)
+  supervisor().post("/recoveries/r/emergency/grant", body.finish())
+}
+
+pub fn take_away(path: Str) -> Reply {
+  body = emergency_body(path).put("reason", "lost their badge")
+  supervisor().post("/recoveries/r/emergency/withdraw", body.finish())
+}

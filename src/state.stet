@@ -4,6 +4,7 @@ import server/store
 import ./callers
 import ./coverage { Account, Coverage }
 import ./doubts { Department }
+import ./emergency { Emergency }
 import ./grants { Grant, Name, Position, Roster }
 import ./journal { Standing }
 import ./stretches { Stretches }
@@ -41,16 +42,30 @@ pub type State {
   pub sightings: store.Table<(Text, Text, Int), Position> = store.Table(),
 
   pub departments: store.Table<(Text, Text), Department> = store.Table(),
+  pub emergencies: store.Table<GrantKey, Emergency> = store.Table(),
 }
 
 pub State is store.Tables
 
 pub const database = saved_state.Database<State>.new()
 
+// Adds a department to the recovery's list, unless it's there already.
+pub fn State.list_department(edit self, id: Str, name: Str) {
+  if not @departments.has((id, name)) { @departments.insert((id, name), Department {}) }
+}
+
 pub State is saved_state.Stored {
   fn rules(before: State, after: State, edit tx: Tx) {
     // A new table won't compile until it's listed here.
-    State { recoveries, snapshots, standings, accounts: _, sightings: _, departments } = after
+    State {
+      recoveries,
+      snapshots,
+      standings,
+      accounts: _,
+      sightings: _,
+      departments,
+      emergencies,
+    } = after
 
     terms_are_fixed = recoveries.all_changes(before.recoveries, (_, was, now) => {
       earlier = was else return tx.role == callers.operator_role
@@ -78,5 +93,8 @@ pub State is saved_state.Stored {
     })
 
     tx.guard_rule("only a supervisor confirms a department", supervisors_confirm)
+
+    supervisors_change = emergencies.all_changes(before.emergencies, (_, _, _) => is_supervisor)
+    tx.guard_rule("only a supervisor makes an emergency change", supervisors_change)
   }
 }

@@ -1,0 +1,128 @@
+// The routes by which supervisors grant and withdraw access during a recovery.
+import error
+import json { Json }
+import server/http { Request, Response, SignedIn }
+import server/verbs { Verbs }
+import ./callers { Signature, Supervisor }
+import ./decision { Status }
+import ./emergency { Emergency, EmergencyGrant, EmergencyWithdrawal, Reason }
+import ./grants { Grant, Name }
+import ./lookup
+import ./state { database, key_of, State }
+
+pub fn add_routes(edit router: http.Router<Text>) {
+  router.write("POST /recoveries/:id/emergency/grant", add_grant)
+  router.write("POST /recoveries/:id/emergency/withdraw", add_withdrawal)
+  router.read("GET /recoveries/:id/emergency", list)
+}
+
+data NewGrant is Json {
+  department: Name,
+  person: Name,
+  permission: Name,
+  reason: Reason,
+  overrides_withdrawal: Bool = false,
+}
+
+fn add_grant(supervisor: Supervisor, request: Request, id: Str, new: NewGrant) -> Response {
+  NewGrant { department, person, permission, reason, overrides_withdrawal } = new
+  target = Grant { department, person, permission }
+  database.write(request, supervisor.caller, (state, tx) => {
+    grant_access(edit state, id, target, reason, overrides_withdrawal, callers.signature(tx))
+    tx.log_after_commit("{tx.user_id} granted {permission} in {department} to {person}")
+    http.empty(204)
+  })
+}
+
+pub fn grant_access(
+  edit state: State,
+  id: Str,
+  target: Grant,
+  reason: Reason,
+  overrides_withdrawal: Bool,
+  signed: Signature,
+) {
+  facts = lookup.facts(state, id, lookup.recovery(state, id), target)
+  if facts.has_emergency_grant() {
+    fail error.conflict("it already has an emergency grant", code: "already_granted")
+  }
+
+  if (facts.is_withdrawn() or facts.emergency.withdrawal is not none) and not overrides_withdrawal {
+    fail error.conflict("it was withdrawn, so this needs overrides_withdrawal", code: "withdrawn")
+  }
+
+  overrides = if facts.is_withdrawn() { facts.standing.withdrawn_at } else { 0 }
+  given = EmergencyGrant { signed, reason, overrides }
+  save(edit state, id, target, Emergency { ..facts.emergency, grant: given })
+}
+
+data NewWithdrawal is Json { department: Name, person: Name, permission: Name, reason: Reason }
+
+// A grant that isn't known can be withdrawn, since a missing entry may have it. Saying what was
+// there lets the supervisor notice a mistyped name.
+data Withdrawn is Json { was: Status }
+
+fn add_withdrawal(
+  supervisor: Supervisor,
+  request: Request,
+  id: Str,
+  new: NewWithdrawal,
+) -> Response {
+  NewWithdrawal { department, person, permission, reason } = new
+  target = Grant { department, person, permission }
+  database.write(request, supervisor.caller, (state, tx) => {
+    was = lookup.status(state, id, target)
+    withdraw_access(edit state, id, target, reason, callers.signature(tx))
+    tx.allow_when_full()
+    tx.log_after_commit("{tx.user_id} withdrew {permission} in {department} from {person}")
+    http.json_of(200, Withdrawn { was })
+  })
+}
+
+pub fn withdraw_access(
+  edit state: State,
+  id: Str,
+  target: Grant,
+  reason: Reason,
+  signed: Signature,
+) {
+  _ = lookup.recovery(state, id)
+  save(edit state, id, target, Emergency { withdrawal: EmergencyWithdrawal { signed, reason } })
+}
+
+fn save(edit state: State, id: Str, target: Grant, take emergency: Emergency) {
+  state.emergencies.put(key_of(id, target), emergency)
+  state.list_department(id, target.department)
+}
+
+type PageSize = Int where 1 <= it <= 200
+data Wanted is http.Query { from: Text = "", limit: PageSize = 200 }
+
+data ChangeView {
+  department: Text,
+  person: Text,
+  permission: Text,
+  withdrawal: EmergencyWithdrawal?,
+  grant: EmergencyGrant?,
+}
+
+data Changes { changes: List<ChangeView>, next: Text? }
+Changes is Json { writes_null = true }
+
+fn list(_: SignedIn<Text>, request: Request, id: Str, wanted: Wanted) -> Changes {
+  database.read(request, state => {
+    _ = lookup.recovery(state, id)
+    rows = state.emergencies.all().under(id)
+    page = rows.page(wanted.from, wanted.limit, ((_, department, person, permission), made) => {
+      some(ChangeView {
+        department,
+        person,
+        permission,
+        withdrawal: made.withdrawal,
+        grant: made.grant,
+      })
+    })
+
+    Changes { changes: page.items, next: page.next }
+  })
+}
