@@ -29,7 +29,7 @@ fn add_confirmation(
 }
 
 pub fn confirm_department(edit state: State, id: Str, name: Str, revision: Int, signed: Signature) {
-  recovery = lookup.recovery(state, id)
+  recovery = lookup.ongoing_recovery(state, id)
   var department = error.found(state.departments.get((id, name)))
   if revision != recovery.revision {
     fail error.conflict("a fragment was loaded since that review", code: "stale_review")

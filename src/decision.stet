@@ -11,6 +11,11 @@ pub table Status | is_allowed: Bool {
   limited        | false  // It's held, but isn't essential, and its department is in doubt.
   withdrawn      | false
   no_grant       | false
+
+  // These only come after the return to the main site.
+  kept           | true
+  ended          | false
+  conflict       | false
 }
 
 pub Status is Json
@@ -52,6 +57,7 @@ pub spec fn Facts.is_granted_after(self, number: Int) -> Bool {
   @standing.granted_at > number or (@is_in_snapshot and @snapshot_at > number)
 }
 
+// Decides until the return. After that, merge.stet does.
 pub fn decide(facts: Facts, trust: Trust) -> Status {
   // A withdrawal is undone only by a newer grant, or on purpose.
   claim if result.is_allowed and facts.standing.withdrawn_at > 0 {

@@ -55,7 +55,7 @@ fn show(_: SignedIn<Text>, request: Request, id: Str, name: Str) -> DepartmentVi
     missing = recovery.missing()
     trust = department.trust(missing)
     grants = lookup.grants_of(state, id, name).map(grant => {
-      status = decision.decide(lookup.facts(state, id, recovery, grant), trust)
+      status = lookup.status_in(state, id, recovery, trust, grant)
       GrantView {
         person: grant.person,
         permission: grant.permission,

@@ -13,6 +13,7 @@ import ./state { database, key_of, State }
 pub fn add_routes(edit router: http.Router<Text>) {
   router.write("POST /recoveries/:id/emergency/grant", add_grant)
   router.write("POST /recoveries/:id/emergency/withdraw", add_withdrawal)
+  router.write("POST /recoveries/:id/emergency/keep", add_keep)
   router.read("GET /recoveries/:id/emergency", list)
 }
 
@@ -42,7 +43,7 @@ pub fn grant_access(
   overrides_withdrawal: Bool,
   signed: Signature,
 ) {
-  facts = lookup.facts(state, id, lookup.recovery(state, id), target)
+  facts = lookup.facts(state, id, lookup.ongoing_recovery(state, id), target)
   if facts.has_emergency_grant() {
     fail error.conflict("it already has an emergency grant", code: "already_granted")
   }
@@ -86,8 +87,29 @@ pub fn withdraw_access(
   reason: Reason,
   signed: Signature,
 ) {
-  _ = lookup.recovery(state, id)
+  _ = lookup.ongoing_recovery(state, id)
   save(edit state, id, target, Emergency { withdrawal: EmergencyWithdrawal { signed, reason } })
+}
+
+data Keep is Json { department: Name, person: Name, permission: Name }
+
+fn add_keep(supervisor: Supervisor, request: Request, id: Str, keep: Keep) -> Response {
+  Keep { department, person, permission } = keep
+  database.write(request, supervisor.caller, (state, tx) => {
+    keep_grant(edit state, id, Grant { department, person, permission }, callers.signature(tx))
+    tx.log_after_commit("{tx.user_id} kept {permission} in {department} for {person}")
+    http.empty(204)
+  })
+}
+
+pub fn keep_grant(edit state: State, id: Str, target: Grant, signed: Signature) {
+  facts = lookup.facts(state, id, lookup.ongoing_recovery(state, id), target)
+  if facts.emergency.grant is some(given) and facts.has_emergency_grant() {
+    kept = EmergencyGrant { ..given, kept: signed }
+    return save(edit state, id, target, Emergency { ..facts.emergency, grant: kept })
+  }
+
+  fail error.conflict("it has no emergency grant in force", code: "no_emergency_grant")
 }
 
 fn save(edit state: State, id: Str, target: Grant, take emergency: Emergency) {

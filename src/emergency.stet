@@ -9,6 +9,7 @@ pub data EmergencyGrant is Json {
   signed: Signature,
   reason: Reason,
   overrides: Position,  // The journal's withdrawal that the supervisor knowingly overrode, or 0.
+  kept: Signature? = none,
 }
 
 pub data EmergencyWithdrawal is Json { signed: Signature, reason: Reason }

@@ -24,7 +24,7 @@ fn add_fragment(operator: Operator, request: Request, id: Str, fragment: Fragmen
 }
 
 pub fn apply(edit state: State, id: Str, fragment: Fragment) {
-  var recovery = lookup.recovery(state, id)
+  var recovery = lookup.ongoing_recovery(state, id)
   replay_entries(edit state, id, recovery, fragment.entries)
   recovery.coverage.add(record_accounts(edit state, id, fragment))
   record_sightings(edit state, id, fragment)

@@ -1,23 +1,38 @@
 // Gathers the facts that decisions need from the tables.
 import error
 import ./decision { Facts, Status }
-import ./doubts { Department }
+import ./doubts { Department, Trust }
 import ./emergency { Emergency }
 import ./grants { Grant, Name }
+import ./merge
 import ./replay
-import ./state { key_of, Recovery, State }
+import ./state { key_of, Recovery, Rosters, State }
 
 pub fn recovery(state: State, id: Str) -> Recovery { error.found(state.recoveries.get(id)) }
+
+// A recovery that can still be changed.
+pub fn ongoing_recovery(state: State, id: Str) -> Recovery {
+  found = recovery(state, id)
+  if found.returned is not none {
+    fail error.conflict("the recovery is over", code: "recovery_is_over")
+  }
+
+  found
+}
+
+pub fn is_listed(rosters: Rosters, id: Str, grant: Grant) -> Bool {
+  rosters.get((id, grant.department)) is some(roster)
+    and roster.has((grant.person, grant.permission))
+}
 
 pub fn department(state: State, id: Str, name: Str) -> Department {
   state.departments.get((id, name)) else Department {}
 }
 
 pub fn facts(state: State, id: Str, recovery: Recovery, grant: Grant) -> Facts {
-  roster = state.snapshots.get((id, grant.department))
   Facts {
     snapshot_at: recovery.snapshot_at,
-    is_in_snapshot: roster is some(listed) and listed.has((grant.person, grant.permission)),
+    is_in_snapshot: is_listed(state.snapshots, id, grant),
     standing: replay.standing(state.standings, id, grant),
     is_essential: recovery.essential.has(grant.permission),
     emergency: state.emergencies.get(key_of(id, grant)) else Emergency {},
@@ -27,13 +42,21 @@ pub fn facts(state: State, id: Str, recovery: Recovery, grant: Grant) -> Facts {
 pub fn status(state: State, id: Str, grant: Grant) -> Status {
   found = recovery(state, id)
   trust = department(state, id, grant.department).trust(found.missing())
-  decision.decide(facts(state, id, found, grant), trust)
+  status_in(state, id, found, trust, grant)
+}
+
+// The same, for a caller that asks about many grants in one department.
+pub fn status_in(state: State, id: Str, recovery: Recovery, trust: Trust, grant: Grant) -> Status {
+  known = facts(state, id, recovery, grant)
+  if recovery.returned is none { return decision.decide(known, trust) }
+  merge.merged(known, is_listed(state.main_directories, id, grant))
 }
 
 // Every grant in the department that anything has mentioned, by person and then permission.
 pub fn grants_of(state: State, id: Str, name: Str) -> List<Grant> {
   var found = Set<(Name, Name)>()
   if state.snapshots.get((id, name)) is some(roster) { found.add_all(roster) }
+  if state.main_directories.get((id, name)) is some(roster) { found.add_all(roster) }
   changed = state.standings.all().under((id, name)).keys()
     + state.emergencies.all().under((id, name)).keys()
   for (_, _, person, permission) in changed { found.add((person, permission)) }

@@ -14,6 +14,7 @@ import ./directory
 import ./emergencies
 import ./fragments
 import ./recoveries
+import ./returning
 import ./state { database }
 
 fn add_routes(edit router: http.Router<Text>) {
@@ -23,6 +24,7 @@ fn add_routes(edit router: http.Router<Text>) {
   departments.add_routes(edit router)
   confirmations.add_routes(edit router)
   emergencies.add_routes(edit router)
+  returning.add_routes(edit router)
   router.health("/healthz", () => true)
 }
 

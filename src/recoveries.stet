@@ -7,7 +7,7 @@ import ./callers { Operator }
 import ./coverage { Coverage }
 import ./grants { Grants, Name, Position }
 import ./lookup
-import ./state { database, Recovery }
+import ./state { database, Recovery, Return }
 import ./stretches { StretchView }
 
 // Room for a whole directory, with every name at its longest.
@@ -30,6 +30,7 @@ data RecoveryView {
   journal_end: Position?,
   missing: List<StretchView>,
   disputed: List<StretchView>,
+  returned: Return?,
 }
 
 RecoveryView is Json { writes_null = true }
@@ -42,6 +43,7 @@ fn view(id: Str, recovery: Recovery) -> RecoveryView {
     journal_end: recovery.coverage.end(),
     missing: recovery.missing().view(),
     disputed: recovery.coverage.disputed().view(),
+    returned: recovery.returned,
   }
 }
 

@@ -93,3 +93,13 @@ pub fn take_away(path: Str) -> Reply {
   body = emergency_body(path).put("reason", "lost their badge")
   supervisor().post("/recoveries/r/emergency/withdraw", body.finish())
 }
+
+pub fn keep(path: Str) -> Reply {
+  supervisor().post("/recoveries/r/emergency/keep", emergency_body(path).finish())
+}
+
+pub fn return_with(directory_at: Int, paths: [Str]) -> Reply {
+  body =
+    json.object().put("directory_at", directory_at).put("grants", paths.map(path => grant(path)))
+  operator().post("/recoveries/r/return", body.finish())
+}

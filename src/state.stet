@@ -1,7 +1,8 @@
 // The stored data, and the rules that every change to it has to pass.
+import json { Json }
 import server/saved_state { Tx }
 import server/store
-import ./callers
+import ./callers { Signature }
 import ./coverage { Account, Coverage }
 import ./doubts { Department }
 import ./emergency { Emergency }
@@ -9,15 +10,21 @@ import ./grants { Grant, Name, Position, Roster }
 import ./journal { Standing }
 import ./stretches { Stretches }
 
+pub data Return is Json { signed: Signature, directory_at: Position }
+
 // One failover, from loading the snapshot to returning to the main site.
 pub data Recovery {
   snapshot_at: Position,  // The snapshot includes every entry up to this one.
   essential: Set<Name>,   // The permissions that still work in a limited department.
   coverage: Coverage,
   revision: Int = 0,  // How many fragments have been loaded.
+  returned: Return? = none,
 }
 
-pub fn Recovery.missing(self) -> Stretches { @coverage.missing(@snapshot_at) }
+// After the return nothing is missing, since the main directory includes it.
+pub fn Recovery.missing(self) -> Stretches {
+  if @returned is none { @coverage.missing(@snapshot_at) } else { Stretches() }
+}
 
 // A recovery's id, and then a department, a person and a permission.
 pub type GrantKey = (Text, Text, Text, Text)
@@ -28,13 +35,15 @@ pub fn key_of(id: Str, grant: Grant) -> GrantKey {
 
 pub type Standings = store.Table<GrantKey, Standing>
 
+// A copy of the main directory, by department. A row for each grant would be too many for the one
+// change that loads them.
+pub type Rosters = store.Table<(Text, Text), Frozen<Roster>>
+
 // Every key begins with a recovery's id.
 pub type State {
   pub recoveries: store.Table<Text, Recovery> = store.Table(),
-
-  // By department. A row for each grant would be too many for the one change that loads them.
-  pub snapshots: store.Table<(Text, Text), Frozen<Roster>> = store.Table(),
-
+  pub snapshots: Rosters = store.Table(),
+  pub main_directories: Rosters = store.Table(),  // as they were on the return
   pub standings: Standings = store.Table(),
   pub accounts: store.Table<(Text, Int), Account> = store.Table(),  // by the entry's number
 
@@ -49,6 +58,10 @@ pub State is store.Tables
 
 pub const database = saved_state.Database<State>.new()
 
+fn State.is_ongoing(self, id: Str) -> Bool {
+  @recoveries.get(id) is some(recovery) and recovery.returned is none
+}
+
 // Adds a department to the recovery's list, unless it's there already.
 pub fn State.list_department(edit self, id: Str, name: Str) {
   if not @departments.has((id, name)) { @departments.insert((id, name), Department {}) }
@@ -60,6 +73,7 @@ pub State is saved_state.Stored {
     State {
       recoveries,
       snapshots,
+      main_directories,
       standings,
       accounts: _,
       sightings: _,
@@ -96,5 +110,18 @@ pub State is saved_state.Stored {
 
     supervisors_change = emergencies.all_changes(before.emergencies, (_, _, _) => is_supervisor)
     tx.guard_rule("only a supervisor makes an emergency change", supervisors_change)
+
+    merge_is_final = recoveries.all_old_rows(before.recoveries, was => was.returned is none)
+      and main_directories.all_changes(
+        before.main_directories,
+        ((id, _), _, _) => before.is_ongoing(id),
+      )
+      and standings.all_changes(before.standings, ((id, _, _, _), _, _) => before.is_ongoing(id))
+      and emergencies.all_changes(
+        before.emergencies,
+        ((id, _, _, _), _, _) => before.is_ongoing(id),
+      )
+
+    tx.guard_rule("the merged directory never changes", merge_is_final)
   }
 }
