@@ -14,6 +14,7 @@ import ./directory
 import ./emergencies
 import ./fragments
 import ./recoveries
+import ./report
 import ./returning
 import ./state { database }
 
@@ -25,6 +26,7 @@ fn add_routes(edit router: http.Router<Text>) {
   confirmations.add_routes(edit router)
   emergencies.add_routes(edit router)
   returning.add_routes(edit router)
+  report.add_routes(edit router)
   router.health("/healthz", () => true)
 }
 

@@ -1,0 +1,39 @@
+import server/scenarios
+import ./scenes {
+  access, entry, give, grant, keep, load, open, reader, return_with, take_away, with_server,
+}
+
+with scenarios
+
+fn fetch() -> Report {
+  json.decode<Report>(reader().get("/recoveries/r/merge").body) catch e { panic("{e}") }
+}
+
+test "each kind of conflict is listed, and none of them works" {
+  with_server(() => {
+    open(["icu/ann/order", "icu/bo/order", "icu/cy/order"])
+    load([entry(12, "-icu/ann/order")])
+    _ = take_away("icu/bo/order")
+    _ = give("icu/cy/order")
+    _ = keep("icu/cy/order")
+    expect reader().get("/recoveries/r/merge").text_at("error") == "not_returned"
+    _ = return_with(20, ["icu/ann/order", "icu/bo/order"])
+    expect fetch().conflicts.map(found => "{found.person} {found.kind.name}")
+      == ["ann withdrawn_in_journal", "bo withdrawn_in_emergency", "cy withdrawn_at_main"]
+
+    for person in ["ann", "bo", "cy"] { expect access("icu/{person}/order") == "no conflict" }
+  })
+}
+
+test "where the sites agree there's no conflict, and emergency grants are kept or ended" {
+  with_server(() => {
+    open(["icu/ann/order", "icu/bo/order"])
+    load([entry(12, "-icu/ann/order"), entry(13, "-icu/eve/order"), entry(14, "+icu/eve/order")])
+    _ = take_away("icu/bo/order")
+    for person in ["cy", "dee", "eve"] { _ = give("icu/{person}/order") }
+    _ = keep("icu/cy/order")
+    _ = return_with(20, ["icu/eve/order"])
+    expect fetch() == Report { kept: [grant("icu/cy/order")], ended: [grant("icu/dee/order")] }
+    expect access("icu/eve/order") == "yes held"
+  })
+}
