@@ -16,6 +16,9 @@ pub table Status | is_allowed: Bool {
   kept           | true
   ended          | false
   conflict       | false
+
+  // Every grant of a closed recovery.
+  closed         | false
 }
 
 pub Status is Json

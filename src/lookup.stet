@@ -13,7 +13,7 @@ pub fn recovery(state: State, id: Str) -> Recovery { error.found(state.recoverie
 // A recovery that can still be changed.
 pub fn ongoing_recovery(state: State, id: Str) -> Recovery {
   found = recovery(state, id)
-  if found.returned is not none {
+  if not found.is_ongoing() {
     fail error.conflict("the recovery is over", code: "recovery_is_over")
   }
 
@@ -47,6 +47,7 @@ pub fn status(state: State, id: Str, grant: Grant) -> Status {
 
 // The same, for a caller that asks about many grants in one department.
 pub fn status_in(state: State, id: Str, recovery: Recovery, trust: Trust, grant: Grant) -> Status {
+  if recovery.closed is not none { return :closed }
   known = facts(state, id, recovery, grant)
   if recovery.returned is none { return decision.decide(known, trust) }
   merge.merged(known, is_listed(state.main_directories, id, grant))

@@ -1,9 +1,9 @@
-// The routes that open a recovery and show how it stands.
+// The routes that open a recovery, show how it stands and close it.
 import error
 import json { Json }
 import server/http { Created, Reply, Request, Response, SignedIn }
 import server/verbs { Verbs }
-import ./callers { Operator }
+import ./callers { Operator, Signature }
 import ./coverage { Coverage }
 import ./grants { Grants, Name, Position }
 import ./lookup
@@ -17,6 +17,7 @@ pub fn add_routes(edit router: http.Router<Text>) {
   // allow(mass-assignment): a Grant is just three names, all of which the operator supplies.
   router.with(whole_directory, group => group.write("POST /recoveries", open))
   router.read("GET /recoveries/:id", show)
+  router.write("POST /recoveries/:id/close", close)
 }
 
 type Essential = List<Name> where it.size <= 1_000
@@ -31,6 +32,7 @@ data RecoveryView {
   missing: List<StretchView>,
   disputed: List<StretchView>,
   returned: Return?,
+  closed: Signature?,
 }
 
 RecoveryView is Json { writes_null = true }
@@ -44,6 +46,7 @@ fn view(id: Str, recovery: Recovery) -> RecoveryView {
     missing: recovery.missing().view(),
     disputed: recovery.coverage.disputed().view(),
     returned: recovery.returned,
+    closed: recovery.closed,
   }
 }
 
@@ -68,5 +71,18 @@ fn open(operator: Operator, request: Request, new: NewRecovery) -> Response {
     }
 
     Created(view(new.id, recovery)).respond()
+  })
+}
+
+// A recovery hears nothing of later withdrawals, so a system that was left pointing at an old one
+// has to be refused.
+fn close(operator: Operator, request: Request, id: Str) -> Response {
+  database.write(request, operator.caller, (state, tx) => {
+    var recovery = lookup.recovery(state, id)
+    if recovery.closed is not none { fail error.conflict(code: "already_closed") }
+    recovery.closed = callers.signature(tx)
+    state.recoveries.put(id, recovery)
+    tx.allow_when_full()
+    http.empty(204)
   })
 }

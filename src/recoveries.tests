@@ -1,5 +1,5 @@
 import server/scenarios { anonymous, kill, start }
-import ./scenes { operator, reader, supervisor, with_server }
+import ./scenes { access, give, operator, return_with, reader, supervisor, with_server }
 
 with scenarios
 
@@ -26,5 +26,17 @@ test "a name has one spelling" {
   with_server(() => {
     misspelled = drill.replace("chart", each("Chart", "chart ", "", "chärt"))
     expect operator().post("/recoveries", misspelled).text_at("field") == "essential[0]"
+  })
+}
+
+test "a closed recovery lets nobody in, whether or not it had returned" {
+  with_server(() => {
+    scenes.open(["icu/ann/chart"])
+    if each(true, false) { expect return_with(20, ["icu/ann/chart"]).status() == 204 }
+    expect supervisor().post("/recoveries/r/close", "").status() == 403
+    expect operator().post("/recoveries/r/close", "").status() == 204
+    expect access("icu/ann/chart") == "no closed"
+    expect give("icu/bo/chart").text_at("error") == "recovery_is_over"
+    expect operator().post("/recoveries/r/close", "").text_at("error") == "already_closed"
   })
 }

@@ -19,7 +19,10 @@ pub data Recovery {
   coverage: Coverage,
   revision: Int = 0,  // How many fragments have been loaded.
   returned: Return? = none,
+  closed: Signature? = none,
 }
+
+pub fn Recovery.is_ongoing(self) -> Bool { @returned is none and @closed is none }
 
 // After the return nothing is missing, since the main directory includes it.
 pub fn Recovery.missing(self) -> Stretches {
@@ -59,7 +62,7 @@ pub State is store.Tables
 pub const database = saved_state.Database<State>.new()
 
 fn State.is_ongoing(self, id: Str) -> Bool {
-  @recoveries.get(id) is some(recovery) and recovery.returned is none
+  @recoveries.get(id) is some(recovery) and recovery.is_ongoing()
 }
 
 // Adds a department to the recovery's list, unless it's there already.
@@ -111,7 +114,13 @@ pub State is saved_state.Stored {
     supervisors_change = emergencies.all_changes(before.emergencies, (_, _, _) => is_supervisor)
     tx.guard_rule("only a supervisor makes an emergency change", supervisors_change)
 
-    merge_is_final = recoveries.all_old_rows(before.recoveries, was => was.returned is none)
+    only_closes = recoveries.all_changes(before.recoveries, (_, was, now) => {
+      earlier = was else return true
+      earlier.is_ongoing()
+        or (earlier.closed is none and now == Recovery { ..earlier, closed: now?.closed })
+    })
+
+    merge_is_final = only_closes
       and main_directories.all_changes(
         before.main_directories,
         ((id, _), _, _) => before.is_ongoing(id),
@@ -122,6 +131,6 @@ pub State is saved_state.Stored {
         ((id, _, _, _), _, _) => before.is_ongoing(id),
       )
 
-    tx.guard_rule("the merged directory never changes", merge_is_final)
+    tx.guard_rule("a recovery that's over can only be closed", merge_is_final)
   }
 }
