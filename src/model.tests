@@ -1,0 +1,327 @@
+// Compares the service's logic with a slow model that keeps every fragment as it came, and goes
+// through the journal number by number. The model calls none of the service's functions.
+import error
+import random
+import ./callers { Signature }
+import ./confirmations
+import ./coverage { Coverage }
+import ./emergencies
+import ./fragments
+import ./grants { Grant, Name, Position }
+import ./journal { Action, Checkpoint, Entry, Fragment }
+import ./lookup
+import ./report
+import ./returning
+import ./state { Recovery, State }
+
+// Few values of each, so that steps often meet.
+type Ward = icu | lab
+type Permission = chart | order
+data Target { ward: Ward, permission: Permission }
+type Small = Int where 0 <= it <= 7
+
+const snapshot_at = 2
+const past_everything = 9
+const signed = Signature { by: "sam", at: Moment.epoch() }
+
+const targets =
+  Ward.all.flat_map(ward => Permission.all.map(permission => Target { ward, permission }))
+
+fn Target.grant(self) -> Grant {
+  Grant { department: @ward.name, person: "ann", permission: @permission.name }
+}
+
+data Line { number: Int, action: Action, target: Target, previous: Int? }
+data DrawnLine { before: Small, action: Action, target: Target, back: Small? }
+type DrawnLines = List<DrawnLine> where it.size <= 3
+data Piece { drawn: DrawnLines, checkpoint: (Ward, Small, Small)?, end: Small? }
+
+fn Piece.lines(self) -> List<Line> {
+  @drawn.map(line => Line {
+    number: line.before + 1,
+    action: line.action,
+    target: line.target,
+    previous: line.back.map(back => max(line.before - back, 0)),
+  })
+}
+
+// Each is a ward, when it changed, and up to when it didn't change again.
+fn Piece.vouchers(self) -> List<(Ward, Int, Int)> {
+  var found = List<(Ward, Int, Int)>()
+  for line in @lines() {
+    found.push((line.target.ward, line.number, line.number))
+    if line.previous is some(previous) { found.push((line.target.ward, previous, line.number - 1)) }
+  }
+
+  if @checkpoint is some((ward, a, b)) { found.push((ward, min(a, b), max(a, b))) }
+  found
+}
+
+fn Piece.fragment(self) -> Fragment {
+  entries = @lines().map(line => {
+    Grant { department, person, permission } = line.target.grant()
+    previous = line.previous.map(number => Position(number))
+    Entry { number: line.number, action: line.action, department, person, permission, previous }
+  })
+
+  var fragment = Fragment { entries, journal_end: @end.map(end => Position(end)) }
+  if @checkpoint is some((ward, a, b)) {
+    var latest = Map<Name, Position>()
+    latest[ward.name] = min(a, b)
+    fragment.checkpoint = Checkpoint { at: max(a, b), latest }
+  }
+
+  fragment
+}
+
+data Model {
+  snapshot: List<Target>,
+  pieces: List<Piece> = [],
+  confirmed: Map<Ward, List<Int>> = Map(),
+  given: Map<Target, List<Int>> = Map(),  // with the withdrawals that were overridden
+  kept: Set<Target> = Set(),
+  taken: Set<Target> = Set(),
+}
+
+fn Model.lines(self) -> List<Line> { @pieces.flat_map(piece => piece.lines()) }
+
+fn Model.withdrawals(self, target: Target) -> List<Int> {
+  @lines()
+    .filter(line => line.target == target and line.action is :withdraw)
+    .map(line => line.number)
+}
+
+fn Model.holds(self, target: Target) -> Bool {
+  var holds = false
+  for number in 1..past_everything {
+    here = @lines().filter(line => line.number == number and line.target == target)
+    if here.any(line => line.action is :grant) { holds = true }
+    if number == snapshot_at { holds = @snapshot.has(target) }
+    if here.any(line => line.action is :withdraw) { holds = false }
+  }
+
+  holds
+}
+
+fn Model.is_withdrawn(self, target: Target) -> Bool {
+  not @holds(target) and not @withdrawals(target).is_empty()
+}
+
+fn Model.doubts(self, ward: Ward) -> List<Int> {
+  vouchers = @pieces.flat_map(piece => piece.vouchers())
+  own = vouchers.filter(voucher => voucher.0 == ward)
+  believed = own.filter(((_, from, _)) => {
+    own.all(((_, start, to)) => start != from or own.all(other => not (from < other.1 <= to)))
+  })
+
+  highest = max(snapshot_at, vouchers.map(voucher => voucher.2).max() else 0)
+  declared = @pieces.filter_map(piece => piece.end).max()
+  end = if declared is some(number) and number >= highest { number } else { past_everything }
+  var doubts = List<Int>()
+  for number in snapshot_at + 1..=end {
+    here = @lines().filter(line => line.number == number)
+    is_found = here.first() is some(first)
+      and here.all(line => line.target == first.target and line.action == first.action)
+      and vouchers.all(voucher => voucher.1 != number or voucher.0 == first.target.ward)
+
+    is_quiet = believed.any(((_, from, to)) => from < number <= to)
+    if not is_found and not is_quiet { doubts.push(number) }
+  }
+
+  doubts
+}
+
+fn Model.is_limited(self, ward: Ward) -> Bool {
+  @doubts(ward).any(number => not (@confirmed.get(ward) is some(covered) and covered.has(number)))
+}
+
+fn Model.is_given(self, target: Target) -> Bool {
+  overridden = @given.get(target) else return false
+  @holds(target) or @withdrawals(target).all(number => overridden.any(known => known >= number))
+}
+
+fn Model.allows(self, target: Target) -> Bool {
+  @is_given(target)
+    or (@holds(target)
+      and not @taken.has(target)
+      and (target.permission is :chart or not @is_limited(target.ward)))
+}
+
+fn opened(snapshot: [Target]) -> State {
+  var state = State {}
+  coverage = Coverage { highest: snapshot_at }
+  state.recoveries.put("r", Recovery { snapshot_at, essential: Set.of(["chart"]), coverage })
+  for ward in Ward.all { state.list_department("r", ward.name) }
+  for name, roster in grants.rosters(snapshot.map(target => target.grant())) {
+    state.snapshots.put(("r", name), Frozen.of(roster))
+  }
+
+  state
+}
+
+fn doubts_in(state: State, ward: Ward) -> List<Int> {
+  missing = lookup.recovery(state, "r").missing()
+  var numbers = List<Int>()
+  for run in lookup.department(state, "r", ward.name).doubts(missing).runs {
+    for number in run.first..=min(run.last, past_everything) { numbers.push(number) }
+  }
+
+  numbers
+}
+
+type Step = load(Piece) | confirm(Ward) | give(Target, Bool) | take_away(Target) | keep(Target)
+
+// Takes the step in the service, and returns whether it was accepted.
+fn accepts(edit state: State, step: Step) -> Bool {
+  revision = lookup.recovery(state, "r").revision
+  {
+    match step {
+      :load(piece) => fragments.apply(edit state, "r", piece.fragment())
+      :confirm(ward) =>
+        confirmations.confirm_department(edit state, "r", ward.name, revision, signed)
+      :give(target, overrides) =>
+        emergencies.grant_access(edit state, "r", target.grant(), "why", overrides, signed)
+      :take_away(target) =>
+        emergencies.withdraw_access(edit state, "r", target.grant(), "why", signed)
+      :keep(target) => emergencies.keep_grant(edit state, "r", target.grant(), signed)
+    }
+  } catch error.Error { status: 409, .. } {
+    return false
+  }
+
+  true
+}
+
+fn Model.accepts(edit self, step: Step) -> Bool {
+  match step {
+    :load(piece) => {
+      lacking = targets.filter(target => not @holds(target))
+      @pieces.push(piece)
+      for target in lacking {
+        if @holds(target) { _ = @confirmed.swap_remove(target.ward) }
+      }
+    }
+    :confirm(ward) => {
+      if not @is_limited(ward) { return false }
+      @confirmed[ward] = @doubts(ward)
+    }
+    :give(target, overrides) => {
+      if @is_given(target) { return false }
+      if (@is_withdrawn(target) or @taken.has(target)) and not overrides { return false }
+      @given[target] = if @is_withdrawn(target) { @withdrawals(target) } else { [] }
+      _ = @kept.swap_remove(target)
+    }
+    :take_away(target) => {
+      @taken.add(target)
+      _ = @given.swap_remove(target)
+    }
+    :keep(target) => {
+      if not @is_given(target) { return false }
+      @kept.add(target)
+    }
+  }
+
+  true
+}
+
+test "a whole recovery agrees with the model" (
+  snapshot: List<Target>,
+  steps: List<Step>,
+  main: List<Target>,
+) {
+  var state = opened(snapshot), model = Model { snapshot }
+  for step in steps {
+    expect accepts(edit state, step) == model.accepts(step)
+    for ward in Ward.all { expect doubts_in(state, ward) == model.doubts(ward) }
+    for target in targets {
+      expect lookup.status(state, "r", target.grant()).is_allowed == model.allows(target)
+    }
+  }
+
+  rosters = grants.rosters(main.map(target => target.grant()))
+  returning.return_to_main(edit state, "r", past_everything, rosters, signed)
+  merge = report.merge_report(state, "r")
+  for target in targets {
+    is_kept = model.is_given(target) and model.kept.has(target)
+    is_conflict = if is_kept {
+      model.holds(target) and not main.has(target)
+    } else {
+      main.has(target) and (model.taken.has(target) or model.is_withdrawn(target))
+    }
+
+    grant = target.grant()
+    expect lookup.status(state, "r", grant).is_allowed
+      == ((is_kept or main.has(target)) and not is_conflict)
+    expect merge.conflicts.any(
+      listed => listed.department == grant.department and listed.permission == grant.permission
+    ) == is_conflict
+    expect merge.kept.has(grant) == (is_kept and not main.has(target) and not is_conflict)
+    expect merge.ended.has(grant)
+      == (model.given.has(target) and not is_kept and not main.has(target))
+  }
+}
+
+test "fragments in any order, and loaded twice, give the same directory" (
+  snapshot: List<Target>,
+  pieces: List<Piece>,
+  seed: u32,
+) {
+  var shuffled = pieces + pieces.first_items(1), rng = random.new(seed)
+  rng.shuffle(edit shuffled)
+  var one = opened(snapshot), other = opened(snapshot)
+  for piece in pieces { fragments.apply(edit one, "r", piece.fragment()) }
+  for piece in shuffled { fragments.apply(edit other, "r", piece.fragment()) }
+  expect lookup.recovery(one, "r").coverage == lookup.recovery(other, "r").coverage
+  for ward in Ward.all { expect doubts_in(one, ward) == doubts_in(other, ward) }
+  for target in targets {
+    expect lookup.status(one, "r", target.grant()) == lookup.status(other, "r", target.grant())
+  }
+}
+
+data Event { action: Action, target: Target, survives: Bool, is_linked: Bool, has_checkpoint: Bool }
+
+// This doesn't use the model's rules. It writes an honest journal, loses some of it, and compares
+// the result with what the main site really had.
+test "nothing that the main site withdrew works, unless it's essential and in a limited department" (
+  events: List<Event>,
+  is_end_known: Bool,
+) {
+  if events.size < snapshot_at { return }
+  var truth = Set<Target>(), latest = Map<Name, Position>(), state = opened([])
+  var survivors = List<Fragment>()
+  for ward in Ward.all { latest[ward.name] = 0 }
+  for index, event in events {
+    number = index + 1
+    if event.action is :grant {
+      truth.add(event.target)
+    } else {
+      _ = truth.swap_remove(event.target)
+    }
+
+    if number == snapshot_at { state = opened(truth.keys()) }
+    Grant { department, person, permission } = event.target.grant()
+    previous = if event.is_linked { latest.get(department) } else { none }
+    entry = Entry { number, action: event.action, department, person, permission, previous }
+    latest[department] = number
+    if event.survives { survivors.push(Fragment { entries: [entry] }) }
+    if event.has_checkpoint {
+      survivors.push(Fragment { entries: [], checkpoint: Checkpoint { at: number, latest } })
+    }
+  }
+
+  if is_end_known {
+    survivors.push(Fragment { entries: [], journal_end: events.size })
+  }
+
+  for fragment in reverse survivors { fragments.apply(edit state, "r", fragment) }
+  missing = lookup.recovery(state, "r").missing()
+  if is_end_known and events.all(event => event.survives) { expect missing.is_empty() }
+  for target in targets {
+    is_allowed = lookup.status(state, "r", target.grant()).is_allowed
+    if lookup.department(state, "r", target.ward.name).trust(missing) is :complete {
+      expect is_allowed == truth.has(target)
+    } else {
+      expect target.permission is :chart or not is_allowed
+    }
+  }
+}
