@@ -7,17 +7,15 @@ import ./stretches { Stretches }
 // A fragment's word that a department changed at one number, and not again up to another.
 pub data Sighting { changed_at: Position, quiet_through: Position }
 
+pub type Sightings = List<Sighting>
+  where every i in 1..it.size { it[i - 1].changed_at < it[i].changed_at }
+
 spec fn Sighting.covers(self, number: Int) -> Bool { @changed_at < number <= @quiet_through }
 
 // The numbers at which a department is known not to have changed. A sighting is ignored altogether
 // if another shows a change where it says that there was none.
-pub fn quiet_stretches(sightings: [Sighting]) -> Stretches {
-  require every i in 1..sightings.size { sightings[i - 1].changed_at < sightings[i].changed_at }
-
-  claim every number: Int {
-    result.has(number)
-      == any i in 0..sightings.size { sightings[i].covers(number) and is_believed(sightings, i) }
-  }
+fn quiet_stretches(sightings: Sightings) -> Stretches {
+  claim every number: Int { result.has(number) == is_ruled_out(sightings, number) }
 
   // No known change is ever ruled out.
   claim every sighting in sightings { not result.has(sighting.changed_at) }
@@ -43,6 +41,10 @@ pub fn quiet_stretches(sightings: [Sighting]) -> Stretches {
   quiet
 }
 
+spec fn is_ruled_out(sightings: [Sighting], number: Int) -> Bool {
+  any i in 0..sightings.size { sightings[i].covers(number) and is_believed(sightings, i) }
+}
+
 spec fn is_believed(sightings: [Sighting], at: Int) -> Bool {
   sightings.get(at) is some(sighting)
     and every other in sightings { not sighting.covers(other.changed_at) }
@@ -62,20 +64,33 @@ proof fn neighbors_suffice(sightings: [Sighting]) {
 pub data Confirmation { signed: Signature, doubts: Stretches }
 
 // A department that no fragment mentions has the defaults, so any missing entry could be its own.
-pub data Department { quiet: Stretches = Stretches(), confirmation: Confirmation? = none }
+pub data Department { sightings: Sightings = [], confirmation: Confirmation? = none }
 
-pub fn Department.doubts(self, missing: Stretches) -> Stretches { missing.minus(@quiet) }
+// Of the sightings of one change, this keeps the one that reaches furthest.
+pub fn Department.add_sightings(edit self, found: [Sighting]) {
+  var all = @sightings + found
+  all.sort_by(sighting => (sighting.changed_at, -sighting.quiet_through))
+  all.dedup_by(sighting => sighting.changed_at)
+
+  // allow(slow-guard): one pass over the list costs less than the sort above.
+  @sightings = all
+}
+
+pub fn Department.doubts(self, missing: Stretches) -> Stretches {
+  missing.minus(quiet_stretches(@sightings))
+}
 
 pub type Trust = complete | confirmed | limited
 pub Trust is Json
 
 pub fn Department.trust(self, missing: Stretches) -> Trust {
-  claim (result is :complete) == every number: Int { not missing.has(number) or @quiet.has(number) }
+  claim (result is :complete)
+    == every number: Int { not missing.has(number) or is_ruled_out(@sightings, number) }
 
   // It's limited unless each missing entry is ruled out, or was allowed for by a supervisor.
   claim (result is not :limited) == every number: Int {
     not missing.has(number)
-      or @quiet.has(number)
+      or is_ruled_out(@sightings, number)
       or (@confirmation is some(given) and given.doubts.has(number))
   }
 

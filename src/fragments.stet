@@ -3,8 +3,7 @@ import server/http { Request, Response }
 import server/verbs { Verbs }
 import ./callers { Operator }
 import ./coverage { Account, Findings }
-import ./doubts { Sighting }
-import ./grants { Name, Position }
+import ./grants { Position }
 import ./journal { Entry, Fragment }
 import ./lookup
 import ./replay
@@ -68,22 +67,10 @@ fn record_accounts(edit state: State, id: Str, fragment: Fragment) -> Findings {
   Findings { seen, disputed, highest, declared_end: fragment.journal_end }
 }
 
-// Saves the sightings, and works out again when each of their departments was quiet.
 fn record_sightings(edit state: State, id: Str, fragment: Fragment) {
-  var sighted = Set<Name>()
-  for (department, sighting) in fragment.sightings() {
-    key = (id, department, Int(sighting.changed_at))
-    state.sightings.put(key, max(sighting.quiet_through, state.sightings.get(key) else 0))
-    sighted.add(department)
-  }
-
-  for name in sighted {
-    sightings = state.sightings.all().under((id, name)).map(row => {
-      Sighting { changed_at: row.key().2, quiet_through: row.value() }
-    })
-
+  for name, found in fragment.sightings().group_by(((department, _)) => department) {
     var department = lookup.department(state, id, name)
-    department.quiet = doubts.quiet_stretches(sightings)
+    department.add_sightings(found.map(((_, sighting)) => sighting))
     state.departments.put((id, name), department)
   }
 }

@@ -49,10 +49,6 @@ pub type State {
   pub main_directories: Rosters = store.Table(),  // as they were on the return
   pub standings: Standings = store.Table(),
   pub accounts: store.Table<(Text, Int), Account> = store.Table(),  // by the entry's number
-
-  // Each sighting's `quiet_through`, by its department and its `changed_at`.
-  pub sightings: store.Table<(Text, Text, Int), Position> = store.Table(),
-
   pub departments: store.Table<(Text, Text), Department> = store.Table(),
   pub emergencies: store.Table<GrantKey, Emergency> = store.Table(),
 }
@@ -79,7 +75,6 @@ pub State is saved_state.Stored {
       main_directories,
       standings,
       accounts: _,
-      sightings: _,
       departments,
       emergencies,
     } = after
