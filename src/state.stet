@@ -58,7 +58,8 @@ pub State is store.Tables
 pub const database = saved_state.Database<State>.new()
 
 fn State.is_ongoing(self, id: Str) -> Bool {
-  @recoveries.get(id) is some(recovery) and recovery.is_ongoing()
+  // The rules ask this for every changed row, and `get` would copy all of the gaps each time.
+  @recoveries.read(id, recovery => recovery.is_ongoing()) == true
 }
 
 // Adds a department to the recovery's list, unless it's there already.
