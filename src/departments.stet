@@ -11,7 +11,7 @@ import ./state { database }
 import ./stretches { StretchView }
 
 pub fn add_routes(edit router: http.Router<Text>) {
-  router.with(http.Options { cpu: 5s }, group => {
+  router.with(http.Options { cpu: 10s, memory: 1 << 30 }, group => {
     group.read("GET /recoveries/:id/departments", list)
     group.read("GET /recoveries/:id/departments/:name", show)
   })

@@ -1,4 +1,5 @@
 // The route that loads a fragment of the journal.
+import error
 import server/http { Request, Response }
 import server/verbs { Verbs }
 import ./callers { Operator }
@@ -9,6 +10,12 @@ import ./lookup
 import ./replay
 import ./state { database, Recovery, State }
 
+// Each entry names its own number, and may name a previous one.
+const max_sightings = 2 * grants.max_grants
+
+// The snapshot's, and as many again.
+const max_departments = 2 * grants.max_departments
+
 pub fn add_routes(edit router: http.Router<Text>) {
   router.with(http.Options { max_body: 2 << 20, cpu: 2s }, group => {
     group.write("POST /recoveries/:id/fragments", add_fragment)
@@ -18,8 +25,19 @@ pub fn add_routes(edit router: http.Router<Text>) {
 fn add_fragment(operator: Operator, request: Request, id: Str, fragment: Fragment) -> Response {
   database.write(request, operator.caller, (state, _) => {
     apply(edit state, id, fragment)
+    if is_over_quota(state, id) {
+      fail error.conflict("the recovery has no room for this fragment", code: "journal_too_large")
+    }
+
     http.empty(204)
   })
+}
+
+fn is_over_quota(state: State, id: Str) -> Bool {
+  sightings = state.departments.all().under(id).map(row => row.value().sightings.size)
+  state.standings.count_under(id) > grants.max_grants
+    or sightings.size > max_departments
+    or sightings.sum() > max_sightings
 }
 
 pub fn apply(edit state: State, id: Str, fragment: Fragment) {

@@ -1,4 +1,5 @@
 // The words that the rest of the program is written in.
+import error
 import json { Json }
 
 const name_characters = ascii_set("abcdefghijklmnopqrstuvwxyz0123456789._@:-")
@@ -13,6 +14,7 @@ pub type Name = Text
 pub const max_number = (1 << 53) - 1
 
 pub const max_departments = 2_000
+pub const max_grants = 200_000
 
 // A point in the main site's journal: the number of an entry, or 0 for before the first.
 pub type Position = Int where 0 <= it <= max_number
@@ -24,7 +26,7 @@ pub data Grant is Json { department: Name, person: Name, permission: Name }
 pub type Roster = Set<(Name, Name)>
 
 // A whole copy of the main directory, as it's sent.
-pub type Grants = List<Grant> where it.size <= 200_000
+pub type Grants = List<Grant> where it.size <= max_grants
 
 pub fn rosters(grants: [Grant]) -> Map<Name, Roster> {
   var found = Map<Name, Roster>()
@@ -32,5 +34,10 @@ pub fn rosters(grants: [Grant]) -> Map<Name, Roster> {
     found.get_or_insert(grant.department, Set()).add((grant.person, grant.permission))
   }
 
+  error.check(
+    found.size <= max_departments,
+    "it has too many departments",
+    code: "too_many_departments",
+  )
   found
 }

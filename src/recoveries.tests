@@ -40,3 +40,10 @@ test "a closed recovery lets nobody in, whether or not it had returned" {
     expect operator().post("/recoveries/r/close", "").text_at("error") == "already_closed"
   })
 }
+
+test "a snapshot with too many departments is refused" {
+  grants_of =
+    List.filled_by(grants.max_departments + 1, index => scenes.grant("d{index}/ann/chart"))
+  expect grants.rosters(grants_of[1..]).size == grants.max_departments
+  expect grants.rosters(grants_of) fails error.Error { status: 400, .. }
+}

@@ -9,7 +9,10 @@ import ./merge { Conflict }
 import ./state { database, State }
 
 pub fn add_routes(edit router: http.Router<Text>) {
-  router.with(http.Options { cpu: 5s }, group => group.read("GET /recoveries/:id/merge", show))
+  router.with(
+    http.Options { cpu: 10s, memory: 1 << 30 },
+    group => group.read("GET /recoveries/:id/merge", show),
+  )
 }
 
 pub data ConflictView { department: Text, person: Text, permission: Text, kind: Conflict }

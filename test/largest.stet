@@ -1,0 +1,123 @@
+// Takes the built server through the largest recovery that its limits allow, with every name at
+// its longest. On the way it kills the server, and revokes a token while it runs.
+import exec
+import io
+import json { Json }
+import settings
+import tasks
+import web
+
+const token = "token-of-olga-0123456789"
+const grant_count = 200_000
+const fragment_size = 2_000
+const department_count = 2_000
+
+data Grant is Json { department: Text, person: Text, permission: Text }
+
+data Entry is Json {
+  number: Int,
+  previous: Int,
+  action: Text,
+  department: Text,
+  person: Text,
+  permission: Text,
+}
+
+fn name(prefix: Str, index: Int) -> Text { "{prefix}{index}".pad_end(64, '_') }
+
+fn grant(index: Int) -> Grant {
+  Grant {
+    department: name("d", index % department_count),
+    person: name("p", index),
+    permission: name("m", index % 7),
+  }
+}
+
+// Withdraws one grant. The entry before it is lost, and was the same department's.
+fn withdrawal(index: Int) -> Entry {
+  Grant { department, person, permission } = grant(index)
+  Entry {
+    number: 2 * index + 2,
+    previous: 2 * index + 1,
+    action: "withdraw",
+    department,
+    person,
+    permission,
+  }
+}
+
+fn fragment(entries: List<Entry>) -> Text { json.object().put("entries", entries).finish() }
+
+fn start() -> exec.Child {
+  program = settings.program("PROGRAM") else panic("PROGRAM isn't set")
+  options = exec.Start {
+    output: :pipe,
+    error: :inherit,
+    settings: [exec.EnvVar { name: "TOKENS", value: "tokens" }],
+    overrides: exec.any_environment(),
+  }
+
+  :started(server) = exec.start(program, options) else panic("the server didn't start")
+  if Exec.stream(server, :output)?.next() is none { panic("the server didn't start") }
+  server
+}
+
+fn send(api: web.Client, path: Url, call: web.Request, status: Int) -> web.Response {
+  :response(response) = api.send(path, call) else panic("no response")
+  if response.status != status { panic("expected {status}, and got {response.status}") }
+  response
+}
+
+fn post(api: web.Client, path: Url, body: Str, status: Int) {
+  _ = send(
+    api,
+    path,
+    web.Request { method: "POST", body: :bytes("application/json", body) },
+    status,
+  )
+}
+
+fn count(api: web.Client, path: Url, field: Str) -> Int {
+  send(api, path, web.Request { max_body: 256 << 20 }, 200).json().at(field).items().count()
+}
+
+fn main() {
+  url = settings.url("URL") else panic("URL isn't set")
+  io.save("tokens", "olga 1 {token}\n")
+  api = web.Client { site: web.site(url), auth: web.bearer_from_secret(token, url), timeout: 60s }
+  var server = start()
+
+  grants = List.filled_by(grant_count, index => grant(index))
+  essential = List.filled_by(1_000, index => name("e", index))
+  opening = json.object().put("id", "r").put("snapshot_at", 0).put("essential", essential)
+  post(api, "/recoveries", opening.put("grants", grants).finish(), 201)
+  for first in 0..grant_count by fragment_size {
+    entries = List.filled_by(fragment_size, index => withdrawal(first + index))
+    post(api, "/recoveries/r/fragments", fragment(entries), 204)
+  }
+
+  post(api, "/recoveries/r/fragments", fragment([withdrawal(grant_count)]), 409)
+
+  _ = exec.stop(server, :kill, 0s)
+  server = start()
+  if count(api, "/recoveries/r", "missing") != grant_count + 1 { panic("a gap is lost") }
+  if count(api, "/recoveries/r/departments", "departments") != 200 { panic("the page isn't full") }
+  if count(api, "/recoveries/r/departments/{name("d", 0)}", "grants") != 100 {
+    panic("a grant is lost")
+  }
+
+  // The main site comes back with every grant that was withdrawn.
+  main_directory = json.object().put("directory_at", 2 * grant_count).put("grants", grants)
+  post(api, "/recoveries/r/return", main_directory.finish(), 204)
+  if count(api, "/recoveries/r/merge", "conflicts") != grant_count { panic("a conflict is lost") }
+
+  io.save("tokens", "omar 1 token-of-omar-0123456789\n")
+  var seconds = 0
+  while api.send("/recoveries/r/departments", web.Request {}).status() != 401 {
+    if seconds == 60 { panic("a revoked token still works") }
+    _ = tasks.sleep(1s)
+    seconds += 1
+  }
+
+  if exec.stop(server, :term, 60s) is not :exited(0) { panic("the server didn't stop cleanly") }
+}
