@@ -7,6 +7,7 @@ SPEC.md is a brief, so these were decided here. Each leans toward refusing acces
 - **Is a grant in the snapshot older than a withdrawal numbered before the snapshot?** Assumed not: the snapshot's grants date from the snapshot's number, so it must have been granted again. A snapshot number that's too high would therefore hide withdrawals.
 - **May a supervisor grant, in an emergency, what a fragment withdrew?** Assumed so, if they say that they're overriding it.
 - **Who wins a conflict on the return?** The withdrawal does, even where the main site may have granted it again in a missing stretch. The conflict is listed, and people settle it at the main site.
+- **Should a kept emergency grant outlast its holder's leaving?** It does today. The merge compares one grant at a time, so it doesn't notice that the main site withdrew the same person's other grants. Whoever applies the kept grants should check for that.
 - **Does a supervisor belong to a department?** Assumed not: any supervisor acts for any department.
 
 ## Rules that must always hold
@@ -14,6 +15,22 @@ SPEC.md is a brief, so these were decided here. Each leans toward refusing acces
 2. Loading the same fragments in any order gives the same directory.
 3. If a missing stretch could have changed a department, only its essential grants work until a supervisor confirms it, or grants more in an emergency.
 4. Emergency grants end on the return to the main site, unless someone explicitly keeps them.
-5. The return never quietly gives back access that either site withdrew. It's listed as a conflict.
+5. The return never quietly gives back access that either site is known to have withdrawn. It's listed as a conflict.
 6. Only a supervisor confirms a department, or makes or keeps an emergency change.
 7. What the service has acknowledged survives a crash.
+
+## Other rules
+- A withdrawal wins a tie with a grant or a snapshot of the same number.
+- A grant numbered up to the snapshot is ignored, since the snapshot would have it if it still stood.
+- If fragments disagree about a number, both entries are replayed, and the number is disputed and counts as missing for good.
+- A link or a checkpoint clears nothing if another fragment shows a change where it says that there was none.
+- The highest `journal_end` counts, and only while no entry, checkpoint or snapshot is past it.
+- The essential set is declared once, for all departments. It never gives a permission to someone who lacks it.
+- Only a limited department can be confirmed, and only if no fragment was loaded since the supervisor's review.
+- A confirmation lapses if a later fragment gives the department a new grant, or shows a missing stretch that it didn't cover. So the order of fragments doesn't matter, but whether one came before or after a confirmation does.
+- An emergency grant stops if a withdrawal turns up that's newer than any its supervisor overrode.
+- An emergency withdrawal outweighs every grant in the journal, and applies again when an emergency grant over it ends.
+- Keeping has to come before the return. It applies to one emergency grant, and not to a later one in its place.
+- A main directory that's behind the snapshot or the known journal is refused.
+- After the return, no more fragments or changes are accepted. Access is answered from the merged directory until the recovery is closed, so close it once its callers have moved back.
+- Recoveries are independent of each other, and are kept after they close. To replace a wrong snapshot, close the recovery, open another and load the fragments again.
