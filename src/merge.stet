@@ -50,6 +50,8 @@ pub fn merged(facts: Facts, is_at_main: Bool) -> Status {
     result.is_allowed == (conflict(facts, is_at_main) is none)
   }
 
+  claim (result is :conflict) == (conflict(facts, is_at_main) is not none)
+
   // There's no conflict where nothing was withdrawn.
   claim if facts.standing.withdrawn_at == 0
       and facts.emergency.withdrawal is none
