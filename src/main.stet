@@ -36,7 +36,7 @@ fn main() {
   port = settings.port("PORT") else 8080
   tokens_file = settings.path("TOKENS") else fail settings.invalid("TOKENS", "is required")
   var tokens = config.LiveTokensState.new(config.tokens_from_file(tokens_file))
-  http_config = http.Config { max_body: 65_536, logged_params: ["id"] }
+  http_config = http.Config { max_body: 65_536, logged_params: ["id", "name"] }
 
   // Check the settings first, since opening the data may upgrade it, and that can't be undone.
   http_config.validate(host)
