@@ -1,7 +1,8 @@
+import json
 import tasks
 import server/scenarios
 import ./scenes {
-  access, confirm, emergency_body, entry, give, load, open, operator, reader, take_away,
+  access, confirm, emergency_body, entry, give, load, open, operator, reader, supervisor, take_away,
   with_server,
 }
 
@@ -70,5 +71,51 @@ test "of two grants at once, one is made" {
     open([])
     statuses = simulate(only: [], () => tasks.map_index(2, _ => give("icu/ann/order").status()))
     expect statuses.has(204) and statuses.has(409)
+  })
+}
+
+// Opens the recovery `id`, and makes one emergency withdrawal in it.
+fn withdraw_in_another(id: Str) {
+  opening = json.object()
+    .put("id", id)
+    .put("snapshot_at", 0)
+    .put("essential", ["chart"])
+    .put("grants", [scenes.grant("icu/zed/order")])
+  expect operator().post("/recoveries", opening.finish()).status() == 201
+  body = emergency_body("icu/zed/order").put("reason", "a drill").finish()
+  expect supervisor().post("/recoveries/{id}/emergency/withdraw", body).status() == 200
+}
+
+// Follows `next` to the end, and returns each page's changes, as in "+icu/ann/order".
+fn pages(limit: Int) -> List<List<Text>> {
+  var found = List<List<Text>>(), from = ""
+  loop {
+    reply = reader().get("/recoveries/r/emergency?limit={limit}&from={from}")
+    page = json.decode<Changes>(reply.body) catch e { panic("{e}") }
+    found.push(page.changes.map(change => {
+      withdrawn = if change.withdrawal is none { "" } else { "-" }
+      granted = if change.grant is none { "" } else { "+" }
+      "{withdrawn}{granted}{change.department}/{change.person}/{change.permission}"
+    }))
+
+    from = page.next else return found
+  }
+}
+
+test "the pages list each of a recovery's changes once, in order, and none of another's" {
+  with_server(() => {
+    open([])
+    for id in ["q", "r2"] { withdraw_in_another(id) }
+    longest = "z.@:-".pad_end(64, '_')
+    long_path = "icu/{longest}/{longest}"
+    for path in ["lab/ann/order", "icu/bo/chart"] { expect take_away(path).status() == 200 }
+    for path in [long_path, "icu/bo/order", "icu/bo/chart", "icu/ann/order"] {
+      expect give(path, overrides: true).status() == 204
+    }
+
+    all = ["+icu/ann/order", "-+icu/bo/chart", "+icu/bo/order", "+{long_path}", "-lab/ann/order"]
+    expect pages(200).join([]) == all
+    expect pages(2).map(page => page.size) == [2, 2, 1]
+    for limit in 1..=5 { expect pages(limit).join([]) == all }
   })
 }
