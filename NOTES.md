@@ -24,6 +24,7 @@ SPEC.md is a brief, so these were decided here. Each leans toward refusing acces
 - A grant numbered up to the snapshot is ignored, since the snapshot would have it if it still stood.
 - If fragments disagree about a number, both entries are replayed, and the number is disputed and counts as missing for good.
 - A link or a checkpoint clears nothing if another fragment shows a change where it says that there was none.
+- Links and checkpoints that name the same change of a department stand or fall together. Say that the lab has an entry at 13, and checkpoints at 12 and at 13 both give its latest as 3. The second is contradicted, so neither clears anything, and the lab is limited for a missing 11 and 12.
 - The highest `journal_end` counts, and only while no entry, checkpoint or snapshot is past it.
 - The essential set is declared once, for all departments. It never gives a permission to someone who lacks it.
 - Only a limited department can be confirmed, and only if no fragment was loaded since the supervisor's review.

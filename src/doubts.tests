@@ -1,5 +1,7 @@
 import server/scenarios
-import ./scenes { access, entry, linked, load, load_json, open, operator, recovery, with_server }
+import ./scenes {
+  access, entry, linked, load, load_json, open, operator, reader, recovery, with_server,
+}
 
 with scenarios
 
@@ -53,6 +55,25 @@ test "a checkpoint that an entry contradicts clears nothing" {
     load_json(`{"entries":[],"checkpoint":{"at":20,"latest":{"icu":0}},"journal_end":20}`)
     load([entry(20, "+icu/dee/chart")])
     expect access("icu/ann/order") == "no limited"
+  })
+}
+
+test "a contradicted checkpoint takes down an earlier one that names the same change" {
+  with_server(() => {
+    open_wards()
+    load([entry(13, "+lab/dee/chart")])
+    sound = `{"entries":[],"checkpoint":{"at":12,"latest":{"lab":3}},"journal_end":13}`
+    contradicted = `{"entries":[],"checkpoint":{"at":13,"latest":{"lab":3}}}`
+    if each(true, false) {
+      load_json(sound)
+      expect access("lab/bo/order") == "yes held"
+    }
+
+    load_json(contradicted)
+    load_json(sound)
+    expect access("lab/bo/order") == "no limited"
+    expect reader().get("/recoveries/r/departments/lab").json_at("doubts")
+      == `[{"first":11,"last":12}]`
   })
 }
 
