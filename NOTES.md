@@ -3,6 +3,7 @@
 ## Open questions
 SPEC.md is a brief, so these were decided here. Each leans toward refusing access.
 
+- **Should a late grant end a confirmation even if it changes nobody's access?** Assumed so: it ends it even if the grant is known to be withdrawn again, or was already held. Otherwise it would matter whether the grant or its withdrawal was loaded first, which breaks rule 2. The cost is that a supervisor sometimes confirms again for nothing.
 - **What does the main site's journal look like?** Assumed: one sequence of numbered entries, each of which grants or withdraws one permission of one person in one department. Someone who leaves takes one entry for each grant. An entry may give the number of its department's previous entry, and a fragment may have a checkpoint of each department's latest entry. Without those, a missing stretch limits every department.
 - **Is a grant in the snapshot older than a withdrawal numbered before the snapshot?** Assumed not: the snapshot's grants date from the snapshot's number, so it must have been granted again. A snapshot number that's too high would therefore hide withdrawals.
 - **May a supervisor grant, in an emergency, what a fragment withdrew?** Assumed so, if they say that they're overriding it.
@@ -28,7 +29,7 @@ SPEC.md is a brief, so these were decided here. Each leans toward refusing acces
 - The highest `journal_end` counts, and only while no entry, checkpoint or snapshot is past it.
 - The essential set is declared once, for all departments. It never gives a permission to someone who lacks it.
 - Only a limited department can be confirmed, and only if no fragment was loaded since the supervisor's review.
-- A confirmation lapses if a later fragment gives the department a new grant, or shows a missing stretch that it didn't cover. So the order of fragments doesn't matter, but whether one came before or after a confirmation does.
+- A confirmation ends if a later fragment has a new grant in the department: an entry that's newer than the snapshot, and than any known entry that makes the same grant. It also doesn't count while there's a missing stretch that it didn't cover. So the order of fragments doesn't matter, but whether one came before or after a confirmation does.
 - An emergency grant stops if a withdrawal turns up that's newer than any its supervisor overrode.
 - An emergency withdrawal outweighs every grant in the journal, and applies again when an emergency grant over it ends.
 - Keeping has to come before the return. It applies to one emergency grant, and not to a later one in its place.

@@ -38,12 +38,37 @@ test "a confirmation outlasts a late withdrawal, but not a late grant" {
     open_wards()
     expect confirm("icu").status() == 204
     load([entry(12, "-icu/cy/order"), entry(13, "+lab/dee/order")])
-    load([entry(15, "+icu/dee/order"), entry(16, "-icu/dee/order")])
+    load([entry(16, "-icu/dee/order")])
     expect access("icu/cy/order") == "no withdrawn" and access("icu/ann/order") == "yes held"
 
     // What withdrew this one may still be missing, and the supervisor never saw it.
     load([entry(18, "+icu/eve/order")])
     expect access("icu/eve/order") == "no limited"
+  })
+}
+
+test "a confirmation outlasts a grant that was known, or that's older than what was" {
+  with_server(() => {
+    open_wards()
+    load([entry(15, "+icu/dee/order")])
+    expect confirm("icu").status() == 204
+    load([entry(15, "+icu/dee/order"), entry(13, "+icu/dee/order"), entry(10, "+icu/eve/order")])
+    expect access("icu/dee/order") == "yes held"
+  })
+}
+
+test "whether a confirmation lapses doesn't depend on the order of later fragments" {
+  with_server(() => {
+    open_wards()
+    expect confirm("icu").status() == 204
+    var late = each(
+      [entry(15, "+icu/dee/order"), entry(16, "-icu/dee/order")],
+      [entry(15, "-icu/cy/order"), entry(16, "+icu/cy/order")],
+    )
+
+    if each(false, true) { late.reverse() }
+    for part in late.chunks(each(1, 2)) { load(part) }
+    expect access("icu/ann/order") == "no limited"
   })
 }
 

@@ -8,7 +8,7 @@ import ./grants { Position }
 import ./journal { Entry, Fragment }
 import ./lookup
 import ./replay
-import ./state { database, Recovery, State }
+import ./state { database, State }
 
 // Each entry names its own number, and may name a previous one.
 const max_sightings = 2 * grants.max_grants
@@ -42,23 +42,24 @@ fn is_over_quota(state: State, id: Str) -> Bool {
 
 pub fn apply(edit state: State, id: Str, fragment: Fragment) {
   var recovery = lookup.ongoing_recovery(state, id)
-  replay_entries(edit state, id, recovery, fragment.entries)
+  end_confirmations(edit state, id, recovery.snapshot_at, fragment.entries)
+  replay.replay(edit state.standings, id, fragment.entries)
   recovery.coverage.add(record_accounts(edit state, id, fragment))
   record_sightings(edit state, id, fragment)
   recovery.revision += 1
   state.recoveries.put(id, recovery)
 }
 
-// A department that gains a grant loses its confirmation, since the supervisor never saw that grant
-// and its withdrawal may be among the missing entries.
-fn replay_entries(edit state: State, id: Str, recovery: Recovery, entries: [Entry]) {
-  lacking = entries
-    .map(entry => entry.grant())
-    .filter(grant => not lookup.facts(state, id, recovery, grant).is_restored())
+// A new grant ends its department's confirmation, since the supervisor never saw that entry and its
+// withdrawal may be among the missing ones. That's so even if a withdrawal is known, or it would
+// matter which of the two was loaded first.
+fn end_confirmations(edit state: State, id: Str, snapshot_at: Position, entries: [Entry]) {
+  new_grants = entries.filter(entry => {
+    known_at = replay.standing(state.standings, id, entry.grant()).granted_at
+    entry.action is :grant and entry.number > max(snapshot_at, known_at)
+  })
 
-  replay.replay(edit state.standings, id, entries)
-  gained = lacking.filter(grant => lookup.facts(state, id, recovery, grant).is_restored())
-  for name in Set.of(gained.map(grant => grant.department)) {
+  for name in Set.of(new_grants.map(entry => entry.department)) {
     _ = state.departments.update((id, name), department => { department.confirmation = none })
   }
 }

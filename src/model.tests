@@ -195,11 +195,14 @@ fn accepts(edit state: State, step: Step) -> Bool {
 fn Model.accepts(edit self, step: Step) -> Bool {
   match step {
     :load(piece) => {
-      lacking = targets.filter(target => not @holds(target))
-      @pieces.push(piece)
-      for target in lacking {
-        if @holds(target) { _ = @confirmed.swap_remove(target.ward) }
+      known = @lines().filter(line => line.action is :grant)
+      for line in piece.lines() {
+        is_new = line.number > snapshot_at
+          and known.all(other => other.target != line.target or other.number < line.number)
+        if line.action is :grant and is_new { _ = @confirmed.swap_remove(line.target.ward) }
       }
+
+      @pieces.push(piece)
     }
     :confirm(ward) => {
       if not @is_limited(ward) { return false }
@@ -263,12 +266,15 @@ test "a whole recovery agrees with the model" (
 
 test "fragments in any order, and loaded twice, give the same directory" (
   snapshot: List<Target>,
+  earlier: List<Step>,
   pieces: List<Piece>,
   seed: u32,
 ) {
   var shuffled = pieces + pieces.first_items(1), rng = random.new(seed)
   rng.shuffle(edit shuffled)
-  var one = opened(snapshot), other = opened(snapshot)
+  var one = opened(snapshot)
+  for step in earlier { _ = accepts(edit one, step) }
+  var other = copy one
   for piece in pieces { fragments.apply(edit one, "r", piece.fragment()) }
   for piece in shuffled { fragments.apply(edit other, "r", piece.fragment()) }
   expect lookup.recovery(one, "r").coverage == lookup.recovery(other, "r").coverage
