@@ -35,6 +35,8 @@ pub data Facts {
 // Whether the snapshot and the fragments leave the grant in place. The snapshot has the last word
 // on grants up to its own number: one that it lacks was withdrawn, even if that entry is lost.
 pub fn Facts.is_restored(self) -> Bool {
+  claim result == @outlasts_withdrawals()
+
   Standing { granted_at, withdrawn_at } = @standing
   if granted_at > @snapshot_at { return granted_at > withdrawn_at }
   @is_in_snapshot and (withdrawn_at == 0 or @snapshot_at > withdrawn_at)
@@ -60,6 +62,23 @@ pub spec fn Facts.is_granted_after(self, number: Int) -> Bool {
   @standing.granted_at > number or (@is_in_snapshot and @snapshot_at > number)
 }
 
+// Whether the snapshot or a later entry has the grant, and no withdrawal is as new as that.
+pub spec fn Facts.outlasts_withdrawals(self) -> Bool {
+  Standing { granted_at, withdrawn_at } = @standing
+  (@is_in_snapshot and (withdrawn_at == 0 or @snapshot_at > withdrawn_at))
+    or granted_at > max(@snapshot_at, withdrawn_at)
+}
+
+// Whether a fragment has a withdrawal that nothing newer makes up for.
+pub spec fn Facts.stays_withdrawn(self) -> Bool {
+  @standing.withdrawn_at > 0 and not @outlasts_withdrawals()
+}
+
+// Whether there's an emergency grant, and no withdrawal stands that its supervisor didn't know of.
+pub spec fn Facts.is_given(self) -> Bool {
+  @emergency.grant is not none and (@is_overridden() or not @stays_withdrawn())
+}
+
 // Decides until the return. After that, merge.stet does.
 pub fn decide(facts: Facts, trust: Trust) -> Status {
   // A withdrawal is undone only by a newer grant, or on purpose.
@@ -77,12 +96,11 @@ pub fn decide(facts: Facts, trust: Trust) -> Status {
 
   // Apart from that, nobody loses a grant that wasn't withdrawn.
   claim if facts.emergency.withdrawal is none and (facts.is_essential or trust is not :limited) {
-    Standing { granted_at, withdrawn_at } = facts.standing
-    is_newest = granted_at > max(facts.snapshot_at, withdrawn_at)
-    if is_newest or (facts.is_in_snapshot and withdrawn_at == 0) { result.is_allowed }
+    if facts.outlasts_withdrawals() { result.is_allowed }
   }
 
   claim if facts.is_overridden() { result.is_allowed }
+  claim (result is :emergency) == facts.is_given()
 
   if facts.has_emergency_grant() { return :emergency }
   if facts.is_withdrawn() or facts.emergency.withdrawal is not none { return :withdrawn }

@@ -10,11 +10,38 @@ pub type Conflict =
 
 pub Conflict is Json
 
+pub spec fn is_marked_kept(facts: Facts) -> Bool {
+  facts.emergency.grant is some(given) and given.kept is not none
+}
+
+// Whether a supervisor kept an emergency grant, and no withdrawal has stopped it.
+pub spec fn is_kept_in_force(facts: Facts) -> Bool { is_marked_kept(facts) and facts.is_given() }
+
+// What each kind means. Where a supervisor and a fragment both withdrew, the supervisor is named.
+pub spec fn Conflict.describes(self, facts: Facts, is_at_main: Bool) -> Bool {
+  is_contested = is_at_main and not is_kept_in_force(facts)
+  match self {
+    :withdrawn_in_journal =>
+      is_contested and facts.stays_withdrawn() and facts.emergency.withdrawal is none
+    :withdrawn_in_emergency => is_contested and facts.emergency.withdrawal is not none
+    :withdrawn_at_main => is_marked_kept(facts) and facts.outlasts_withdrawals() and not is_at_main
+  }
+}
+
+pub spec fn is_in_conflict(facts: Facts, is_at_main: Bool) -> Bool {
+  Conflict.withdrawn_in_journal.describes(facts, is_at_main)
+    or Conflict.withdrawn_in_emergency.describes(facts, is_at_main)
+    or Conflict.withdrawn_at_main.describes(facts, is_at_main)
+}
+
 fn is_kept(facts: Facts) -> Bool {
   facts.has_emergency_grant() and facts.emergency.grant?.kept is not none
 }
 
 pub fn conflict(facts: Facts, is_at_main: Bool) -> Conflict? {
+  claim every kind: Conflict { (result == kind) == kind.describes(facts, is_at_main) }
+  claim (result is not none) == is_in_conflict(facts, is_at_main)
+
   if is_kept(facts) {
     return if facts.is_restored() and not is_at_main { :withdrawn_at_main } else { none }
   }
@@ -24,10 +51,6 @@ pub fn conflict(facts: Facts, is_at_main: Bool) -> Conflict? {
 
   // The main directory doesn't say when it got the grant, so that may be older than the withdrawal.
   if facts.is_withdrawn() { :withdrawn_in_journal } else { none }
-}
-
-spec fn is_marked_kept(facts: Facts) -> Bool {
-  facts.emergency.grant is some(given) and given.kept is not none
 }
 
 pub fn merged(facts: Facts, is_at_main: Bool) -> Status {
@@ -43,19 +66,25 @@ pub fn merged(facts: Facts, is_at_main: Bool) -> Status {
   }
 
   // What the main site has taken away stays away, even if it was kept.
-  claim if facts.is_restored() and not is_at_main { not result.is_allowed }
+  claim if facts.outlasts_withdrawals() and not is_at_main { not result.is_allowed }
 
   // Nobody loses what the main directory has, or what was kept, without a conflict being listed.
-  claim if is_at_main or (facts.is_overridden() and is_marked_kept(facts)) {
-    result.is_allowed == (conflict(facts, is_at_main) is none)
+  claim if is_at_main or is_kept_in_force(facts) {
+    result.is_allowed == not is_in_conflict(facts, is_at_main)
   }
 
-  claim (result is :conflict) == (conflict(facts, is_at_main) is not none)
+  claim (result is :conflict) == is_in_conflict(facts, is_at_main)
+
+  // An emergency grant that the main directory lacks is kept, ended or in conflict.
+  claim (result is :kept)
+    == (is_kept_in_force(facts) and not is_at_main and not facts.outlasts_withdrawals())
+  claim (result is :ended)
+    == (facts.emergency.grant is not none and not is_kept_in_force(facts) and not is_at_main)
 
   // There's no conflict where nothing was withdrawn.
   claim if facts.standing.withdrawn_at == 0
       and facts.emergency.withdrawal is none
-      and (is_at_main or not facts.is_restored()) {
+      and (is_at_main or not facts.outlasts_withdrawals()) {
     result is not :conflict
   }
 
