@@ -41,7 +41,7 @@ fn quiet_stretches(sightings: Sightings) -> Stretches {
   quiet
 }
 
-spec fn is_ruled_out(sightings: [Sighting], number: Int) -> Bool {
+pub spec fn is_ruled_out(sightings: [Sighting], number: Int) -> Bool {
   any i in 0..sightings.size { sightings[i].covers(number) and is_believed(sightings, i) }
 }
 
@@ -66,8 +66,28 @@ pub data Confirmation { signed: Signature, doubts: Stretches }
 // A department that no fragment mentions has the defaults, so any missing entry could be its own.
 pub data Department { sightings: Sightings = [], confirmation: Confirmation? = none }
 
+// Whether one of these names the same change as `sighting`, and reaches at least as far.
+pub spec fn includes(sightings: [Sighting], sighting: Sighting) -> Bool {
+  any other in sightings {
+    other.changed_at == sighting.changed_at and other.quiet_through >= sighting.quiet_through
+  }
+}
+
 // Of the sightings of one change, this keeps the one that reaches furthest.
 pub fn Department.add_sightings(edit self, found: [Sighting]) {
+  // Nothing is lost, and nothing is made up.
+  claim every sighting: Sighting {
+    includes(@sightings, sighting)
+      == (includes(old @sightings, sighting) or includes(found, sighting))
+  }
+
+  // No number is ruled out at which any fragment, old or new, said that the department changed.
+  claim every sighting in old @sightings + found {
+    not is_ruled_out(@sightings, sighting.changed_at)
+  }
+
+  claim @confirmation == old @confirmation
+
   var all = @sightings + found
   all.sort_by(sighting => (sighting.changed_at, -sighting.quiet_through))
   all.dedup_by(sighting => sighting.changed_at)

@@ -34,10 +34,38 @@ pub data Fragment is Json {
   journal_end: Position? = none,  // The last number that the main site wrote, if that's known.
 }
 
+// An entry vouches for its own number, and with a link, for the numbers since the previous one.
+spec fn Entry.vouches_for(self, name: Str, sighting: Sighting) -> Bool {
+  Sighting { changed_at, quiet_through } = sighting
+  is_own = changed_at == @number and quiet_through == @number
+  is_linked = @previous == changed_at and quiet_through == @number - 1
+  @department == name and (is_own or is_linked)
+}
+
+// A checkpoint vouches only for the departments that it lists.
+spec fn Checkpoint.vouches_for(self, name: Name, sighting: Sighting) -> Bool {
+  @latest.get(name) == sighting.changed_at and sighting.quiet_through == @at
+}
+
+pub spec fn Fragment.vouches_for(self, name: Name, sighting: Sighting) -> Bool {
+  (any entry in @entries { entry.vouches_for(name, sighting) })
+    or (@checkpoint is some(checkpoint) and checkpoint.vouches_for(name, sighting))
+}
+
 // All that the fragment says about when each department changed.
 pub fn Fragment.sightings(self) -> List<(Name, Sighting)> {
+  claim every name: Name {
+    every sighting: Sighting { result.has((name, sighting)) == @vouches_for(name, sighting) }
+  }
+
   var found = List<(Name, Sighting)>()
-  for entry in @entries {
+  for done, entry in @entries {
+    invariant every name: Name {
+      every sighting: Sighting {
+        found.has((name, sighting)) == any i in 0..done { @entries[i].vouches_for(name, sighting) }
+      }
+    }
+
     Entry { department, number, previous, .. } = entry
     found.push((department, Sighting { changed_at: number, quiet_through: number }))
     if previous is some(changed_at) {
@@ -46,7 +74,16 @@ pub fn Fragment.sightings(self) -> List<(Name, Sighting)> {
   }
 
   if @checkpoint is some(checkpoint) {
+    spec of_entries = found
     for department, changed_at in checkpoint.latest {
+      invariant every name: Name {
+        every sighting: Sighting {
+          found.has((name, sighting))
+            == (of_entries.has((name, sighting))
+              or (checkpoint.vouches_for(name, sighting) and not _rest.has(name)))
+        }
+      }
+
       found.push((department, Sighting { changed_at, quiet_through: checkpoint.at }))
     }
   }
