@@ -65,15 +65,16 @@ pub fn Coverage.end(self) -> Position? {
   if end >= @highest { end } else { none }
 }
 
-// The numbers after the snapshot that haven't been found. If the journal's end isn't known, they
-// include all that could have followed the last fragment.
+// Whether this number is after the snapshot and hasn't been found. If the journal's end isn't
+// known, that includes all that could have followed the last fragment.
+pub spec fn Coverage.is_missing(self, snapshot_at: Position, number: Position) -> Bool {
+  number > snapshot_at
+    and not @is_found(number)
+    and not (@declared_end is some(end) and @highest <= end < number)
+}
+
 pub fn Coverage.missing(self, snapshot_at: Position) -> Stretches {
-  claim every number: Position {
-    result.has(number)
-      == (number > snapshot_at
-        and not @is_found(number)
-        and not (@declared_end is some(end) and @highest <= end < number))
-  }
+  claim every number: Position { result.has(number) == @is_missing(snapshot_at, number) }
 
   stretches.between(snapshot_at, @end() else max_number).minus(@undisputed.minus(@unseen))
 }

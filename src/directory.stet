@@ -5,7 +5,9 @@ import server/verbs { Verbs }
 import ./decision { Status }
 import ./grants { Grant, Name }
 import ./lookup
-import ./state { database }
+import ./merge
+import ./state { database, State }
+import ./stored
 
 pub fn add_routes(edit router: http.Router<Text>) {
   router.read("GET /recoveries/:id/access", check_access)
@@ -15,8 +17,56 @@ data Question is http.Query { department: Name, person: Name, permission: Name }
 data Answer is Json { allowed: Bool, status: Status }
 
 fn check_access(_: SignedIn<Text>, request: Request, id: Str, question: Question) -> Answer {
+  // The reply is `answer`'s, for the recovery and the grant that were asked about.
+  claim if succeeds {
+    any answer(_, asked_id, grant) returned given {
+      given == result
+        and asked_id == id
+        and (grant.department, grant.person, grant.permission)
+          == (question.department, question.person, question.permission)
+    }
+  }
+
   Question { department, person, permission } = question
   grant = Grant { department, person, permission }
-  status = database.read(request, state => lookup.status(state, id, grant))
+  database.read(request, state => answer(state, id, grant))
+}
+
+// The claims are NOTES.md's rules, for whatever the tables hold.
+fn answer(state: State, id: Str, grant: Grant) -> Answer {
+  spec facts = stored.facts(state, id, grant)
+  spec is_at_main = stored.is_at_main(state, id, grant)
+  spec is_cleared = facts.is_essential or not stored.is_limited(state, id, grant.department)
+
+  claim succeeds == state.recoveries.has(id)
+  claim if succeeds and result.allowed { stored.is_open(state, id) }
+
+  // Rule 1: a withdrawal is undone only by a newer grant, or by a supervisor who overrode it.
+  claim if succeeds and result.allowed and facts.standing.withdrawn_at > 0 {
+    facts.is_granted_after(facts.standing.withdrawn_at) or facts.is_overridden()
+  }
+
+  // Rule 3: until the return, these grants work, and no others do.
+  claim if succeeds and stored.is_ongoing(state, id) {
+    result.allowed
+      == (facts.is_given()
+        or (facts.outlasts_withdrawals() and facts.emergency.withdrawal is none and is_cleared))
+  }
+
+  // After it, what the main site has or a supervisor kept works, unless it's in conflict.
+  claim if succeeds and stored.is_open(state, id) and stored.has_returned(state, id) {
+    result.allowed
+        == ((is_at_main or merge.is_kept_in_force(facts))
+          and not merge.is_in_conflict(facts, is_at_main))
+      and (result.status is :conflict) == merge.is_in_conflict(facts, is_at_main)
+  }
+
+  // Rules 4 and 5: after the return, what nobody kept works only if neither site withdrew it.
+  claim if succeeds and result.allowed and stored.has_returned(state, id) {
+    merge.is_marked_kept(facts)
+      or (is_at_main and facts.emergency.withdrawal is none and not facts.stays_withdrawn())
+  }
+
+  status = lookup.status(state, id, grant)
   Answer { allowed: status.is_allowed, status }
 }

@@ -7,11 +7,15 @@ import ./grants { Grant, Name }
 import ./merge
 import ./replay
 import ./state { key_of, Recovery, Rosters, State }
+import ./stored
 
 pub fn recovery(state: State, id: Str) -> Recovery { error.found(state.recoveries.get(id)) }
 
 // A recovery that can still be changed.
 pub fn ongoing_recovery(state: State, id: Str) -> Recovery {
+  claim succeeds == stored.is_ongoing(state, id)
+  claim if succeeds { identical(result, stored.recovery(state, id)) }
+
   found = recovery(state, id)
   if not found.is_ongoing() {
     fail error.conflict("the recovery is over", code: "recovery_is_over")
@@ -30,6 +34,10 @@ pub fn department(state: State, id: Str, name: Str) -> Department {
 }
 
 pub fn facts(state: State, id: Str, recovery: Recovery, grant: Grant) -> Facts {
+  claim if identical(recovery, stored.recovery(state, id)) {
+    result == stored.facts(state, id, grant)
+  }
+
   Facts {
     snapshot_at: recovery.snapshot_at,
     is_in_snapshot: is_listed(state.snapshots, id, grant),
@@ -39,10 +47,17 @@ pub fn facts(state: State, id: Str, recovery: Recovery, grant: Grant) -> Facts {
   }
 }
 
+fn trust_of(state: State, id: Str, recovery: Recovery, name: Str) -> Trust {
+  claim if identical(recovery, stored.recovery(state, id)) and recovery.returned is none {
+    (result is :limited) == stored.is_limited(state, id, name)
+  }
+
+  department(state, id, name).trust(recovery.missing())
+}
+
 pub fn status(state: State, id: Str, grant: Grant) -> Status {
   found = recovery(state, id)
-  trust = department(state, id, grant.department).trust(found.missing())
-  status_in(state, id, found, trust, grant)
+  status_in(state, id, found, trust_of(state, id, found, grant.department), grant)
 }
 
 // The same, for a caller that asks about many grants in one department.

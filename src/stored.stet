@@ -1,0 +1,75 @@
+// What the tables hold, in terms for claims. These read the rows themselves, and call none of the
+// code that they check.
+import ./coverage { Coverage }
+import ./decision { Facts }
+import ./doubts { Department }
+import ./emergency { Emergency }
+import ./grants { Grant, Position }
+import ./journal { Standing }
+import ./state { Recovery, Rosters, State }
+
+pub spec fn is_open(state: State, id: Str) -> Bool {
+  state.recoveries.row(id) is some(found) and found.closed is none
+}
+
+pub spec fn has_returned(state: State, id: Str) -> Bool {
+  state.recoveries.row(id) is some(found) and found.returned is not none
+}
+
+pub spec fn is_ongoing(state: State, id: Str) -> Bool {
+  is_open(state, id) and not has_returned(state, id)
+}
+
+// This is only meaningful for a recovery that exists.
+pub spec fn recovery(state: State, id: Str) -> Recovery {
+  state.recoveries.row(id) else Recovery { snapshot_at: 0, essential: Set(), coverage: Coverage {} }
+}
+
+pub spec fn department(state: State, id: Str, name: Str) -> Department {
+  state.departments.row((id, name)) else Department {}
+}
+
+pub spec fn standing(state: State, id: Str, grant: Grant) -> Standing {
+  state.standings.row((id, grant.department, grant.person, grant.permission)) else Standing {}
+}
+
+pub spec fn emergency(state: State, id: Str, grant: Grant) -> Emergency {
+  state.emergencies.row((id, grant.department, grant.person, grant.permission)) else Emergency {}
+}
+
+pub spec fn lists(rosters: Rosters, id: Str, grant: Grant) -> Bool {
+  rosters.row((id, grant.department)) is some(roster)
+    and roster.has((grant.person, grant.permission))
+}
+
+pub spec fn is_at_main(state: State, id: Str, grant: Grant) -> Bool {
+  lists(state.main_directories, id, grant)
+}
+
+pub spec fn facts(state: State, id: Str, grant: Grant) -> Facts {
+  Facts {
+    snapshot_at: recovery(state, id).snapshot_at,
+    is_in_snapshot: lists(state.snapshots, id, grant),
+    standing: standing(state, id, grant),
+    is_essential: recovery(state, id).essential.has(grant.permission),
+    emergency: emergency(state, id, grant),
+  }
+}
+
+// Whether this entry is missing, and could have been the department's.
+pub spec fn is_in_doubt(state: State, id: Str, name: Str, number: Position) -> Bool {
+  Recovery { coverage, snapshot_at, .. } = recovery(state, id)
+  coverage.is_missing(snapshot_at, number)
+    and not doubts.is_ruled_out(department(state, id, name).sightings, number)
+}
+
+// Whether a supervisor confirmed the department while knowing that this entry was missing.
+pub spec fn is_confirmed(state: State, id: Str, name: Str, number: Position) -> Bool {
+  department(state, id, name).confirmation is some(given) and given.doubts.has(number)
+}
+
+pub spec fn is_limited(state: State, id: Str, name: Str) -> Bool {
+  any number: Position {
+    is_in_doubt(state, id, name, number) and not is_confirmed(state, id, name, number)
+  }
+}
