@@ -5,8 +5,10 @@ import server/http { Request, Response }
 import server/verbs { Verbs }
 import ./callers { Signature, Supervisor }
 import ./doubts { Confirmation }
+import ./grants { Position }
 import ./lookup
 import ./state { database, State }
+import ./stored
 
 pub fn add_routes(edit router: http.Router<Text>) {
   router.write("POST /recoveries/:id/departments/:name/confirm", add_confirmation)
@@ -29,6 +31,31 @@ fn add_confirmation(
 }
 
 pub fn confirm_department(edit state: State, id: Str, name: Str, revision: Int, signed: Signature) {
+  claim succeeds
+    == (stored.is_ongoing(old state, id)
+      and (old state).departments.has((id, name))
+      and revision == stored.recovery(old state, id).revision
+      and stored.is_limited(old state, id, name))
+
+  // It lifts the limit, and covers no entry but those that are in doubt now.
+  claim if succeeds { not stored.is_limited(state, id, name) }
+  claim every number: Position {
+    if succeeds {
+      stored.is_confirmed(state, id, name, number)
+        == stored.is_in_doubt(old state, id, name, number)
+    }
+  }
+
+  claim if succeeds {
+    stored.department(state, id, name).confirmation?.signed == signed
+  }
+
+  // Nothing else changes, so it revives no grant and lifts no other department's limit.
+  claim identical(state, State { ..old state, departments: state.departments })
+  claim state.departments.differs_only_at((old state).departments, (id, name))
+  claim stored.department(state, id, name).sightings
+    == stored.department(old state, id, name).sightings
+
   recovery = lookup.ongoing_recovery(state, id)
   var department = error.found(state.departments.get((id, name)))
   if revision != recovery.revision {

@@ -9,6 +9,7 @@ import ./emergency { Emergency, EmergencyGrant, EmergencyWithdrawal, Reason }
 import ./grants { Grant, Name }
 import ./lookup
 import ./state { database, key_of, State }
+import ./stored
 
 pub fn add_routes(edit router: http.Router<Text>) {
   router.write("POST /recoveries/:id/emergency/grant", add_grant)
@@ -43,6 +44,28 @@ pub fn grant_access(
   overrides_withdrawal: Bool,
   signed: Signature,
 ) {
+  spec was = stored.facts(old state, id, target)
+
+  // What was withdrawn is only granted on purpose.
+  claim succeeds
+    == (stored.is_ongoing(old state, id)
+      and not was.is_given()
+      and (overrides_withdrawal
+        or not (was.stays_withdrawn() or was.emergency.withdrawal is not none)))
+
+  // It's in force, isn't kept, and overrides no withdrawal that has yet to turn up.
+  claim if succeeds {
+    now = stored.facts(state, id, target)
+    now.is_given()
+      and now.emergency.withdrawal == was.emergency.withdrawal
+      and now.emergency.grant is some(given)
+      and (given.signed, given.reason) == (signed, reason)
+      and given.kept is none
+      and given.overrides <= if overrides_withdrawal { was.standing.withdrawn_at } else { 0 }
+  }
+
+  claim changes_only(old state, state, id, target)
+
   facts = lookup.facts(state, id, lookup.ongoing_recovery(state, id), target)
   if facts.has_emergency_grant() {
     fail error.conflict("it already has an emergency grant", code: "already_granted")
@@ -87,6 +110,16 @@ pub fn withdraw_access(
   reason: Reason,
   signed: Signature,
 ) {
+  claim succeeds == stored.is_ongoing(old state, id)
+
+  // It ends any emergency grant, even one that was kept.
+  claim if succeeds {
+    stored.emergency(state, id, target) is Emergency { withdrawal: some(made), grant: none }
+      and (made.signed, made.reason) == (signed, reason)
+  }
+
+  claim changes_only(old state, state, id, target)
+
   _ = lookup.ongoing_recovery(state, id)
   save(edit state, id, target, Emergency { withdrawal: EmergencyWithdrawal { signed, reason } })
 }
@@ -103,6 +136,17 @@ fn add_keep(supervisor: Supervisor, request: Request, id: Str, keep: Keep) -> Re
 }
 
 pub fn keep_grant(edit state: State, id: Str, target: Grant, signed: Signature) {
+  spec was = stored.facts(old state, id, target)
+
+  claim succeeds == (stored.is_ongoing(old state, id) and was.is_given())
+  claim if succeeds {
+    was.emergency.grant is some(before)
+      and stored.emergency(state, id, target)
+        == Emergency { ..was.emergency, grant: EmergencyGrant { ..before, kept: signed } }
+  }
+
+  claim changes_only(old state, state, id, target)
+
   facts = lookup.facts(state, id, lookup.ongoing_recovery(state, id), target)
   if facts.emergency.grant is some(given) and facts.has_emergency_grant() {
     kept = EmergencyGrant { ..given, kept: signed }
@@ -110,6 +154,20 @@ pub fn keep_grant(edit state: State, id: Str, target: Grant, signed: Signature) 
   }
 
   fail error.conflict("it has no emergency grant in force", code: "no_emergency_grant")
+}
+
+// Whether nothing that decides access has changed, apart from this grant's emergency changes.
+spec fn changes_only(before: State, after: State, id: Str, target: Grant) -> Bool {
+  identical(after, State {
+    ..before,
+    emergencies: after.emergencies,
+    departments: after.departments,
+  })
+    and after.emergencies.differs_only_at(
+      before.emergencies,
+      (id, target.department, target.person, target.permission),
+    )
+    and stored.has_same_departments(before, after)
 }
 
 fn save(edit state: State, id: Str, target: Grant, take emergency: Emergency) {

@@ -29,6 +29,13 @@ pub spec fn department(state: State, id: Str, name: Str) -> Department {
   state.departments.row((id, name)) else Department {}
 }
 
+// Listing a department doesn't count as a change, since one with no row has the same defaults.
+pub spec fn has_same_departments(before: State, after: State) -> Bool {
+  every id: Text {
+    every name: Text { department(after, id, name) == department(before, id, name) }
+  }
+}
+
 pub spec fn standing(state: State, id: Str, grant: Grant) -> Standing {
   state.standings.row((id, grant.department, grant.person, grant.permission)) else Standing {}
 }
