@@ -28,9 +28,19 @@ pub type Roster = Set<(Name, Name)>
 // A whole copy of the main directory, as it's sent.
 pub type Grants = List<Grant> where it.size <= max_grants
 
+pub spec fn is_among(rosters: Map<Name, Roster>, grant: Grant) -> Bool {
+  rosters.get(grant.department) is some(roster) and roster.has((grant.person, grant.permission))
+}
+
 pub fn rosters(grants: [Grant]) -> Map<Name, Roster> {
+  claim every grant: Grant {
+    if succeeds { is_among(result, grant) == grants.has(grant) }
+  }
+
   var found = Map<Name, Roster>()
-  for grant in grants {
+  for done, grant in grants {
+    invariant every other: Grant { is_among(found, other) == grants[..done].has(other) }
+
     found.get_or_insert(grant.department, Set()).add((grant.person, grant.permission))
   }
 

@@ -4,15 +4,15 @@ import error
 import random
 import ./callers { Signature }
 import ./confirmations
-import ./coverage { Coverage }
 import ./emergencies
 import ./fragments
 import ./grants { Grant, Name, Position }
 import ./journal { Action, Checkpoint, Entry, Fragment }
 import ./lookup
+import ./recoveries
 import ./report
 import ./returning
-import ./state { Recovery, State }
+import ./state { State }
 
 // Few values of each, so that steps often meet.
 type Ward = icu | lab
@@ -149,13 +149,9 @@ fn Model.allows(self, target: Target) -> Bool {
 
 fn opened(snapshot: [Target]) -> State {
   var state = State {}
-  coverage = Coverage { highest: snapshot_at }
-  state.recoveries.put("r", Recovery { snapshot_at, essential: Set.of(["chart"]), coverage })
+  rosters = grants.rosters(snapshot.map(target => target.grant()))
+  recoveries.open_recovery(edit state, "r", snapshot_at, ["chart"], rosters)
   for ward in Ward.all { state.list_department("r", ward.name) }
-  for name, roster in grants.rosters(snapshot.map(target => target.grant())) {
-    state.snapshots.put(("r", name), Frozen.of(roster))
-  }
-
   state
 }
 

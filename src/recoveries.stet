@@ -5,9 +5,10 @@ import server/http { Created, Reply, Request, Response, SignedIn }
 import server/verbs { Verbs }
 import ./callers { Operator, Signature }
 import ./coverage { Coverage }
-import ./grants { Grants, Name, Position }
+import ./grants { Grant, Grants, Name, Position, Roster }
 import ./lookup
-import ./state { database, Recovery, Return }
+import ./state { database, save_rosters, Recovery, Return, State }
+import ./stored
 import ./stretches { StretchView }
 
 // Room for a whole directory, with every name at its longest.
@@ -57,21 +58,48 @@ fn show(_: SignedIn<Text>, request: Request, id: Str) -> RecoveryView {
 fn open(operator: Operator, request: Request, new: NewRecovery) -> Response {
   rosters = grants.rosters(new.grants)
   database.write(request, operator.caller, (state, _) => {
-    if state.recoveries.has(new.id) { fail error.conflict(code: "id_taken") }
-    recovery = Recovery {
-      snapshot_at: new.snapshot_at,
-      essential: Set.of(new.essential),
-      coverage: Coverage { highest: new.snapshot_at },
-    }
-
-    state.recoveries.insert(new.id, recovery)
-    for department, roster in rosters {
-      state.snapshots.insert((new.id, department), Frozen.of(roster))
-      state.list_department(new.id, department)
-    }
-
-    Created(view(new.id, recovery)).respond()
+    open_recovery(edit state, new.id, new.snapshot_at, new.essential, rosters)
+    Created(view(new.id, lookup.recovery(state, new.id))).respond()
   })
+}
+
+pub fn open_recovery(
+  edit state: State,
+  id: Str,
+  snapshot_at: Position,
+  essential: [Name],
+  rosters: Map<Name, Roster>,
+) {
+  claim succeeds == not (old state).recoveries.has(id)
+  claim if succeeds {
+    opened = stored.recovery(state, id)
+    stored.is_ongoing(state, id)
+      and opened.snapshot_at == snapshot_at
+      and opened.coverage.highest == snapshot_at
+      and every permission: Name {
+        opened.essential.has(permission) == essential.has(permission)
+      }
+  }
+
+  // All that comes after the snapshot starts out missing.
+  claim every number: Position {
+    if succeeds and number > snapshot_at {
+      stored.recovery(state, id).coverage.is_missing(snapshot_at, number)
+    }
+  }
+
+  // The store's rules let no snapshot be saved before its recovery opens.
+  claim every grant: Grant {
+    if succeeds and not stored.lists((old state).snapshots, id, grant) {
+      stored.lists(state.snapshots, id, grant) == grants.is_among(rosters, grant)
+    }
+  }
+
+  if state.recoveries.has(id) { fail error.conflict(code: "id_taken") }
+  coverage = Coverage { highest: snapshot_at }
+  state.recoveries.insert(id, Recovery { snapshot_at, essential: Set.of(essential), coverage })
+  save_rosters(edit state.snapshots, id, rosters)
+  for department, _ in rosters { state.list_department(id, department) }
 }
 
 // A recovery hears nothing of later withdrawals, so a system that was left pointing at an old one

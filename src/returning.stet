@@ -4,10 +4,11 @@ import json { Json }
 import server/http { Request, Response }
 import server/verbs { Verbs }
 import ./callers { Operator, Signature }
-import ./grants { Grants, Name, Position, Roster }
+import ./grants { Grant, Grants, Name, Position, Roster }
 import ./lookup
 import ./recoveries
-import ./state { database, Return, State }
+import ./state { database, save_rosters, Return, State }
+import ./stored
 
 pub fn add_routes(edit router: http.Router<Text>) {
   router.with(recoveries.whole_directory, group => {
@@ -34,6 +35,25 @@ pub fn return_to_main(
   rosters: Map<Name, Roster>,
   signed: Signature,
 ) {
+  spec known = stored.recovery(old state, id).coverage
+
+  claim succeeds
+    == (stored.is_ongoing(old state, id)
+      and directory_at >= max(known.highest, known.declared_end else 0))
+  claim if succeeds { stored.is_open(state, id) and stored.has_returned(state, id) }
+
+  // The store's rules let no main directory be saved before the return.
+  claim every grant: Grant {
+    if succeeds and not stored.is_at_main(old state, id, grant) {
+      stored.is_at_main(state, id, grant) == grants.is_among(rosters, grant)
+    }
+  }
+
+  // It keeps no emergency grant, and forgets no withdrawal.
+  claim every grant: Grant {
+    stored.facts(state, id, grant) == stored.facts(old state, id, grant)
+  }
+
   var recovery = lookup.ongoing_recovery(state, id)
 
   // A directory that's behind would bring back whatever the missing entries after it withdrew.
@@ -43,8 +63,6 @@ pub fn return_to_main(
 
   recovery.returned = Return { signed, directory_at }
   state.recoveries.put(id, recovery)
-  for department, roster in rosters {
-    state.main_directories.insert((id, department), Frozen.of(roster))
-    state.list_department(id, department)
-  }
+  save_rosters(edit state.main_directories, id, rosters)
+  for department, _ in rosters { state.list_department(id, department) }
 }

@@ -8,6 +8,7 @@ import ./doubts { Department }
 import ./emergency { Emergency }
 import ./grants { Grant, Name, Position, Roster }
 import ./journal { Standing }
+import ./stored
 import ./stretches { Stretches }
 
 pub data Return is Json { signed: Signature, directory_at: Position }
@@ -41,6 +42,23 @@ pub type Standings = store.Table<GrantKey, Standing>
 // A copy of the main directory, by department. A row for each grant would be too many for the one
 // change that loads them.
 pub type Rosters = store.Table<(Text, Text), Frozen<Roster>>
+
+pub fn save_rosters(edit saved: Rosters, id: Str, rosters: Map<Name, Roster>) {
+  claim every grant: Grant {
+    stored.lists(saved, id, grant)
+      == (stored.lists(old saved, id, grant) or grants.is_among(rosters, grant))
+  }
+
+  for department, roster in rosters {
+    invariant every grant: Grant {
+      stored.lists(saved, id, grant)
+        == (stored.lists(old saved, id, grant)
+          or (grants.is_among(rosters, grant) and not _rest.has(grant.department)))
+    }
+
+    saved.insert((id, department), Frozen.of(roster))
+  }
+}
 
 // Every key begins with a recovery's id.
 pub type State {
