@@ -3,10 +3,12 @@ import error
 import json { Json }
 import server/http { Request, SignedIn }
 import server/verbs { Verbs }
+import ./decision { Facts }
 import ./grants { Grant }
 import ./lookup
 import ./merge { Conflict }
-import ./state { database, State }
+import ./state { database, key_of, GrantKey, State }
+import ./stored
 
 pub fn add_routes(edit router: http.Router<Text>) {
   router.with(
@@ -28,29 +30,93 @@ fn show(_: SignedIn<Text>, request: Request, id: Str) -> Report {
   database.read(request, state => merge_report(state, id))
 }
 
+// What the report can say about a grant.
+type Verdict = conflict(Conflict) | kept | ended
+
+spec fn Verdict.describes(self, facts: Facts, is_at_main: Bool) -> Bool {
+  match self {
+    :conflict(kind) => kind.describes(facts, is_at_main)
+    :kept => merge.is_kept_in_force(facts) and not is_at_main and not facts.outlasts_withdrawals()
+    :ended =>
+      facts.emergency.grant is not none and not merge.is_kept_in_force(facts) and not is_at_main
+  }
+}
+
+spec fn Report.says(self, grant: Grant, verdict: Verdict) -> Bool {
+  Grant { department, person, permission } = grant
+  match verdict {
+    :conflict(kind) => @conflicts.has(ConflictView { department, person, permission, kind })
+    :kept => @kept.has(grant)
+    :ended => @ended.has(grant)
+  }
+}
+
+fn Report.add(edit self, grant: Grant, facts: Facts, is_at_main: Bool) {
+  claim every other: Grant {
+    every verdict: Verdict {
+      @says(other, verdict)
+        == ((old self).says(other, verdict)
+          or (other == grant and verdict.describes(facts, is_at_main)))
+    }
+  }
+
+  Grant { department, person, permission } = grant
+  if merge.conflict(facts, is_at_main) is some(kind) {
+    @conflicts.push(ConflictView { department, person, permission, kind })
+  }
+
+  status = merge.merged(facts, is_at_main)
+  if status is :kept { @kept.push(grant) }
+  if status is :ended { @ended.push(grant) }
+}
+
+// Any grant that no fragment or supervisor touched is just as the main directory has it.
+fn touched_keys(state: State, id: Str) -> List<GrantKey> {
+  claim every key: GrantKey {
+    result.has(key) == (key.0 == id and (state.standings.has(key) or state.emergencies.has(key)))
+  }
+
+  var touched = state.standings.all().under(id).keys() + state.emergencies.all().under(id).keys()
+  touched.sort()
+  touched.dedup()
+  touched
+}
+
 pub fn merge_report(state: State, id: Str) -> Report {
+  claim succeeds == stored.has_returned(state, id)
+
+  // It says all that's true of each grant, and nothing else.
+  claim every grant: Grant {
+    every verdict: Verdict {
+      if succeeds {
+        result.says(grant, verdict)
+          == verdict.describes(stored.facts(state, id, grant), stored.is_at_main(state, id, grant))
+      }
+    }
+  }
+
   recovery = lookup.recovery(state, id)
   if recovery.returned is none {
     fail error.conflict("the main directory hasn't returned", code: "not_returned")
   }
 
-  // Any grant that no fragment or supervisor touched is just as the main directory has it.
-  var touched = state.standings.all().under(id).keys() + state.emergencies.all().under(id).keys()
-  touched.sort()
-  touched.dedup()
-
+  touched = touched_keys(state, id)
   var report = Report {}
-  for (_, department, person, permission) in touched {
-    grant = Grant { department, person, permission }
-    facts = lookup.facts(state, id, recovery, grant)
-    is_at_main = lookup.is_listed(state.main_directories, id, grant)
-    if merge.conflict(facts, is_at_main) is some(kind) {
-      report.conflicts.push(ConflictView { department, person, permission, kind })
+  for done, (_, department, person, permission) in touched {
+    invariant every other: Grant {
+      every verdict: Verdict {
+        report.says(other, verdict)
+          == (touched[..done].has(key_of(id, other))
+            and verdict.describes(
+              stored.facts(state, id, other),
+              stored.is_at_main(state, id, other),
+            ))
+      }
     }
 
-    status = merge.merged(facts, is_at_main)
-    if status is :kept { report.kept.push(grant) }
-    if status is :ended { report.ended.push(grant) }
+    grant = Grant { department, person, permission }
+    is_at_main = lookup.is_listed(state.main_directories, id, grant)
+    report.add(grant, lookup.facts(state, id, recovery, grant), is_at_main)
   }
 
   report
