@@ -6,9 +6,20 @@ import ./stretches { Stretches }
 // What the fragments say happened at one number. A link or a checkpoint only mentions whose it was.
 pub type Account = mentioned(Name) | seen(Action, Grant) | disputed
 
+// Whether `fuller` allows for all that this account says. A dispute allows for anything.
+pub spec fn Account.fits(self, fuller: Account) -> Bool {
+  self == fuller
+    or fuller is :disputed
+    or (self is :mentioned(department)
+      and fuller is :seen(_, grant)
+      and grant.department == department)
+}
+
 // Neither of two differing accounts is believed over the other, since preferring the first would
 // make the order of loading matter.
 pub fn combine(a: Account, b: Account) -> Account {
+  claim every fuller: Account { result.fits(fuller) == (a.fits(fuller) and b.fits(fuller)) }
+
   match (a, b) {
     (:mentioned(department), :seen(_, grant)) if department == grant.department => b
     (:seen(_, grant), :mentioned(department)) if department == grant.department => a
@@ -47,6 +58,15 @@ pub fn Coverage.add(edit self, findings: Findings) {
         and (old @undisputed).has(number)
         and not findings.disputed.has(number))
   }
+
+  claim every number: Position {
+    @unseen.has(number) == ((old @unseen).has(number) and not findings.seen.has(number))
+      and @undisputed.has(number)
+        == ((old @undisputed).has(number) and not findings.disputed.has(number))
+  }
+
+  claim @highest == max(old @highest, findings.highest)
+  claim (@declared_end else -1) == max(old @declared_end else -1, findings.declared_end else -1)
 
   @unseen = @unseen.minus(stretches.of_numbers(findings.seen))
   @undisputed = @undisputed.minus(stretches.of_numbers(findings.disputed))

@@ -2,8 +2,9 @@
 import error
 import server/http { Request, Response }
 import server/verbs { Verbs }
+import ./accounts
 import ./callers { Operator }
-import ./coverage { Account, Findings }
+import ./coverage { Findings }
 import ./grants { Position }
 import ./journal { Entry, Fragment }
 import ./lookup
@@ -44,7 +45,8 @@ pub fn apply(edit state: State, id: Str, fragment: Fragment) {
   var recovery = lookup.ongoing_recovery(state, id)
   end_confirmations(edit state, id, recovery.snapshot_at, fragment.entries)
   replay.replay(edit state.standings, id, fragment.entries)
-  recovery.coverage.add(record_accounts(edit state, id, fragment))
+  disputed = accounts.record(edit state.accounts, id, accounts.given_by(fragment))
+  recovery.coverage.add(findings(fragment, disputed))
   record_sightings(edit state, id, fragment)
   recovery.revision += 1
   state.recoveries.put(id, recovery)
@@ -64,23 +66,7 @@ fn end_confirmations(edit state: State, id: Str, snapshot_at: Position, entries:
   }
 }
 
-// Compares the fragment with what others have said about the same numbers.
-fn record_accounts(edit state: State, id: Str, fragment: Fragment) -> Findings {
-  var accounts = fragment.entries.map(entry => {
-    (Position(entry.number), Account.seen(entry.action, entry.grant()))
-  })
-
-  for (department, sighting) in fragment.sightings() {
-    if sighting.changed_at > 0 { accounts.push((sighting.changed_at, :mentioned(department))) }
-  }
-
-  var disputed = List<Position>()
-  for (number, account) in accounts {
-    combined = coverage.combine(account, state.accounts.get((id, number)) else account)
-    if combined is :disputed { disputed.push(number) }
-    state.accounts.put((id, number), combined)
-  }
-
+fn findings(fragment: Fragment, take disputed: List<Position>) -> Findings {
   seen = fragment.entries.map(entry => Position(entry.number))
   highest = max(seen.max() else 0, fragment.checkpoint?.at else 0)
   Findings { seen, disputed, highest, declared_end: fragment.journal_end }
