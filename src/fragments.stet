@@ -5,11 +5,14 @@ import server/verbs { Verbs }
 import ./accounts
 import ./callers { Operator }
 import ./coverage { Findings }
-import ./grants { Position }
+import ./doubts { Department, Sighting }
+import ./grants { Name, Position }
 import ./journal { Entry, Fragment }
+import ./loading { Lesson }
 import ./lookup
 import ./replay
 import ./state { database, State }
+import ./stored
 
 // Each entry names its own number, and may name a previous one.
 const max_sightings = 2 * grants.max_grants
@@ -42,6 +45,44 @@ fn is_over_quota(state: State, id: Str) -> Bool {
 }
 
 pub fn apply(edit state: State, id: Str, fragment: Fragment) {
+  claim succeeds == stored.is_ongoing(old state, id)
+  claim loading.has_same_terms(old state, state, id)
+
+  // The recovery learns all that's in the fragment, forgets nothing and makes nothing up.
+  claim every lesson: Lesson {
+    if succeeds {
+      loading.knows(state, id, lesson)
+        == (loading.knows(old state, id, lesson) or loading.teaches(fragment, lesson))
+    }
+  }
+
+  // A number counts as disputed once what's said about it disagrees, and from then on.
+  claim every number: Position {
+    if succeeds {
+      stored.recovery(state, id).coverage.undisputed.has(number)
+        == (stored.recovery(old state, id).coverage.undisputed.has(number)
+          and not (loading.mentions(fragment, number)
+            and accounts.is_disputed(state.accounts, id, number)))
+    }
+  }
+
+  // A new grant ends its department's confirmation, and nothing else does.
+  claim every name: Name {
+    if succeeds {
+      has_new_grant = any entry in fragment.entries {
+        loading.is_new_grant(old state, id, name, entry)
+      }
+
+      stored.department(state, id, name).confirmation
+        == if has_new_grant { none } else { stored.department(old state, id, name).confirmation }
+    }
+  }
+
+  // So a review that was made before it is stale.
+  claim if succeeds {
+    stored.recovery(state, id).revision > stored.recovery(old state, id).revision
+  }
+
   var recovery = lookup.ongoing_recovery(state, id)
   end_confirmations(edit state, id, recovery.snapshot_at, fragment.entries)
   replay.replay(edit state.standings, id, fragment.entries)
@@ -56,6 +97,16 @@ pub fn apply(edit state: State, id: Str, fragment: Fragment) {
 // withdrawal may be among the missing ones. That's so even if a withdrawal is known, or it would
 // matter which of the two was loaded first.
 fn end_confirmations(edit state: State, id: Str, snapshot_at: Position, entries: [Entry]) {
+  proved require snapshot_at == stored.recovery(state, id).snapshot_at
+
+  claim identical(state, State { ..old state, departments: state.departments })
+  claim every name: Name {
+    was = stored.department(old state, id, name)
+    has_new_grant = any entry in entries { loading.is_new_grant(old state, id, name, entry) }
+    stored.department(state, id, name)
+      == if has_new_grant { Department { ..was, confirmation: none } } else { was }
+  }
+
   new_grants = entries.filter(entry => {
     known_at = replay.standing(state.standings, id, entry.grant()).granted_at
     entry.action is :grant and entry.number > max(snapshot_at, known_at)
@@ -73,7 +124,31 @@ fn findings(fragment: Fragment, take disputed: List<Position>) -> Findings {
 }
 
 fn record_sightings(edit state: State, id: Str, fragment: Fragment) {
-  for name, found in fragment.sightings().group_by(((department, _)) => department) {
+  claim identical(state, State { ..old state, departments: state.departments })
+  claim every name: Name {
+    stored.department(state, id, name).confirmation
+      == stored.department(old state, id, name).confirmation
+  }
+
+  claim every name: Name {
+    every sighting: Sighting {
+      lesson = Lesson.sighted(name, sighting)
+      loading.knows(state, id, lesson)
+        == (loading.knows(old state, id, lesson) or loading.teaches(fragment, lesson))
+    }
+  }
+
+  by_department = fragment.sightings().group_by(((department, _)) => department)
+  for name, found in by_department {
+    invariant every other: Name {
+      every sighting: Sighting {
+        lesson = Lesson.sighted(other, sighting)
+        loading.knows(state, id, lesson)
+          == (loading.knows(old state, id, lesson)
+            or (loading.teaches(fragment, lesson) and not _rest.has(other)))
+      }
+    }
+
     var department = lookup.department(state, id, name)
     department.add_sightings(found.map(((_, sighting)) => sighting))
     state.departments.put((id, name), department)

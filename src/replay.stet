@@ -10,6 +10,10 @@ pub fn standing(standings: Standings, id: Str, grant: Grant) -> Standing {
 // The highest number at which these entries do that to the grant, or 0 if they don't.
 spec fn latest(entries: [Entry], grant: Grant, action: Action) -> Int {
   claim result >= 0
+  claim result == 0 or any entry in entries {
+    entry.grant() == grant and entry.action == action and entry.number == result
+  }
+
   claim every entry in entries {
     if entry.grant() == grant and entry.action == action { entry.number <= result }
   }
