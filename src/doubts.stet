@@ -73,6 +73,19 @@ pub spec fn includes(sightings: [Sighting], sighting: Sighting) -> Bool {
   }
 }
 
+pub proof fn rule_out_the_same(a: Sightings, b: Sightings, number: Int) {
+  require every sighting: Sighting { includes(a, sighting) == includes(b, sighting) }
+
+  claim is_ruled_out(a, number) == is_ruled_out(b, number)
+
+  neighbors_suffice(a)
+  neighbors_suffice(b)
+  prove every sighting in a { includes(b, sighting) }
+  prove every sighting in b { includes(a, sighting) }
+  prove every sighting in a { b.has(sighting) }
+  prove every sighting in b { a.has(sighting) }
+}
+
 // Of the sightings of one change, this keeps the one that reaches furthest.
 pub fn Department.add_sightings(edit self, found: [Sighting]) {
   // Nothing is lost, and nothing is made up.
