@@ -14,5 +14,6 @@ pub data EmergencyGrant is Json {
 
 pub data EmergencyWithdrawal is Json { signed: Signature, reason: Reason }
 
-// If there are both, the grant is the later. The withdrawal stays, to apply again when that ends.
+// If there are both, `State.rules` sees to it that the grant is the later. The withdrawal stays, to
+// apply again when that ends.
 pub data Emergency { withdrawal: EmergencyWithdrawal? = none, grant: EmergencyGrant? = none }

@@ -5,7 +5,7 @@ import server/store
 import ./callers { Signature }
 import ./coverage { Account, Coverage }
 import ./doubts { Department }
-import ./emergency { Emergency }
+import ./emergency { Emergency, EmergencyGrant }
 import ./grants { Grant, Name, Position, Roster }
 import ./journal { Standing }
 import ./stored
@@ -80,6 +80,10 @@ fn State.is_ongoing(self, id: Str) -> Bool {
   @recoveries.read(id, recovery => recovery.is_ongoing()) == true
 }
 
+fn State.has_returned(self, id: Str) -> Bool {
+  @recoveries.read(id, recovery => recovery.returned is not none) == true
+}
+
 // Adds a department to the recovery's list, unless it's there already.
 pub fn State.list_department(edit self, id: Str, name: Str) {
   if not @departments.has((id, name)) { @departments.insert((id, name), Department {}) }
@@ -93,30 +97,25 @@ pub State is saved_state.Stored {
       snapshots,
       main_directories,
       standings,
-      accounts: _,
+      accounts,
       departments,
       emergencies,
     } = after
 
-    terms_are_fixed = recoveries.all_changes(before.recoveries, (_, was, now) => {
-      earlier = was else return tx.role == callers.operator_role
-      now is some(later)
-        and later.snapshot_at == earlier.snapshot_at
-        and later.essential == earlier.essential
-    })
+    // ## Who may make a change
 
-    tx.guard_rule("an operator opens a recovery, and its terms never change", terms_are_fixed)
+    // A supervisor may list a department, which has no sightings until a fragment gives it some.
+    operators_load = tx.role == callers.operator_role
+      or (recoveries.all_changes(before.recoveries, (_, _, _) => false)
+        and snapshots.all_changes(before.snapshots, (_, _, _) => false)
+        and main_directories.all_changes(before.main_directories, (_, _, _) => false)
+        and standings.all_changes(before.standings, (_, _, _) => false)
+        and accounts.all_changes(before.accounts, (_, _, _) => false)
+        and departments.all_changes(before.departments, (_, was, now) => {
+          (now?.sightings else []) == (was?.sightings else [])
+        }))
 
-    snapshot_is_fixed =
-      snapshots.all_changes(before.snapshots, ((id, _), _, _) => not before.recoveries.has(id))
-
-    tx.guard_rule("a snapshot is only loaded as its recovery opens", snapshot_is_fixed)
-
-    withdrawals_are_kept = standings.all_changes(before.standings, (_, was, now) => {
-      (now?.withdrawn_at else 0) >= (was?.withdrawn_at else 0)
-    })
-
-    tx.guard_rule("a withdrawal that was found is never forgotten", withdrawals_are_kept)
+    tx.guard_rule("only an operator opens, loads a fragment, returns or closes", operators_load)
 
     is_supervisor = tx.role == callers.supervisor_role
     supervisors_confirm = departments.all_changes(before.departments, (_, was, now) => {
@@ -128,6 +127,75 @@ pub State is saved_state.Stored {
     supervisors_change = emergencies.all_changes(before.emergencies, (_, _, _) => is_supervisor)
     tx.guard_rule("only a supervisor makes an emergency change", supervisors_change)
 
+    // ## What a change may do
+
+    terms_are_fixed = recoveries.all_changes(before.recoveries, (_, was, now) => {
+      earlier = was else return true
+      now is some(later)
+        and later.snapshot_at == earlier.snapshot_at
+        and later.essential == earlier.essential
+    })
+
+    tx.guard_rule("a recovery's terms never change", terms_are_fixed)
+
+    snapshot_is_fixed = snapshots.all_changes(before.snapshots, ((id, _), _, _) => {
+      not before.recoveries.has(id) and recoveries.has(id)
+    })
+
+    tx.guard_rule("a snapshot is only loaded as its recovery opens", snapshot_is_fixed)
+
+    main_is_fixed = main_directories.all_changes(before.main_directories, ((id, _), _, _) => {
+      before.is_ongoing(id) and after.has_returned(id)
+    })
+
+    tx.guard_rule("a main directory is only loaded on the return", main_is_fixed)
+
+    withdrawals_are_kept = standings.all_changes(before.standings, (_, was, now) => {
+      (now?.withdrawn_at else 0) >= (was?.withdrawn_at else 0)
+    })
+
+    tx.guard_rule("a withdrawal that was found is never forgotten", withdrawals_are_kept)
+
+    accounts_stay_disputed = accounts.all_changes(before.accounts, (_, was, now) => {
+      was is not some(:disputed) or now is some(:disputed)
+    })
+
+    numbers_stay_disputed = recoveries.all_changes(before.recoveries, (_, was, now) => {
+      earlier = was else return true
+      now is some(later) and later.coverage.undisputed.minus(earlier.coverage.undisputed).is_empty()
+    })
+
+    disputes_are_kept = accounts_stay_disputed and numbers_stay_disputed
+    tx.guard_rule("a disputed number stays disputed", disputes_are_kept)
+
+    sightings_are_kept = departments.all_changes(before.departments, (_, was, now) => {
+      earlier = was else return true
+      now is some(later) and doubts.includes_all(later.sightings, earlier.sightings)
+    })
+
+    tx.guard_rule("a sighting of a department is never forgotten", sightings_are_kept)
+
+    emergency_withdrawals_are_kept = emergencies.all_changes(before.emergencies, (_, was, now) => {
+      was?.withdrawal is none or now?.withdrawal is not none
+    })
+
+    tx.guard_rule("an emergency withdrawal is never forgotten", emergency_withdrawals_are_kept)
+
+    // So a grant that's beside a withdrawal is the later of the two, whatever the clock said.
+    withdrawals_end_grants = emergencies.all_changes(before.emergencies, (_, was, now) => {
+      now?.withdrawal == was?.withdrawal or now?.grant is none
+    })
+
+    tx.guard_rule("an emergency withdrawal ends the grant before it", withdrawals_end_grants)
+
+    keeping_is_explicit = emergencies.all_changes(before.emergencies, (_, was, now) => {
+      given = now?.grant else return true
+      given.kept is none
+        or (was?.grant is some(earlier) and given == EmergencyGrant { ..earlier, kept: given.kept })
+    })
+
+    tx.guard_rule("an emergency grant is only kept by a change of its own", keeping_is_explicit)
+
     only_closes = recoveries.all_changes(before.recoveries, (_, was, now) => {
       earlier = was else return true
       earlier.is_ongoing()
@@ -135,11 +203,12 @@ pub State is saved_state.Stored {
     })
 
     merge_is_final = only_closes
-      and main_directories.all_changes(
-        before.main_directories,
-        ((id, _), _, _) => before.is_ongoing(id),
-      )
       and standings.all_changes(before.standings, ((id, _, _, _), _, _) => before.is_ongoing(id))
+      and accounts.all_changes(before.accounts, ((id, _), _, _) => before.is_ongoing(id))
+      and departments.all_changes(
+        before.departments,
+        ((id, _), _, _) => before.is_ongoing(id) or not before.recoveries.has(id),
+      )
       and emergencies.all_changes(
         before.emergencies,
         ((id, _, _, _), _, _) => before.is_ongoing(id),

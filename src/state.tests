@@ -1,19 +1,43 @@
 // These break each rule in `State.rules` on purpose. The routes never do, so nothing else would
 // notice if a rule were weakened.
 import ./callers { operator_role, supervisor_role }
-import ./doubts { Confirmation }
+import ./coverage { Findings }
+import ./doubts { Confirmation, Sighting }
+import ./emergency { EmergencyWithdrawal }
 
 const signed = Signature { by: "sam", at: Moment.epoch() }
 const fresh = Recovery { snapshot_at: 10, essential: Set(), coverage: Coverage {} }
 const returned = Recovery { ..fresh, returned: Return { signed, directory_at: 20 } }
+const given = EmergencyGrant { signed, reason: "a locum", overrides: 0 }
+const withdrawal = EmergencyWithdrawal { signed, reason: "a lost badge" }
+const given_key: GrantKey = ("r", "icu", "cy", "chart")
+const withdrawn_key: GrantKey = ("r", "icu", "dee", "chart")
 
-// Whether the rules let someone make this edit, in a State with the ongoing recovery "r" and the
-// returned one "old".
+fn with_disputes(disputed: List<Position>) -> Recovery {
+  var recovery = fresh
+  recovery.coverage.add(Findings { seen: disputed, disputed, highest: 20, declared_end: none })
+  recovery
+}
+
+// Each pair is when the department changed, and up to when it didn't change again.
+fn sighted(pairs: [(Position, Position)]) -> Department {
+  Department {
+    sightings: pairs.map(((changed_at, quiet_through)) => Sighting { changed_at, quiet_through }),
+  }
+}
+
+// Whether the rules let someone make this edit, in a State with the ongoing recoveries "r" and
+// "disputed", and the returned one "old".
 fn is_allowed(role: Int, make_edit: fn(edit State)) -> Bool {
   var before = State {}
   before.recoveries.put("r", fresh)
   before.recoveries.put("old", returned)
   before.standings.put(("r", "icu", "ann", "chart"), Standing { withdrawn_at: 12 })
+  before.departments.put(("r", "lab"), sighted([(3, 12), (15, 15)]))
+  before.emergencies.put(given_key, Emergency { grant: given })
+  before.emergencies.put(withdrawn_key, Emergency { withdrawal })
+  before.recoveries.put("disputed", with_disputes([11]))
+  before.accounts.put(("disputed", 11), :disputed)
   var after = copy before, tx = saved_state.fake_tx("someone", Moment.epoch(), role)
   make_edit(edit after)
   saved_state.run_rules(before, after, edit tx)
@@ -27,6 +51,82 @@ test "an operator opens a recovery, and its terms and snapshot never change" {
     each(Recovery { ..fresh, snapshot_at: 11 }, Recovery { ..fresh, essential: Set.of(["order"]) })
   expect not is_allowed(operator_role, state => state.recoveries.put("r", changed))
   expect not is_allowed(operator_role, state => state.snapshots.put(("r", "icu"), Frozen.of(Set())))
+  expect not is_allowed(
+    operator_role,
+    state => state.snapshots.put(("new", "icu"), Frozen.of(Set())),
+  )
+  expect not is_allowed(operator_role, state => state.recoveries.remove("r"))
+}
+
+type OperatorsEdit = count_fragment | replay | account | sighting | return_to_main | close
+
+test "only an operator loads a fragment, returns or closes" {
+  role = each(0, operator_role, supervisor_role)
+  kind = each(OperatorsEdit.all)
+  is_made = is_allowed(role, state => match kind {
+    :count_fragment => state.recoveries.put("r", Recovery { ..fresh, revision: 1 })
+    :replay => state.standings.put(given_key, Standing { granted_at: 13 })
+    :account => state.accounts.put(("r", 13), :mentioned("icu"))
+    :sighting => state.departments.put(("r", "icu"), sighted([(0, 20)]))
+    :return_to_main => state.recoveries.put("r", returned)
+    :close => state.recoveries.put("r", Recovery { ..fresh, closed: signed })
+  })
+
+  expect is_made == (role == operator_role)
+}
+
+test "a main directory is only loaded on the return" {
+  does_return = each(true, false)
+  is_made = is_allowed(operator_role, state => {
+    state.main_directories.put(("r", "icu"), Frozen.of(Set()))
+    if does_return { state.recoveries.put("r", returned) }
+  })
+
+  expect is_made == does_return
+}
+
+test "a disputed number stays disputed" {
+  expect is_allowed(operator_role, state => state.recoveries.put("disputed", with_disputes([
+    11, 12,
+  ])))
+  expect not is_allowed(operator_role, state => state.recoveries.put("disputed", with_disputes([
+    12,
+  ])))
+  expect not is_allowed(
+    operator_role,
+    state => state.accounts.put(("disputed", 11), :mentioned("icu")),
+  )
+  expect not is_allowed(operator_role, state => state.accounts.remove(("disputed", 11)))
+}
+
+test "a sighting of a department is never forgotten" {
+  more = sighted([(0, 2), (3, 14), (13, 13), (15, 20)])
+  expect is_allowed(operator_role, state => state.departments.put(("r", "lab"), more))
+  less = each(sighted([(3, 12)]), sighted([(15, 15)]), sighted([(3, 11), (15, 15)]))
+  expect not is_allowed(operator_role, state => state.departments.put(("r", "lab"), less))
+  expect not is_allowed(operator_role, state => state.departments.remove(("r", "lab")))
+}
+
+fn may_save(key: GrantKey, emergency: Emergency) -> Bool {
+  is_allowed(supervisor_role, state => state.emergencies.put(key, emergency))
+}
+
+test "an emergency withdrawal is never forgotten" {
+  expect may_save(withdrawn_key, Emergency { withdrawal, grant: given })
+  expect not may_save(withdrawn_key, each(Emergency {}, Emergency { grant: given }))
+  expect not is_allowed(supervisor_role, state => state.emergencies.remove(withdrawn_key))
+}
+
+test "an emergency withdrawal ends the grant before it" {
+  expect may_save(given_key, Emergency { withdrawal })
+  expect not may_save(given_key, Emergency { withdrawal, grant: given })
+}
+
+test "an emergency grant is only kept by a change of its own" {
+  kept = EmergencyGrant { ..given, kept: signed }
+  expect may_save(given_key, Emergency { grant: kept })
+  expect not may_save(given_key, Emergency { grant: EmergencyGrant { ..kept, overrides: 12 } })
+  expect not may_save(withdrawn_key, Emergency { withdrawal, grant: kept })
 }
 
 test "a withdrawal that was found is never forgotten" {
@@ -57,6 +157,8 @@ test "a recovery that's over can only be closed" {
 
   expect not is_allowed(operator_role, state => state.recoveries.put("old", fresh))
   expect not is_allowed(operator_role, state => state.standings.put(key, Standing {}))
+  expect not is_allowed(operator_role, state => state.accounts.put(("old", 11), :disputed))
+  expect not is_allowed(operator_role, state => state.list_department("old", "icu"))
   expect not is_allowed(supervisor_role, state => state.emergencies.put(key, Emergency {}))
   expect not is_allowed(
     operator_role,
