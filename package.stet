@@ -6,3 +6,5 @@ limits src/main.stet
   may read $BACKUP_SENT, $TOKENS
   // `including` lets an operator link a subfolder to another disk, which they name in MORE_DATA.
   may edit ($DATA or data) including $MORE_DATA
+  // So that every change is covered by the proofs of `State.rules`.
+  nobody may use saved_state.Tx.skip_proof

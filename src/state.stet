@@ -102,7 +102,7 @@ pub State is saved_state.Stored {
       emergencies,
     } = after
 
-    // ## Who may make a change
+    // ## Who may make a change, which is checked as each one is made
 
     // A supervisor may list a department, which has no sightings until a fragment gives it some.
     operators_load = tx.role == callers.operator_role
@@ -127,7 +127,7 @@ pub State is saved_state.Stored {
     supervisors_change = emergencies.all_changes(before.emergencies, (_, _, _) => is_supervisor)
     tx.guard_rule("only a supervisor makes an emergency change", supervisors_change)
 
-    // ## What a change may do
+    // ## What a change may do, which is also proved for every route
 
     terms_are_fixed = recoveries.all_changes(before.recoveries, (_, was, now) => {
       earlier = was else return true
@@ -136,25 +136,32 @@ pub State is saved_state.Stored {
         and later.essential == earlier.essential
     })
 
-    tx.guard_rule("a recovery's terms never change", terms_are_fixed)
+    kept_terms_are_fixed = tx.keeps_rule("a recovery's terms never change", terms_are_fixed)
+    proved require kept_terms_are_fixed
 
     snapshot_is_fixed = snapshots.all_changes(before.snapshots, ((id, _), _, _) => {
       not before.recoveries.has(id) and recoveries.has(id)
     })
 
-    tx.guard_rule("a snapshot is only loaded as its recovery opens", snapshot_is_fixed)
+    kept_snapshot_is_fixed =
+      tx.keeps_rule("a snapshot is only loaded as its recovery opens", snapshot_is_fixed)
+    proved require kept_snapshot_is_fixed
 
     main_is_fixed = main_directories.all_changes(before.main_directories, ((id, _), _, _) => {
       before.is_ongoing(id) and after.has_returned(id)
     })
 
-    tx.guard_rule("a main directory is only loaded on the return", main_is_fixed)
+    kept_main_is_fixed =
+      tx.keeps_rule("a main directory is only loaded on the return", main_is_fixed)
+    proved require kept_main_is_fixed
 
     withdrawals_are_kept = standings.all_changes(before.standings, (_, was, now) => {
       (now?.withdrawn_at else 0) >= (was?.withdrawn_at else 0)
     })
 
-    tx.guard_rule("a withdrawal that was found is never forgotten", withdrawals_are_kept)
+    kept_withdrawals_are_kept =
+      tx.keeps_rule("a withdrawal that was found is never forgotten", withdrawals_are_kept)
+    proved require kept_withdrawals_are_kept
 
     accounts_stay_disputed = accounts.all_changes(before.accounts, (_, was, now) => {
       was is not some(:disputed) or now is some(:disputed)
@@ -166,27 +173,34 @@ pub State is saved_state.Stored {
     })
 
     disputes_are_kept = accounts_stay_disputed and numbers_stay_disputed
-    tx.guard_rule("a disputed number stays disputed", disputes_are_kept)
+    kept_disputes_are_kept = tx.keeps_rule("a disputed number stays disputed", disputes_are_kept)
+    proved require kept_disputes_are_kept
 
     sightings_are_kept = departments.all_changes(before.departments, (_, was, now) => {
       earlier = was else return true
       now is some(later) and doubts.includes_all(later.sightings, earlier.sightings)
     })
 
-    tx.guard_rule("a sighting of a department is never forgotten", sightings_are_kept)
+    kept_sightings_are_kept =
+      tx.keeps_rule("a sighting of a department is never forgotten", sightings_are_kept)
+    proved require kept_sightings_are_kept
 
     emergency_withdrawals_are_kept = emergencies.all_changes(before.emergencies, (_, was, now) => {
       was?.withdrawal is none or now?.withdrawal is not none
     })
 
-    tx.guard_rule("an emergency withdrawal is never forgotten", emergency_withdrawals_are_kept)
+    kept_emergency_withdrawals_are_kept =
+      tx.keeps_rule("an emergency withdrawal is never forgotten", emergency_withdrawals_are_kept)
+    proved require kept_emergency_withdrawals_are_kept
 
     // So a grant that's beside a withdrawal is the later of the two, whatever the clock said.
     withdrawals_end_grants = emergencies.all_changes(before.emergencies, (_, was, now) => {
       now?.withdrawal == was?.withdrawal or now?.grant is none
     })
 
-    tx.guard_rule("an emergency withdrawal ends the grant before it", withdrawals_end_grants)
+    kept_withdrawals_end_grants =
+      tx.keeps_rule("an emergency withdrawal ends the grant before it", withdrawals_end_grants)
+    proved require kept_withdrawals_end_grants
 
     keeping_is_explicit = emergencies.all_changes(before.emergencies, (_, was, now) => {
       given = now?.grant else return true
@@ -194,7 +208,9 @@ pub State is saved_state.Stored {
         or (was?.grant is some(earlier) and given == EmergencyGrant { ..earlier, kept: given.kept })
     })
 
-    tx.guard_rule("an emergency grant is only kept by a change of its own", keeping_is_explicit)
+    kept_keeping_is_explicit =
+      tx.keeps_rule("an emergency grant is only kept by a change of its own", keeping_is_explicit)
+    proved require kept_keeping_is_explicit
 
     only_closes = recoveries.all_changes(before.recoveries, (_, was, now) => {
       earlier = was else return true
@@ -214,6 +230,7 @@ pub State is saved_state.Stored {
         ((id, _, _, _), _, _) => before.is_ongoing(id),
       )
 
-    tx.guard_rule("a recovery that's over can only be closed", merge_is_final)
+    kept_merge_is_final = tx.keeps_rule("a recovery that's over can only be closed", merge_is_final)
+    proved require kept_merge_is_final
   }
 }
