@@ -54,6 +54,10 @@ test "an emergency grant stops when a newer withdrawal turns up than its supervi
     expect access("icu/ann/order") == "yes emergency"
     load([entry(14, "-icu/ann/order")])
     expect access("icu/ann/order") == "no withdrawn"
+
+    // It's as if these two had been loaded the other way round.
+    load([entry(15, "+icu/ann/order")])
+    expect access("icu/ann/order") == "yes emergency"
   })
 }
 

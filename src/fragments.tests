@@ -1,5 +1,7 @@
+import json
 import server/scenarios { kill, start }
-import ./scenes { access, entry, load, open, operator, reader, supervisor, with_server }
+import ./journal { Checkpoint }
+import ./scenes { access, entry, load, load_json, open, operator, reader, supervisor, with_server }
 
 with scenarios
 
@@ -50,5 +52,24 @@ test "only an operator loads a fragment, and only into a recovery that exists" {
     for other in [reader(), supervisor()] {
       expect other.post("/recoveries/r/fragments", `{"entries":[]}`).status() == 403
     }
+  })
+}
+
+// A fragment whose checkpoint names as many new departments as one may.
+fn naming_departments(prefix: Str) -> Fragment {
+  var latest = Map<Name, Position>()
+  for index in 0..grants.max_departments { latest["{prefix}{index}"] = 0 }
+  Fragment { entries: [], checkpoint: Checkpoint { at: 20, latest } }
+}
+
+test "a fragment that would make too many departments is refused whole" {
+  with_server(() => {
+    open([])
+    for prefix in ["a", "b"] { load_json(json.encode(naming_departments(prefix))) }
+    load([entry(11, "+a0/ann/chart")])
+    too_many = Fragment { entries: [entry(12, "+a0/bo/chart"), entry(13, "+icu/cy/chart")] }
+    expect operator().post("/recoveries/r/fragments", json.encode(too_many)).text_at("error")
+      == "journal_too_large"
+    expect access("a0/ann/chart") == "yes held" and access("a0/bo/chart") == "no no_grant"
   })
 }

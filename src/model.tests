@@ -280,6 +280,31 @@ test "fragments in any order, and loaded twice, give the same directory" (
   }
 }
 
+// All that callers can learn of a recovery that hasn't returned.
+fn picture(state: State, id: Str) -> Text {
+  recovery = lookup.recovery(state, id)
+  statuses = targets.map(target => lookup.status(state, id, target.grant()))
+  doubts =
+    Ward.all.map(ward => lookup.department(state, id, ward.name).doubts(recovery.missing()).runs)
+  "{recovery.revision} {recovery.coverage.disputed().runs} {doubts} {statuses}"
+}
+
+test "what happens in one recovery changes nothing in another" (
+  snapshot: List<Target>,
+  steps: List<Step>,
+  piece: Piece,
+) {
+  var alone = State {}, beside = opened([])
+  rosters = grants.rosters(snapshot.map(target => target.grant()))
+  recoveries.open_recovery(edit alone, "r2", snapshot_at, ["chart"], rosters)
+  recoveries.open_recovery(edit beside, "r2", snapshot_at, ["chart"], rosters)
+  for step in steps { _ = accepts(edit beside, step) }
+  returning.return_to_main(edit beside, "r", past_everything, rosters, signed)
+  fragments.apply(edit alone, "r2", piece.fragment())
+  fragments.apply(edit beside, "r2", piece.fragment())
+  expect picture(beside, "r2") == picture(alone, "r2")
+}
+
 data Event { action: Action, target: Target, survives: Bool, is_linked: Bool, has_checkpoint: Bool }
 
 // This doesn't use the model's rules. It writes an honest journal, loses some of it, and compares
