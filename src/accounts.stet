@@ -71,13 +71,7 @@ pub fn record(edit accounts: Accounts, id: Str, given: [(Position, Account)]) ->
   }
 
   var disputed = List<Position>()
-  for done, (number, account) in given {
-    invariant has_recorded(old accounts, accounts, id, given[..done])
-    invariant every other: Position {
-      disputed.has(other)
-        == (is_disputed(accounts, id, other) and any one in given[..done] { one.0 == other })
-    }
-
+  for (number, account) in given {
     combined = coverage.combine(account, accounts.get((id, number)) else account)
     if combined is :disputed { disputed.push(number) }
     accounts.put((id, number), combined)

@@ -76,22 +76,12 @@ pub spec fn includes(sightings: [Sighting], sighting: Sighting) -> Bool {
 pub fn includes_all(sightings: Sightings, others: Sightings) -> Bool {
   claim result == every other in others { includes(sightings, other) }
 
-  proof neighbors_suffice(sightings)
-  proof neighbors_suffice(others)
-
   var at = 0
   for done, other in others {
-    invariant 0 <= at <= sightings.size
-    invariant every i in 0..done { includes(sightings, others[i]) }
     invariant done == others.size
       or every i in 0..at { sightings[i].changed_at < others[done].changed_at }
 
-    while at < sightings.size and sightings[at].changed_at < other.changed_at {
-      invariant 0 <= at <= sightings.size
-        and every i in 0..at { sightings[i].changed_at < other.changed_at }
-
-      at += 1
-    }
+    while at < sightings.size and sightings[at].changed_at < other.changed_at { at += 1 }
 
     own = sightings.get(at) else return false
     if own.changed_at != other.changed_at or own.quiet_through < other.quiet_through {
@@ -109,9 +99,6 @@ pub proof fn rule_out_the_same(a: Sightings, b: Sightings, number: Int) {
 
   neighbors_suffice(a)
   neighbors_suffice(b)
-  prove every sighting in a { includes(b, sighting) }
-  prove every sighting in b { includes(a, sighting) }
-  prove every sighting in a { b.has(sighting) }
   prove every sighting in b { a.has(sighting) }
 }
 

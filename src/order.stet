@@ -90,11 +90,13 @@ fn loaded(start: State, id: Str, all: [Fragment]) -> State {
 
   var state = copy start
   for done, fragment in all {
+    // These are the four parts of `has_loaded`, for the fragments so far.
     invariant loading.has_same_terms(start, state, id)
     invariant has_learned(start, state, id, all[..done])
     invariant has_disputed(start, state, id, all[..done])
     invariant has_ended_confirmations(start, state, id, all[..done])
 
+    // `apply` judges what's new by the tables as they are now, and `has_loaded` by `start`.
     prove every name: Name {
       has_new_grant(start, id, name, all[..done + 1])
         == (has_new_grant(start, id, name, all[..done])
@@ -147,12 +149,8 @@ proof fn loads_agree(
   claim stored.is_limited(one, id, grant.department)
     == stored.is_limited(other, id, grant.department)
 
-  prove know_the_same(one, other, id)
-
   standings_agree(one, other, id, grant)
   ends_agree(one, other, id)
-  prove stored.department(one, id, grant.department).confirmation
-    == stored.department(other, id, grant.department).confirmation
   prove every number: Position {
     stored.is_in_doubt(one, id, grant.department, number)
       == stored.is_in_doubt(other, id, grant.department, number)
