@@ -16,6 +16,9 @@ pub data Entry {
 } where (previous else 0) < number, "previous must be less than number"
 
 pub fn Entry.grant(self) -> Grant {
+  // The code and the claims about replaying both call this, so they wouldn't notice a mistake here.
+  claim (result.department, result.person, result.permission) == (@department, @person, @permission)
+
   Grant { department: @department, person: @person, permission: @permission }
 }
 
