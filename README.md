@@ -74,13 +74,31 @@ The two lists come in pages: pass a reply's `next` as `from`. A refusal is `{"er
 **Sizes.** A snapshot or a main directory may have 200,000 grants in 2,000 departments, a fragment 2,000 entries, and the essential set 1,000 permissions. A recovery's fragments may touch 200,000 grants and name 400,000 changes, and may bring it to 4,000 departments. A recovery at those limits takes about 600 MB of memory.
 
 ## What's proved, and what's tested
-**Proved,** of the functions that replay and decide:
-- Replaying a fragment misses none of its withdrawals. Each grant ends up with the same latest grant and withdrawal whichever of two fragments comes first.
+The proofs take the store's word for reading and writing rows. They're about calls that return, so they don't rule out a 500.
+
+**Proved of `GET /access`,** from the stored tables, whatever they hold:
 - A grant that a fragment withdrew works only if something newer grants it, or a supervisor overrode that withdrawal or a later one.
-- Given what was recorded about a department, it's limited exactly when some missing number is neither ruled out nor covered by its confirmation. A number at which it was recorded as changing is never ruled out.
-- Before the return, a limited department has only its essential and emergency grants, and an emergency withdrawal gives way only to an emergency grant. Nobody otherwise loses a grant that wasn't withdrawn.
-- After the return, an emergency grant that nobody kept gives nothing, and a restored grant that the main directory lacks doesn't work. What the main directory has is refused only as a conflict.
+- Before the return, an emergency grant works unless a withdrawal stands that its supervisor didn't override. Any other grant works exactly when it's restored, no supervisor withdrew it, and it's essential or its department isn't limited.
+- A department is limited exactly when some missing number is neither ruled out for it nor covered by its confirmation.
+- After the return, a grant works exactly when the main directory has it or it's a kept emergency grant that no withdrawal has stopped, and it's not in conflict. What nobody kept works only if the main directory has it and no withdrawal stands.
+- A closed recovery lets nobody in.
 
-**Checked on every change,** by the store: a withdrawal is never forgotten, a snapshot never changes, only a supervisor confirms or makes an emergency change, and a merged directory stays as it is.
+**Proved of the function behind each change,** along with exactly when that function refuses:
+- Opening and returning save just the grants that they're given. The return keeps no emergency grant.
+- Loading a fragment records all of its entries, links, checkpoint and end, and makes none up. A number is disputed once fragments disagree about it, and one at which a department is said to have changed is never ruled out for it. A confirmation ends exactly when its department gets a new grant.
+- The same fragments, in any order and with any repeats, give every grant the same status, whatever came before them. This leaves out the size limits: if the fragments don't all fit, their order decides which is refused.
+- A confirmation covers just the numbers that are in doubt, and changes nothing else.
+- An emergency change touches one grant. A new emergency grant isn't kept, and overrides only a withdrawal that's known, and only on purpose.
 
-**Only tested:** recording links, checkpoints and disputes, and that their order doesn't matter; when a confirmation lapses; fetching the facts that the proved functions are given; the merge report; sign-in and the routes; and surviving crashes and races. The tests include a slow model of a whole recovery, and an honest journal that loses entries at random.
+**Proved of the function behind `GET /merge`:** it lists every conflict with the right kind, and every emergency grant that the main directory lacks as kept, ended or in conflict. It lists nothing else.
+
+**Proved of every route,** and also checked by the store on every change:
+- No change forgets a withdrawal, an emergency withdrawal, a dispute, or what a fragment said about when a department changed.
+- An emergency withdrawal ends the emergency grant before it, so a grant that's beside one is the later. A grant is only kept by a change of its own.
+- A recovery's terms and snapshot never change, a main directory is only saved by the return, and a recovery that's over can only be closed.
+
+**Checked by the store on every change, and not proved:** only an operator opens, loads a fragment, returns or closes, and only a supervisor confirms or makes an emergency change.
+
+**Only tested:** sign-in; reading requests and writing replies; that each route gives its function the saved tables and what was sent, though the second is proved for `GET /access`; the pages of a recovery, its departments and its emergency changes; the order of the merge report; the size limits; that recoveries are independent of each other; and surviving crashes and races. So is the end result of rule 3, that a complete department has just what the main site had, by an honest journal that loses entries at random. The tests also include a slow model of a whole recovery.
+
+Nothing can check that a link, a checkpoint or a `journal_end` is true. One that no other fragment contradicts is believed.
