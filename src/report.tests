@@ -37,3 +37,21 @@ test "where the sites agree there's no conflict, and emergency grants are kept o
     expect access("icu/eve/order") == "yes held"
   })
 }
+
+test "a kept grant that the main site withdrew is a conflict, whether or not that entry survived" {
+  with_server(() => {
+    open(["icu/ann/order"])
+    expect give("icu/ann/order").status() == 204 and keep("icu/ann/order").status() == 204
+    if each(false, true) { load([entry(12, "-icu/ann/order")]) }
+    expect return_with(20, []).status() == 204
+    conflict = ConflictView {
+      department: "icu",
+      person: "ann",
+      permission: "order",
+      kind: :withdrawn_at_main,
+    }
+
+    expect fetch() == Report { conflicts: [conflict] }
+    expect access("icu/ann/order") == "no conflict"
+  })
+}
