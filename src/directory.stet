@@ -67,6 +67,11 @@ fn answer(state: State, id: Str, grant: Grant) -> Answer {
       or (is_at_main and facts.emergency.withdrawal is none and not facts.stays_withdrawn())
   }
 
+  // And what a supervisor kept never just ends: it works, or people are asked to settle it.
+  claim if succeeds and stored.is_open(state, id) and stored.has_returned(state, id) {
+    if merge.is_marked_kept(facts) { result.allowed or result.status is :conflict }
+  }
+
   status = lookup.status(state, id, grant)
   Answer { allowed: status.is_allowed, status }
 }

@@ -69,7 +69,7 @@ pub fn merged(facts: Facts, is_at_main: Bool) -> Status {
   claim if facts.outlasts_withdrawals() and not is_at_main { not result.is_allowed }
 
   // Nobody loses what the main directory has, or what was kept, without a conflict being listed.
-  claim if is_at_main or is_kept_in_force(facts) {
+  claim if is_at_main or is_marked_kept(facts) {
     result.is_allowed == not is_in_conflict(facts, is_at_main)
   }
 
