@@ -33,6 +33,7 @@ SPEC.md is a brief, so these were decided here. Each leans toward refusing acces
 - An emergency grant stops if a withdrawal turns up that's newer than any its supervisor overrode. It works again if a still newer entry grants the same thing.
 - An emergency withdrawal outweighs every grant in the journal, and applies again when an emergency grant over it ends.
 - Keeping has to come before the return. It applies to one emergency grant, and not to a later one in its place.
+- A kept grant that a fragment's withdrawal has stopped is listed as a conflict on the return, and doesn't work.
 - A main directory that's behind the snapshot or the known journal is refused.
 - After the return, no more fragments or changes are accepted. Access is answered from the merged directory until the recovery is closed, so close it once its callers have moved back.
 - Recoveries are independent of each other, and are kept after they close. To replace a wrong snapshot, close the recovery, open another and load the fragments again.

@@ -80,7 +80,7 @@ The proofs take the store's word for reading and writing rows. They're about cal
 - A grant that a fragment withdrew works only if something newer grants it, or a supervisor overrode that withdrawal or a later one.
 - Before the return, an emergency grant works unless a withdrawal stands that its supervisor didn't override. Any other grant works exactly when it's restored, no supervisor withdrew it, and it's essential or its department isn't limited.
 - A department is limited exactly when some missing number is neither ruled out for it nor covered by its confirmation.
-- After the return, a grant works exactly when the main directory has it or it's a kept emergency grant that no withdrawal has stopped, and it's not in conflict. What nobody kept works only if the main directory has it and no withdrawal stands.
+- After the return, a grant works exactly when the main directory has it or it's a kept emergency grant that no withdrawal has stopped, and it's not in conflict. What nobody kept works only if the main directory has it and no withdrawal stands. What a supervisor kept either works or is in conflict.
 - A closed recovery lets nobody in.
 
 **Proved of the function behind each change,** along with exactly when that function refuses:

@@ -24,7 +24,9 @@ pub spec fn Conflict.describes(self, facts: Facts, is_at_main: Bool) -> Bool {
     :withdrawn_in_journal =>
       is_contested and facts.stays_withdrawn() and facts.emergency.withdrawal is none
     :withdrawn_in_emergency => is_contested and facts.emergency.withdrawal is not none
-    :withdrawn_at_main => is_marked_kept(facts) and facts.outlasts_withdrawals() and not is_at_main
+    :withdrawn_at_main => is_marked_kept(facts)
+      and not is_at_main
+      and (facts.outlasts_withdrawals() or not facts.is_given())
   }
 }
 
@@ -46,7 +48,11 @@ pub fn conflict(facts: Facts, is_at_main: Bool) -> Conflict? {
     return if facts.is_restored() and not is_at_main { :withdrawn_at_main } else { none }
   }
 
-  if not is_at_main { return none }
+  if not is_at_main {
+    // If it was kept, a withdrawal that its supervisor didn't know of has stopped it.
+    return if facts.emergency.grant?.kept is none { none } else { :withdrawn_at_main }
+  }
+
   if facts.emergency.withdrawal is not none { return :withdrawn_in_emergency }
 
   // The main directory doesn't say when it got the grant, so that may be older than the withdrawal.
@@ -79,7 +85,7 @@ pub fn merged(facts: Facts, is_at_main: Bool) -> Status {
   claim (result is :kept)
     == (is_kept_in_force(facts) and not is_at_main and not facts.outlasts_withdrawals())
   claim (result is :ended)
-    == (facts.emergency.grant is not none and not is_kept_in_force(facts) and not is_at_main)
+    == (facts.emergency.grant is not none and not is_marked_kept(facts) and not is_at_main)
 
   // There's no conflict where nothing was withdrawn.
   claim if facts.standing.withdrawn_at == 0

@@ -213,6 +213,7 @@ fn Model.accepts(edit self, step: Step) -> Bool {
     :take_away(target) => {
       @taken.add(target)
       _ = @given.swap_remove(target)
+      _ = @kept.swap_remove(target)
     }
     :keep(target) => {
       if not @is_given(target) { return false }
@@ -244,8 +245,10 @@ test "a whole recovery agrees with the model" (
     is_kept = model.is_given(target) and model.kept.has(target)
     is_conflict = if is_kept {
       model.holds(target) and not main.has(target)
+    } else if main.has(target) {
+      model.taken.has(target) or model.is_withdrawn(target)
     } else {
-      main.has(target) and (model.taken.has(target) or model.is_withdrawn(target))
+      model.kept.has(target)
     }
 
     grant = target.grant()
@@ -256,7 +259,7 @@ test "a whole recovery agrees with the model" (
     ) == is_conflict
     expect merge.kept.has(grant) == (is_kept and not main.has(target) and not is_conflict)
     expect merge.ended.has(grant)
-      == (model.given.has(target) and not is_kept and not main.has(target))
+      == (model.given.has(target) and not model.kept.has(target) and not main.has(target))
   }
 }
 

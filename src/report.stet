@@ -38,7 +38,7 @@ spec fn Verdict.describes(self, facts: Facts, is_at_main: Bool) -> Bool {
     :conflict(kind) => kind.describes(facts, is_at_main)
     :kept => merge.is_kept_in_force(facts) and not is_at_main and not facts.outlasts_withdrawals()
     :ended =>
-      facts.emergency.grant is not none and not merge.is_kept_in_force(facts) and not is_at_main
+      facts.emergency.grant is not none and not merge.is_marked_kept(facts) and not is_at_main
   }
 }
 
