@@ -1,7 +1,9 @@
 import json
 import server/scenarios { kill, start }
 import ./journal { Checkpoint }
-import ./scenes { access, entry, load, load_json, open, operator, reader, supervisor, with_server }
+import ./scenes {
+  access, entry, load, load_json, open, operator, reader, supervisor, take_away, with_server,
+}
 
 with scenarios
 
@@ -71,5 +73,15 @@ test "a fragment that would make too many departments is refused whole" {
     expect operator().post("/recoveries/r/fragments", json.encode(too_many)).text_at("error")
       == "journal_too_large"
     expect access("a0/ann/chart") == "yes held" and access("a0/bo/chart") == "no no_grant"
+  })
+}
+
+test "a department that only a supervisor named leaves a withdrawal room to load" {
+  with_server(() => {
+    open(["a0/ann/chart"])
+    for prefix in ["a", "b"] { load_json(json.encode(naming_departments(prefix))) }
+    expect take_away("mistyped/bo/chart").status() == 200
+    load([entry(11, "-a0/ann/chart")])
+    expect access("a0/ann/chart") == "no withdrawn"
   })
 }
