@@ -38,10 +38,22 @@ fn add_fragment(operator: Operator, request: Request, id: Str, fragment: Fragmen
 }
 
 fn is_over_quota(state: State, id: Str) -> Bool {
+  used = usage(state, id)
+  used.grants > grants.max_grants
+    or used.departments > max_departments
+    or used.sightings > max_sightings
+}
+
+// How much of a recovery's room for fragments is taken.
+pub data Usage { grants: Int, departments: Int, sightings: Int }
+
+pub fn usage(state: State, id: Str) -> Usage {
   sightings = state.departments.all().under(id).map(row => row.value().sightings.size)
-  state.standings.count_under(id) > grants.max_grants
-    or sightings.size > max_departments
-    or sightings.sum() > max_sightings
+  Usage {
+    grants: state.standings.count_under(id),
+    departments: sightings.size,
+    sightings: sightings.sum(),
+  }
 }
 
 pub fn apply(edit state: State, id: Str, fragment: Fragment) {

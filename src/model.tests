@@ -283,6 +283,28 @@ test "fragments in any order, and loaded twice, give the same directory" (
   }
 }
 
+test "only the snapshot and the fragments use up the room for fragments" (
+  snapshot: List<Target>,
+  steps: List<Step>,
+) {
+  var state = State {}, model = Model { snapshot }
+  rosters = grants.rosters(snapshot.map(target => target.grant()))
+  recoveries.open_recovery(edit state, "r", snapshot_at, ["chart"], rosters)
+  for step in steps {
+    _ = model.accepts(step)
+
+    // A ward that nothing has named yet can't be confirmed.
+    _ = accepts(edit state, step) catch error.Error { status: 404, .. } { false }
+    changes = model.pieces.flat_map(piece => piece.vouchers()).map(((ward, at, _)) => (ward, at))
+    wards = snapshot.map(target => target.ward) + changes.map(change => change.0)
+    expect fragments.usage(state, "r") == fragments.Usage {
+      grants: Set.of(model.lines().map(line => line.target)).size,
+      departments: Set.of(wards).size,
+      sightings: Set.of(changes).size,
+    }
+  }
+}
+
 // All that callers can learn of a recovery that hasn't returned.
 fn picture(state: State, id: Str) -> Text {
   recovery = lookup.recovery(state, id)
