@@ -71,7 +71,7 @@ The two lists come in pages: pass a reply's `next` as `from`. A refusal is `{"er
 
 **Conflicts.** The main directory has a grant that was `withdrawn_in_journal` or `withdrawn_in_emergency`, or a supervisor kept one that was `withdrawn_at_main`. To bring the main site into line, remove the conflicts from it and add what was kept.
 
-**Sizes.** A snapshot or a main directory may have 200,000 grants in 2,000 departments, a fragment 2,000 entries, and the essential set 1,000 permissions. A recovery's fragments may touch 200,000 grants and name 400,000 changes, and may bring it to 4,000 departments. A recovery at those limits takes about 600 MB of memory.
+**Sizes.** A snapshot or a main directory may have 200,000 grants in 2,000 departments, a fragment 2,000 entries, and the essential set 1,000 permissions. A recovery's fragments may touch 200,000 grants and name 400,000 changes, and may bring it to 4,000 departments. Emergency changes count toward none of these. A recovery at those limits takes about 600 MB of memory.
 
 ## What's proved, and what's tested
 The proofs take the store's word for reading and writing rows. They're about calls that return, so they don't rule out a 500.

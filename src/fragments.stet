@@ -48,12 +48,16 @@ fn is_over_quota(state: State, id: Str) -> Bool {
 pub data Usage { grants: Int, departments: Int, sightings: Int }
 
 pub fn usage(state: State, id: Str) -> Usage {
-  sightings = state.departments.all().under(id).map(row => row.value().sightings.size)
-  Usage {
-    grants: state.standings.count_under(id),
-    departments: sightings.size,
-    sightings: sightings.sum(),
+  var used = Usage { grants: state.standings.count_under(id), departments: 0, sightings: 0 }
+  for row in state.departments.all().under(id) {
+    sightings = row.value().sightings.size
+    used.sightings += sightings
+
+    // Emergency changes have no quota, so a department that only they name doesn't count.
+    if sightings > 0 or state.snapshots.has(row.key()) { used.departments += 1 }
   }
+
+  used
 }
 
 pub fn apply(edit state: State, id: Str, fragment: Fragment) {
