@@ -97,3 +97,12 @@ test "a confirmation that races with a fragment never covers its grant" {
     expect access("icu/dee/order") == "no limited"
   })
 }
+
+test "a department whose name is just dots can be confirmed" {
+  with_server(() => {
+    name = each(".", "..")
+    open(["{name}/ann/order"])
+    expect confirm(name).status() == 204
+    expect access("{name}/ann/order") == "yes held"
+  })
+}

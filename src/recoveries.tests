@@ -47,3 +47,10 @@ test "a snapshot with too many departments is refused" {
   expect grants.rosters(grants_of[1..]).size == grants.max_departments
   expect grants.rosters(grants_of) fails error.Error { status: 400, .. }
 }
+
+test "a recovery isn't opened under an id that no path could reach" {
+  with_server(() => {
+    reply = operator().post("/recoveries", drill.replace("drill", each(".", "..")))
+    expect reply.status() == 400 and reply.text_at("field") == "id"
+  })
+}
