@@ -78,3 +78,22 @@ fn set_up(_name: Str) -> Customer {
 test "no sequence of requests breaks a rule or gets a 500" (seed: request_search.Seed) {
   request_search.run(with_server, seed, set_up)
 }
+
+test "whatever a recovery or a department is allowed to be named, its routes can be reached" {
+  with_server(() => {
+    characters = ["a", ".", "_", "@", ":", "-"]
+    names = characters.flat_map(
+      first => ["", "a", ".", "..", "_", "@", ":", "-"].map(rest => "{first}{rest}")
+    )
+    paths = names.map(name => "{name}/ann/order")
+    open(paths.map(path => path[..]))
+    for name in names {
+      expect confirm(name).status() == 204 and access("{name}/ann/order") == "yes held"
+
+      opening = `{"id":"ID","snapshot_at":0,"essential":[],"grants":[]}`.replace("ID", name)
+      opened = operator().post("/recoveries", opening).status()
+      closed = operator().post("/recoveries/{name}/close", "").status()
+      expect (opened, closed) == (201, 204) or (opened, closed) == (400, 400)
+    }
+  })
+}
