@@ -44,7 +44,7 @@ It listens on `HOST` and `PORT` (127.0.0.1:8080), and keeps its data in `DATA` (
     as olga /jan/close -X POST
 
 ## Routes
-A *grant* is a `department`, a `person` and a `permission`. Each name is 1 to 64 of `a-z`, `0-9` and `._@:-`. Every path but the first is under `/recoveries/:id`.
+A *grant* is a `department`, a `person` and a `permission`. Each name is 1 to 64 of `a-z`, `0-9` and `._@:-`. Every path but the first is under `/recoveries/:id`. A path can't hold `.` or `..`, so an `id` can't be either, and a department with such a name is written there as `~.` or `~..`.
 
 | Route | Who | What |
 |-|-|-|

@@ -24,8 +24,9 @@ fn add_confirmation(
   name: Str,
   reviewed: Reviewed,
 ) -> Response {
+  department = grants.department_in_path(name)
   database.write(request, supervisor.caller, (state, tx) => {
-    confirm_department(edit state, id, name, reviewed.revision, callers.signature(tx))
+    confirm_department(edit state, id, department, reviewed.revision, callers.signature(tx))
     http.empty(204)
   })
 }

@@ -6,6 +6,7 @@ import server/verbs { Verbs }
 import ./callers { Signature }
 import ./decision { Status }
 import ./doubts { Trust }
+import ./grants { department_in_path }
 import ./lookup
 import ./state { database }
 import ./stretches { StretchView }
@@ -49,12 +50,13 @@ data DepartmentView is Json {
 
 // This isn't paged, so that a supervisor reviews the whole department as it was at one moment.
 fn show(_: SignedIn<Text>, request: Request, id: Str, name: Str) -> DepartmentView {
+  wanted = department_in_path(name)
   database.read(request, state => {
     recovery = lookup.recovery(state, id)
-    department = error.found(state.departments.get((id, name)))
+    department = error.found(state.departments.get((id, wanted)))
     missing = recovery.missing()
     trust = department.trust(missing)
-    grants = lookup.grants_of(state, id, name).map(grant => {
+    grants = lookup.grants_of(state, id, wanted).map(grant => {
       status = lookup.status_in(state, id, recovery, trust, grant)
       GrantView {
         person: grant.person,
@@ -65,7 +67,7 @@ fn show(_: SignedIn<Text>, request: Request, id: Str, name: Str) -> DepartmentVi
     })
 
     DepartmentView {
-      name,
+      name: wanted,
       trust,
       revision: recovery.revision,
       confirmed: if trust is :confirmed { department.confirmation?.signed } else { none },

@@ -10,6 +10,9 @@ pub type Name = Text
   where 1 <= it.size <= 64 and it.bytes.all(byte => name_characters.has(byte)),
     "must be 1 to 64 of a-z, 0-9 and ._@:-"
 
+// A path can't have "." or ".." as a segment, so there a department's name may follow a "~".
+pub fn department_in_path(segment: Str) -> Str { segment.trim_prefix("~") }
+
 // The largest integer that every JSON reader holds exactly.
 pub const max_number = (1 << 53) - 1
 

@@ -21,9 +21,12 @@ pub fn add_routes(edit router: http.Router<Text>) {
   router.write("POST /recoveries/:id/close", close)
 }
 
+// An id is a segment of each of the recovery's paths.
+type Id = Name where it != "." and it != "..", "can't be . or .."
+
 type Essential = List<Name> where it.size <= 1_000
 
-data NewRecovery is Json { id: Name, snapshot_at: Position, essential: Essential, grants: Grants }
+data NewRecovery is Json { id: Id, snapshot_at: Position, essential: Essential, grants: Grants }
 
 data RecoveryView {
   id: Text,

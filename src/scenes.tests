@@ -73,7 +73,8 @@ pub fn recovery(field: Str) -> Text { reader().get("/recoveries/r").json_at(fiel
 
 // Reviews a department as it is now, and confirms it.
 pub fn confirm(department: Str) -> Reply {
-  path = "/recoveries/r/departments/{department}"
+  escape = if department == "." or department == ".." { "~" } else { "" }
+  path = "/recoveries/r/departments/{escape}{department}"
   revision = supervisor().get(path).int_at("revision")
   supervisor().post("{path}/confirm", json.object().put("revision", revision).finish())
 }
