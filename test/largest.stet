@@ -8,6 +8,7 @@ import tasks
 import web
 
 const token = "token-of-olga-0123456789"
+const supervisor_token = "token-of-sam-0123456789"
 const grant_count = 200_000
 const fragment_size = 2_000
 const department_count = 2_000
@@ -83,7 +84,7 @@ fn count(api: web.Client, path: Url, field: Str) -> Int {
 
 fn main() {
   url = settings.url("URL") else panic("URL isn't set")
-  io.save("tokens", "olga 1 {token}\n")
+  io.save("tokens", "olga 1 {token}\nsam 2 {supervisor_token}\n")
   api = web.Client { site: web.site(url), auth: web.bearer_from_secret(token, url), timeout: 60s }
   var server = start()
 
@@ -97,6 +98,22 @@ fn main() {
   }
 
   post(api, "/recoveries/r/fragments", fragment([withdrawal(grant_count)]), 409)
+
+  // Each department is in doubt for every gap. Confirming them all leaves room to load a fragment
+  // that touches them all.
+  supervisor = web.Client {
+    site: web.site(url),
+    auth: web.bearer_from_secret(supervisor_token, url),
+    timeout: 60s,
+  }
+
+  reviewed = json.object().put("revision", grant_count / fragment_size).finish()
+  for index in 0..department_count {
+    post(supervisor, "/recoveries/r/departments/{name("d", index)}/confirm", reviewed, 204)
+  }
+
+  repeated = List.filled_by(fragment_size, index => withdrawal(index))
+  post(api, "/recoveries/r/fragments", fragment(repeated), 204)
 
   _ = exec.stop(server, :kill, 0s)
   server = start()
