@@ -51,6 +51,11 @@ pub fn confirm_department(edit state: State, id: Str, name: Str, revision: Int, 
     stored.department(state, id, name).confirmation?.signed == signed
   }
 
+  // What it saves grows with the department's own changes, and not with the rest of the journal.
+  claim if succeeds and stored.department(state, id, name).confirmation is some(saved) {
+    saved.doubts.runs.size <= stored.department(state, id, name).sightings.size + 1
+  }
+
   // Nothing else changes, so it revives no grant and lifts no other department's limit.
   claim identical(state, State { ..old state, departments: state.departments })
   claim state.departments.differs_only_at((old state).departments, (id, name))

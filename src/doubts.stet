@@ -20,10 +20,13 @@ fn quiet_stretches(sightings: Sightings) -> Stretches {
   // No known change is ever ruled out.
   claim every sighting in sightings { not result.has(sighting.changed_at) }
 
+  claim result.runs.size <= sightings.size
+
   proof neighbors_suffice(sightings)
 
   var quiet = Stretches()
   for done, sighting in sightings {
+    invariant quiet.runs.size <= done
     invariant if done < sightings.size { quiet.ends_before(sightings[done].changed_at) }
     invariant every number: Int {
       quiet.has(number)

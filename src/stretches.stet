@@ -83,6 +83,8 @@ pub fn Stretches.minus(self, holes: Stretches) -> Stretches {
     result.has(number) == (@has(number) and not holes.has(number))
   }
 
+  claim result.runs.size <= @runs.size + holes.runs.size
+
   proof neighbors_suffice(@runs)
   proof neighbors_suffice(holes.runs)
 
@@ -96,6 +98,13 @@ pub fn Stretches.minus(self, holes: Stretches) -> Stretches {
     invariant every number: Int {
       left.has(number) == (number < from and @has(number) and not holes.has(number))
     }
+
+    // Each run that's left ends where one of ours does, or where a hole starts.
+    invariant left.runs.size
+      <= run_at
+        + hole_at
+        + (if @runs.get(run_at) is some(ended) and ended.last < from { 1 } else { 0 })
+        + (if holes.runs.get(hole_at) is some(started) and started.first <= from { 1 } else { 0 })
 
     run = @runs[run_at]
     hole = holes.runs.get(hole_at)
