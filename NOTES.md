@@ -29,7 +29,7 @@ SPEC.md is a brief, so these were decided here. Each leans toward refusing acces
 - The highest `journal_end` counts, and only while no entry, checkpoint or snapshot is past it.
 - The essential set is declared once, for all departments. It never gives a permission to someone who lacks it.
 - Only a limited department can be confirmed, and only if no fragment was loaded since the supervisor's review.
-- A confirmation ends if a later fragment has a new grant in the department: an entry that's newer than the snapshot, and than any known entry that makes the same grant. It also doesn't count while there's a missing stretch that it didn't cover. So the order of fragments doesn't matter, but whether one came before or after a confirmation does.
+- A confirmation ends if a later fragment has a new grant in the department: an entry that's newer than the snapshot, and than any known entry that makes the same grant. It also ends if a number after the snapshot becomes disputed, unless that was ruled out for the department, or past the journal's end, when it was confirmed. And it doesn't count while there's a missing stretch that it didn't cover. So the order of fragments doesn't matter, but whether one came before or after a confirmation does.
 - An emergency grant stops if a withdrawal turns up that's newer than any its supervisor overrode. It works again if a still newer entry grants the same thing.
 - An emergency withdrawal outweighs every grant in the journal, and applies again when an emergency grant over it ends.
 - Keeping has to come before the return. It applies to one emergency grant, and not to a later one in its place.

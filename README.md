@@ -85,9 +85,9 @@ The proofs take the store's word for reading and writing rows. They're about cal
 
 **Proved of the function behind each change,** along with exactly when that function refuses:
 - Opening and returning save just the grants that they're given. The return keeps no emergency grant.
-- Loading a fragment records all of its entries, links, checkpoint and end, and makes none up. A number is disputed once fragments disagree about it, and one at which a department is said to have changed is never ruled out for it. A confirmation ends exactly when its department gets a new grant.
+- Loading a fragment records all of its entries, links, checkpoint and end, and makes none up. A number is disputed once fragments disagree about it, and one at which a department is said to have changed is never ruled out for it. A confirmation ends exactly when its department gets a new grant, or a number that it covers becomes disputed.
 - The same fragments, in any order and with any repeats, give every grant the same status, whatever came before them. This leaves out the size limits: if the fragments don't all fit, their order decides which is refused.
-- A confirmation covers just the numbers that are in doubt, and changes nothing else.
+- Of the missing numbers, a confirmation covers just those that are in doubt, and never one that goes missing later. It changes nothing else, and what it saves doesn't grow with the number of gaps.
 - An emergency change touches one grant. A new emergency grant isn't kept, and overrides only a withdrawal that's known, and only on purpose.
 
 **Proved of the function behind `GET /merge`:** it lists every conflict with the right kind, and every emergency grant that the main directory lacks as kept, ended or in conflict. It lists nothing else.

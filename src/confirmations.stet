@@ -38,10 +38,10 @@ pub fn confirm_department(edit state: State, id: Str, name: Str, revision: Int, 
       and revision == stored.recovery(old state, id).revision
       and stored.is_limited(old state, id, name))
 
-  // It lifts the limit, and covers no entry but those that are in doubt now.
+  // It lifts the limit, and covers no missing entry but those that are in doubt now.
   claim if succeeds { not stored.is_limited(state, id, name) }
   claim every number: Position {
-    if succeeds {
+    if succeeds and not stored.recovery(state, id).coverage.is_found(number) {
       stored.is_confirmed(state, id, name, number)
         == stored.is_in_doubt(old state, id, name, number)
     }
@@ -53,7 +53,7 @@ pub fn confirm_department(edit state: State, id: Str, name: Str, revision: Int, 
 
   // What it saves grows with the department's own changes, and not with the rest of the journal.
   claim if succeeds and stored.department(state, id, name).confirmation is some(saved) {
-    saved.doubts.runs.size <= stored.department(state, id, name).sightings.size + 1
+    saved.covered.runs.size <= stored.department(state, id, name).sightings.size + 1
   }
 
   // Nothing else changes, so it revives no grant and lifts no other department's limit.
@@ -68,11 +68,11 @@ pub fn confirm_department(edit state: State, id: Str, name: Str, revision: Int, 
     fail error.conflict("a fragment was loaded since that review", code: "stale_review")
   }
 
-  missing = recovery.missing()
-  if department.trust(missing) is not :limited {
+  if department.trust(recovery.missing()) is not :limited {
     fail error.conflict("the department isn't limited", code: "not_limited")
   }
 
-  department.confirmation = Confirmation { signed, doubts: department.doubts(missing) }
+  covered = department.doubts(recovery.coverage.span(recovery.snapshot_at))
+  department.confirmation = Confirmation { signed, covered }
   state.departments.put((id, name), department)
 }

@@ -82,6 +82,22 @@ test "a confirmation doesn't cover a gap that's found later" {
   })
 }
 
+test "a new dispute ends a confirmation, unless its number was ruled out for the department" {
+  with_server(() => {
+    open_wards()
+    load([entry(11, "-xray/dee/order"), entry(13, "-xray/eve/order"), entry(13, "-xray/fay/order")])
+    load_json(`{"entries":[],"checkpoint":{"at":12,"latest":{"lab":3}}}`)
+    for name in ["icu", "lab"] { expect confirm(name).status() == 204 }
+    load([entry(13, "-xray/gil/order")])
+    expect access("icu/ann/order") == "yes held"
+
+    number = each(11, 12)
+    load([entry(number, "-xray/eve/order"), entry(number, "-xray/fay/order")])
+    expect access("icu/ann/order") == "no limited" and access("lab/bo/order") == "yes held"
+    expect confirm("icu").status() == 204 and access("icu/ann/order") == "yes held"
+  })
+}
+
 test "a confirmation that races with a fragment never covers its grant" {
   with_server(() => {
     open_wards()

@@ -93,10 +93,15 @@ pub spec fn Coverage.is_missing(self, snapshot_at: Position, number: Position) -
     and not (@declared_end is some(end) and @highest <= end < number)
 }
 
+// Every number that the journal has after the snapshot, or may have.
+pub fn Coverage.span(self, snapshot_at: Position) -> Stretches {
+  stretches.between(snapshot_at, @end() else max_number)
+}
+
 pub fn Coverage.missing(self, snapshot_at: Position) -> Stretches {
   claim every number: Position { result.has(number) == @is_missing(snapshot_at, number) }
 
-  stretches.between(snapshot_at, @end() else max_number).minus(@undisputed.minus(@unseen))
+  @span(snapshot_at).minus(@undisputed.minus(@unseen))
 }
 
 pub fn Coverage.disputed(self) -> Stretches { every_number.minus(@undisputed) }

@@ -1,5 +1,6 @@
 // Which missing entries could have changed a department.
 import json { Json }
+import server/store
 import ./callers { Signature }
 import ./grants { Position }
 import ./stretches { Stretches }
@@ -63,8 +64,21 @@ proof fn neighbors_suffice(sightings: [Sighting]) {
   if sightings.size > 0 { neighbors_suffice(sightings[..sightings.size - 1]) }
 }
 
-// A supervisor's word that a department's grants are right, despite these missing entries.
-pub data Confirmation { signed: Signature, doubts: Stretches }
+// A supervisor's word that a department's grants are right, despite the missing entries among
+// those that are `covered`. That includes the found ones, since leaving them out would store all
+// of the journal's gaps again for each department. A found entry only goes missing by a dispute,
+// and then the confirmation ends.
+pub data Confirmation { signed: Signature, covered: Stretches }
+
+pub Confirmation is store.Row {
+  version = 2
+  fn upgrade(take old: ConfirmationV1) -> Confirmation {
+    Confirmation { signed: old.signed, covered: old.doubts }
+  }
+}
+
+data ConfirmationV1 { signed: Signature, doubts: Stretches }
+pub ConfirmationV1 is store.Row
 
 // A department that no fragment mentions has the defaults, so any missing entry could be its own.
 pub data Department { sightings: Sightings = [], confirmation: Confirmation? = none }
@@ -143,11 +157,11 @@ pub fn Department.trust(self, missing: Stretches) -> Trust {
   claim (result is not :limited) == every number: Int {
     not missing.has(number)
       or is_ruled_out(@sightings, number)
-      or (@confirmation is some(given) and given.doubts.has(number))
+      or (@confirmation is some(given) and given.covered.has(number))
   }
 
   doubts = @doubts(missing)
   if doubts.is_empty() { return :complete }
   confirmation = @confirmation else return :limited
-  if doubts.minus(confirmation.doubts).is_empty() { :confirmed } else { :limited }
+  if doubts.minus(confirmation.covered).is_empty() { :confirmed } else { :limited }
 }

@@ -13,6 +13,7 @@ import ./lookup
 import ./replay
 import ./state { database, State }
 import ./stored
+import ./stretches { Stretches }
 
 // Each entry names its own number, and may name a previous one.
 const max_sightings = 2 * grants.max_grants
@@ -82,19 +83,30 @@ pub fn apply(edit state: State, id: Str, fragment: Fragment) {
     }
   }
 
-  // A new grant ends its department's confirmation, and nothing else does.
+  // A new grant or a new dispute ends a confirmation, and nothing else does.
   claim every name: Name {
     if succeeds {
       has_new_grant = any entry in fragment.entries {
         loading.is_new_grant(old state, id, name, entry)
       }
 
+      has_ended = has_new_grant or loading.has_new_dispute(old state, state, id, name)
       stored.department(state, id, name).confirmation
-        == if has_new_grant { none } else { stored.department(old state, id, name).confirmation }
+        == if has_ended { none } else { stored.department(old state, id, name).confirmation }
     }
   }
 
-  // So a review that was made before it is stale.
+  // No confirmation answers for an entry that only goes missing now.
+  claim every name: Name {
+    every number: Position {
+      if succeeds and stored.recovery(old state, id).coverage.is_found(number) {
+        stored.recovery(state, id).coverage.is_found(number)
+          or not stored.is_confirmed(state, id, name, number)
+      }
+    }
+  }
+
+  // A review that was made before it is stale.
   claim if succeeds {
     stored.recovery(state, id).revision > stored.recovery(old state, id).revision
   }
@@ -103,7 +115,9 @@ pub fn apply(edit state: State, id: Str, fragment: Fragment) {
   end_confirmations(edit state, id, recovery.snapshot_at, fragment.entries)
   replay.replay(edit state.standings, id, fragment.entries)
   disputed = accounts.record(edit state.accounts, id, accounts.given_by(fragment))
+  was_undisputed = recovery.coverage.undisputed
   recovery.coverage.add(findings(fragment, disputed))
+  end_confirmations_of(edit state, id, was_undisputed.minus(recovery.coverage.undisputed))
   record_sightings(edit state, id, fragment)
   recovery.revision += 1
   state.recoveries.put(id, recovery)
@@ -130,6 +144,37 @@ fn end_confirmations(edit state: State, id: Str, snapshot_at: Position, entries:
 
   for name in Set.of(new_grants.map(entry => entry.department)) {
     _ = state.departments.update((id, name), department => { department.confirmation = none })
+  }
+}
+
+spec fn covers_any(department: Department, numbers: Stretches) -> Bool {
+  department.confirmation is some(given)
+    and any number: Position { given.covered.has(number) and numbers.has(number) }
+}
+
+// Ends each confirmation that covers any of these numbers.
+fn end_confirmations_of(edit state: State, id: Str, numbers: Stretches) {
+  claim identical(state, State { ..old state, departments: state.departments })
+  claim every name: Name {
+    was = stored.department(old state, id, name)
+    stored.department(state, id, name)
+      == if covers_any(was, numbers) { Department { ..was, confirmation: none } } else { was }
+  }
+
+  if numbers.is_empty() { return }
+  keys = state.departments.all().under(id).keys()
+  for done, (_, name) in keys {
+    invariant every other: Name {
+      was = stored.department(old state, id, other)
+      has_ended = keys[..done].has((id, other)) and covers_any(was, numbers)
+      stored.department(state, id, other)
+        == if has_ended { Department { ..was, confirmation: none } } else { was }
+    }
+
+    if lookup.department(state, id, name).confirmation is some(given)
+        and given.covered.overlaps(numbers) {
+      _ = state.departments.update((id, name), department => { department.confirmation = none })
+    }
   }
 }
 

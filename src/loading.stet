@@ -62,6 +62,15 @@ pub spec fn is_new_grant(state: State, id: Str, name: Str, entry: Entry) -> Bool
     and entry.number > stored.standing(state, id, entry.grant()).granted_at
 }
 
+// Whether a number that the department's confirmation covered has become disputed.
+pub spec fn has_new_dispute(before: State, after: State, id: Str, name: Str) -> Bool {
+  any number: Position {
+    stored.is_confirmed(before, id, name, number)
+      and stored.recovery(before, id).coverage.undisputed.has(number)
+      and not stored.recovery(after, id).coverage.undisputed.has(number)
+  }
+}
+
 // Whether all that fragments have no say in is as it was.
 pub spec fn has_same_terms(before: State, after: State, id: Str) -> Bool {
   (was, now) = (stored.recovery(before, id), stored.recovery(after, id))

@@ -74,10 +74,13 @@ fn Piece.fragment(self) -> Fragment {
   fragment
 }
 
+// How a ward stood when it was confirmed.
+data Review { doubts: List<Int>, possible: List<Int> }
+
 data Model {
   snapshot: List<Target>,
   pieces: List<Piece> = [],
-  confirmed: Map<Ward, List<Int>> = Map(),
+  confirmed: Map<Ward, Review> = Map(),
   given: Map<Target, List<Int>> = Map(),  // with the withdrawals that were overridden
   kept: Set<Target> = Set(),
   taken: Set<Target> = Set(),
@@ -107,32 +110,40 @@ fn Model.is_withdrawn(self, target: Target) -> Bool {
   not @holds(target) and not @withdrawals(target).is_empty()
 }
 
-fn Model.doubts(self, ward: Ward) -> List<Int> {
-  vouchers = @pieces.flat_map(piece => piece.vouchers())
-  own = vouchers.filter(voucher => voucher.0 == ward)
+fn Model.vouchers(self) -> List<(Ward, Int, Int)> { @pieces.flat_map(piece => piece.vouchers()) }
+
+// The numbers after the snapshot that no link or checkpoint rules out for the ward.
+fn Model.possible(self, ward: Ward) -> List<Int> {
+  own = @vouchers().filter(voucher => voucher.0 == ward)
   believed = own.filter(((_, from, _)) => {
     own.all(((_, start, to)) => start != from or own.all(other => not (from < other.1 <= to)))
   })
 
-  highest = max(snapshot_at, vouchers.map(voucher => voucher.2).max() else 0)
+  highest = max(snapshot_at, @vouchers().map(voucher => voucher.2).max() else 0)
   declared = @pieces.filter_map(piece => piece.end).max()
   end = if declared is some(number) and number >= highest { number } else { past_everything }
-  var doubts = List<Int>()
+  var possible = List<Int>()
   for number in snapshot_at + 1..=end {
-    here = @lines().filter(line => line.number == number)
-    is_found = here.first() is some(first)
-      and here.all(line => line.target == first.target and line.action == first.action)
-      and vouchers.all(voucher => voucher.1 != number or voucher.0 == first.target.ward)
-
-    is_quiet = believed.any(((_, from, to)) => from < number <= to)
-    if not is_found and not is_quiet { doubts.push(number) }
+    if not believed.any(((_, from, to)) => from < number <= to) { possible.push(number) }
   }
 
-  doubts
+  possible
+}
+
+fn Model.is_disputed(self, number: Int) -> Bool {
+  here = @lines().filter(line => line.number == number).map(line => (line.target, line.action))
+  wards = @vouchers().filter(voucher => voucher.1 == number).map(voucher => voucher.0)
+  Set.of(here).size > 1 or Set.of(wards).size > 1
+}
+
+fn Model.doubts(self, ward: Ward) -> List<Int> {
+  @possible(ward)
+    .filter(number => @is_disputed(number) or @lines().all(line => line.number != number))
 }
 
 fn Model.is_limited(self, ward: Ward) -> Bool {
-  @doubts(ward).any(number => not (@confirmed.get(ward) is some(covered) and covered.has(number)))
+  @doubts(ward)
+    .any(number => not (@confirmed.get(ward) is some(review) and review.doubts.has(number)))
 }
 
 fn Model.is_given(self, target: Target) -> Bool {
@@ -198,11 +209,17 @@ fn Model.accepts(edit self, step: Step) -> Bool {
         if line.action is :grant and is_new { _ = @confirmed.swap_remove(line.target.ward) }
       }
 
+      before = copy self
       @pieces.push(piece)
+      for ward, review in before.confirmed {
+        if review.possible.any(number => @is_disputed(number) and not before.is_disputed(number)) {
+          _ = @confirmed.swap_remove(ward)
+        }
+      }
     }
     :confirm(ward) => {
       if not @is_limited(ward) { return false }
-      @confirmed[ward] = @doubts(ward)
+      @confirmed[ward] = Review { doubts: @doubts(ward), possible: @possible(ward) }
     }
     :give(target, overrides) => {
       if @is_given(target) { return false }

@@ -76,7 +76,7 @@ spec fn has_new_grant(start: State, id: Str, name: Name, all: [Fragment]) -> Boo
 spec fn has_ended_confirmations(start: State, now: State, id: Str, all: [Fragment]) -> Bool {
   every name: Name {
     stored.department(now, id, name).confirmation
-      == if has_new_grant(start, id, name, all) {
+      == if has_new_grant(start, id, name, all) or loading.has_new_dispute(start, now, id, name) {
         none
       } else {
         stored.department(start, id, name).confirmation
@@ -151,6 +151,13 @@ proof fn loads_agree(
 
   standings_agree(one, other, id, grant)
   ends_agree(one, other, id)
+  prove every number: Position {
+    stored.recovery(one, id).coverage.undisputed.has(number)
+      == stored.recovery(other, id).coverage.undisputed.has(number)
+  } by {
+    numbers_agree(one, other, id, number)
+  }
+
   prove every number: Position {
     stored.is_in_doubt(one, id, grant.department, number)
       == stored.is_in_doubt(other, id, grant.department, number)

@@ -141,7 +141,7 @@ test "a withdrawal that was found is never forgotten" {
 
 test "only a supervisor confirms, or makes an emergency change" {
   role = each(0, operator_role, supervisor_role)
-  confirmed = Department { confirmation: Confirmation { signed, doubts: Stretches() } }
+  confirmed = Department { confirmation: Confirmation { signed, covered: Stretches() } }
   expect is_allowed(role, state => state.departments.put(("r", "icu"), confirmed))
     == (role == supervisor_role)
   expect is_allowed(role, state => state.emergencies.put(("r", "icu", "bo", "chart"), Emergency {}))

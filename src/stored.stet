@@ -70,9 +70,9 @@ pub spec fn is_in_doubt(state: State, id: Str, name: Str, number: Position) -> B
     and not doubts.is_ruled_out(department(state, id, name).sightings, number)
 }
 
-// Whether a supervisor confirmed the department while knowing that this entry was missing.
+// Whether the department's confirmation covers this entry.
 pub spec fn is_confirmed(state: State, id: Str, name: Str, number: Position) -> Bool {
-  department(state, id, name).confirmation is some(given) and given.doubts.has(number)
+  department(state, id, name).confirmation is some(given) and given.covered.has(number)
 }
 
 pub spec fn is_limited(state: State, id: Str, name: Str) -> Bool {
