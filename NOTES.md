@@ -1,12 +1,19 @@
 # Notes
 
 ## Open questions
-SPEC.md is a brief, so these were decided here. Each leans toward refusing access.
+SPEC.md is a brief, so these were decided here.
 
+- **Should a disputed grant undo an earlier withdrawal?** It does today. If entry 11 withdraws Ann's essential permission, and only one of two accounts of 12 grants it again, it works, and the merge lists no conflict. Ignoring disputed grants would instead lock her out if that account is the true one.
+- **Should a checkpoint that's wrong about one department still clear the others?** It does today. The alternative is to limit every department that it lists.
+- **How far does a confirmation reach while the journal's end is unknown?** Today it covers all that might follow, and stands even if a checkpoint then shows that the department did change in a lost entry. The alternative is to have the supervisor confirm again.
+- **Should a supervisor be able to withdraw access after the return?** Not today, though access is answered until the recovery is closed. The alternative lets the merge report change after people have acted on it.
+- **Should a recovery that's at its size limits still take withdrawals?** Today a fragment that doesn't fit is refused whole, so there rules 1 and 2 hold only for the fragments that were accepted. A supervisor can still withdraw by hand.
+- **May old recoveries be deleted?** Today none is, and emergency changes have no quota, so enough large drills would leave no memory for a real failover.
+- **Should a wrong fragment be removable?** Today it isn't. A `journal_end` that's mistyped too high makes the true main directory look behind. The way out is a new recovery, which starts without the old one's emergency withdrawals.
 - **Should a late grant end a confirmation even if it changes nobody's access?** Assumed so: it ends it even if the grant is known to be withdrawn again, or was already held. Otherwise it would matter whether the grant or its withdrawal was loaded first, which breaks rule 2. The cost is that a supervisor sometimes confirms again for nothing.
 - **What does the main site's journal look like?** Assumed: one sequence of numbered entries, each of which grants or withdraws one permission of one person in one department. Someone who leaves takes one entry for each grant. An entry may give the number of its department's previous entry, and a fragment may have a checkpoint of each department's latest entry. Without those, a missing stretch limits every department.
-- **Is a grant in the snapshot older than a withdrawal numbered before the snapshot?** Assumed not: the snapshot's grants date from the snapshot's number, so it must have been granted again. A snapshot number that's too high would therefore hide withdrawals.
-- **May a supervisor grant, in an emergency, what a fragment withdrew?** Assumed so, if they say that they're overriding it.
+- **Is a grant in the snapshot older than a withdrawal numbered before the snapshot?** Assumed not: the snapshot's grants date from the snapshot's number, so it must have been granted again. A snapshot number that's too high would therefore hide withdrawals. That goes unreported even if every entry between the two was found, and none grants it again.
+- **May a supervisor grant, in an emergency, what a fragment withdrew?** Assumed so, if they say that they're overriding it. They don't say which withdrawal, so that includes one that arrived after they last looked.
 - **Who wins a conflict on the return?** The withdrawal does, even where the main site may have granted it again in a missing stretch. The conflict is listed, and people settle it at the main site.
 - **Should a kept emergency grant outlast its holder's leaving?** It does today. The merge compares one grant at a time, so it doesn't notice that the main site withdrew the same person's other grants. Whoever applies the kept grants should check for that.
 - **Does a supervisor belong to a department?** Assumed not: any supervisor acts for any department.
@@ -24,7 +31,7 @@ SPEC.md is a brief, so these were decided here. Each leans toward refusing acces
 - A withdrawal wins a tie with a grant or a snapshot of the same number.
 - A grant numbered up to the snapshot is ignored, since the snapshot would have it if it still stood.
 - If fragments disagree about a number, both entries are replayed, and the number is disputed and counts as missing for good.
-- A link or a checkpoint clears nothing if another fragment shows a change where it says that there was none.
+- A link or a checkpoint clears nothing for a department if another fragment shows a change where it says that there was none.
 - Links and checkpoints that name the same change of a department stand or fall together. Say that the lab has an entry at 13, and checkpoints at 12 and at 13 both give its latest as 3. The second is contradicted, so neither clears anything, and the lab is limited for a missing 11 and 12.
 - The highest `journal_end` counts, and only while no entry, checkpoint or snapshot is past it.
 - The essential set is declared once, for all departments. It never gives a permission to someone who lacks it.
@@ -36,4 +43,4 @@ SPEC.md is a brief, so these were decided here. Each leans toward refusing acces
 - A kept grant that a fragment's withdrawal has stopped is listed as a conflict on the return, and doesn't work.
 - A main directory that's behind the snapshot or the known journal is refused.
 - After the return, no more fragments or changes are accepted. Access is answered from the merged directory until the recovery is closed, so close it once its callers have moved back.
-- Recoveries are independent of each other, and are kept after they close. To replace a wrong snapshot, close the recovery, open another and load the fragments again.
+- Recoveries are independent of each other, and are kept after they close. To replace a wrong snapshot, close the recovery, open another, and load the fragments and make the emergency changes again.

@@ -10,7 +10,7 @@ An operator opens a *recovery* from a snapshot, and loads whatever fragments of 
     printf '%s\n' 'door 0 example-door-token' 'olga 1 example-olga-token' 'sam 2 example-sam-token' > tokens
     TOKENS=tokens tmp/main
 
-Each line of the tokens file is a name, a role and a token, or `sha256:` and its hash. Use long random tokens in real life. Role 1 is an operator and role 2 a supervisor. Neither can do the other's work, and every role can read. Changes to the file apply within seconds.
+Each line of the tokens file is a name, a role and a token, or `sha256:` and its hash. Use long random tokens in real life. Role 1 is an operator and role 2 a supervisor. Neither can do the other's work, and every role can read. Changes to the file apply within seconds. But if it's missing, is empty or has a bad line, the old tokens all go on working, so check the log for `reload: done` after you revoke one.
 
 It listens on `HOST` and `PORT` (127.0.0.1:8080), and keeps its data in `DATA` (data/).
 

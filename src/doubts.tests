@@ -58,6 +58,15 @@ test "a checkpoint that an entry contradicts clears nothing" {
   })
 }
 
+test "a checkpoint that's wrong about one department still clears the others" {
+  with_server(() => {
+    open_wards()
+    load_json(`{"entries":[],"checkpoint":{"at":20,"latest":{"icu":0,"lab":0}},"journal_end":20}`)
+    load([entry(15, "+icu/dee/chart")])
+    expect access("icu/ann/order") == "no limited" and access("lab/bo/order") == "yes held"
+  })
+}
+
 test "a contradicted checkpoint takes down an earlier one that names the same change" {
   with_server(() => {
     open_wards()
