@@ -111,10 +111,46 @@ fn loaded(start: State, id: Str, all: [Fragment]) -> State {
       }
     }
 
+    spec before = state
     fragments.apply(edit state, id, fragment)
+    prove every number: Position { keeps_dispute(before, state, id, fragment, number) } by {
+      disputes_follow(before, state, id, fragment, number)
+    }
   }
 
   state
+}
+
+// A disputed number stays so, and only one that the fragment mentions can become so.
+spec fn keeps_dispute(
+  before: State,
+  after: State,
+  id: Str,
+  fragment: Fragment,
+  number: Position,
+) -> Bool {
+  was = accounts.is_disputed(before.accounts, id, number)
+  now = accounts.is_disputed(after.accounts, id, number)
+  now == was or (now and loading.mentions(fragment, number))
+}
+
+proof fn disputes_follow(
+  before: State,
+  after: State,
+  id: Str,
+  fragment: Fragment,
+  number: Position,
+) {
+  require every lesson: Lesson {
+    knows(after, id, lesson) == (knows(before, id, lesson) or loading.teaches(fragment, lesson))
+  }
+
+  claim keeps_dispute(before, after, id, fragment, number)
+
+  prove every account in [before.accounts.row((id, number)), after.accounts.row((id, number))] {
+    lesson = Lesson.exceeds(number, account else :mentioned("any"))
+    knows(after, id, lesson) == (knows(before, id, lesson) or loading.teaches(fragment, lesson))
+  }
 }
 
 // Only a new grant in the same department can make another one old.
