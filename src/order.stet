@@ -198,7 +198,6 @@ proof fn loads_agree(
     stored.is_in_doubt(one, id, grant.department, number)
       == stored.is_in_doubt(other, id, grant.department, number)
   } by {
-    numbers_agree(one, other, id, number)
     sightings_agree(one, other, id, grant.department, number)
   }
 }

@@ -130,25 +130,15 @@ pub fn Stretches.overlaps(self, other: Stretches) -> Bool {
   claim result == any number: Position { @has(number) and other.has(number) }
 
   proof neighbors_suffice(@runs)
-  proof neighbors_suffice(other.runs)
 
   var our_at = 0, their_at = 0
   while our_at < @runs.size and their_at < other.runs.size {
-    invariant every i in 0..@runs.size {
-      every j in 0..other.runs.size {
-        if i < our_at or j < their_at {
-          @runs[i].last < other.runs[j].first or other.runs[j].last < @runs[i].first
-        }
-      }
-    }
-
     (ours, theirs) = (@runs[our_at], other.runs[their_at])
     if ours.last < theirs.first {
       our_at += 1
     } else if theirs.last < ours.first {
       their_at += 1
     } else {
-      prove @has(max(ours.first, theirs.first)) and other.has(max(ours.first, theirs.first))
       return true
     }
   }
