@@ -30,15 +30,19 @@ pub fn grant(path: Str) -> Grant {
   Grant { department, person, permission }
 }
 
-// Opens the recovery "r" from a snapshot at entry 10. Its only essential permission is "chart".
-pub fn open(paths: [Str]) {
+// Opens the recovery "r" from a snapshot. Its only essential permission is "chart".
+pub fn open(paths: [Str], snapshot_at: Position = 10) {
   body = json.object()
     .put("id", "r")
-    .put("snapshot_at", 10)
+    .put("snapshot_at", snapshot_at)
     .put("essential", ["chart"])
     .put("grants", paths.map(path => grant(path)))
 
   expect operator().post("/recoveries", body.finish()).status() == 201
+}
+
+pub fn open_icu_at_100() {
+  open(["icu/ann/chart", "icu/ann/prescribe", "icu/bo/chart"], 100)
 }
 
 // Asks whether a grant works, and returns the answer as in "yes held" or "no withdrawn".
@@ -66,10 +70,16 @@ pub fn load_json(fragment: Str) {
   expect operator().post("/recoveries/r/fragments", fragment).status() == 204
 }
 
-pub fn load(entries: [Entry]) { load_json(json.encode(Fragment { entries: copy entries })) }
+pub fn load(entries: [Entry], journal_end: Position? = none) {
+  load_json(json.encode(Fragment { entries: copy entries, journal_end }))
+}
 
 // One field of the recovery, as JSON.
 pub fn recovery(field: Str) -> Text { reader().get("/recoveries/r").json_at(field) }
+
+pub fn trust(department: Str) -> Text {
+  reader().get("/recoveries/r/departments/{department}").text_at("trust")
+}
 
 // Reviews a department as it is now, and confirms it.
 pub fn confirm(department: Str) -> Reply {

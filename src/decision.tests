@@ -1,0 +1,54 @@
+import server/scenarios
+import ./scenes {
+  access, entry, give, linked, load, load_json, open_icu_at_100, reader, return_with, trust,
+  with_server,
+}
+
+with scenarios
+
+fn expect_conflict_on_return() {
+  expect return_with(110, ["icu/ann/chart"]).status() == 204
+  expect access("icu/ann/chart") == "no conflict"
+  expect reader().get("/recoveries/r/merge").json_at("conflicts")
+    == `[{"department":"icu","person":"ann","permission":"chart","kind":"withdrawn_in_journal"}]`
+}
+
+test "the snapshot outweighs a withdrawal only while an entry between the two is unseen" {
+  with_server(() => {
+    open_icu_at_100()
+    load([entry(98, "-icu/ann/chart"), entry(99, "+lab/cy/order")], journal_end: 100)
+    expect access("icu/ann/chart") == "yes held"
+    load([entry(100, "-lab/cy/order")])
+    expect access("icu/ann/chart") == "no withdrawn"
+    expect access("icu/ann/prescribe") == "yes held" and trust("icu") == "complete"
+    expect_conflict_on_return()
+  })
+}
+
+test "a disputed entry fills a gap before the snapshot, and a link or a checkpoint doesn't" {
+  with_server(() => {
+    open_icu_at_100()
+    load([entry(98, "-icu/ann/chart"), linked(100, "-lab/cy/order", 99)])
+    load_json(`{"entries":[],"checkpoint":{"at":99,"latest":{"icu":98,"lab":99}}}`)
+    expect access("icu/ann/chart") == "yes held"
+    load_json(`{"entries":[],"checkpoint":{"at":99,"latest":{"xray":99}}}`)
+    expect access("icu/ann/chart") == "yes held"
+    load([entry(99, "+lab/cy/order")])
+    expect access("icu/ann/chart") == "no withdrawn"
+  })
+}
+
+test "a withdrawal that the snapshot no longer outweighs stops an emergency grant" {
+  with_server(() => {
+    open_icu_at_100()
+    load([entry(99, "-icu/ann/chart")])
+
+    // No withdrawal stands yet, so there's none to override.
+    expect give("icu/ann/chart", overrides: each(false, true)).status() == 204
+    load([entry(100, "-lab/cy/order")])
+    expect access("icu/ann/chart") == "no withdrawn"
+    expect give("icu/ann/chart").text_at("error") == "withdrawn"
+    expect give("icu/ann/chart", overrides: true).status() == 204
+    expect access("icu/ann/chart") == "yes emergency"
+  })
+}
