@@ -3,7 +3,7 @@ import json { Json }
 import server/http { Request, SignedIn }
 import server/verbs { Verbs }
 import ./decision { Status }
-import ./grants { Grant, Name }
+import ./grants { Grant, Name, Position }
 import ./lookup
 import ./merge
 import ./state { database, State }
@@ -35,6 +35,9 @@ fn check_access(_: SignedIn<Text>, request: Request, id: Str, question: Question
 // The claims are NOTES.md's rules, for whatever the tables hold.
 fn answer(state: State, id: Str, grant: Grant) -> Answer {
   spec facts = stored.facts(state, id, grant)
+  spec granted_at = facts.standing.granted_at
+  spec withdrawn_at = facts.standing.withdrawn_at
+  spec known = stored.recovery(state, id).coverage
   spec is_at_main = stored.is_at_main(state, id, grant)
   spec is_cleared = facts.is_essential or not stored.is_limited(state, id, grant.department)
 
@@ -44,6 +47,13 @@ fn answer(state: State, id: Str, grant: Grant) -> Answer {
   // Rule 1: a withdrawal is undone only by a newer grant, or by a supervisor who overrode it.
   claim if succeeds and result.allowed and facts.standing.withdrawn_at > 0 {
     facts.is_granted_after(facts.standing.withdrawn_at) or facts.is_overridden()
+  }
+
+  // Rule 8: the snapshot doesn't undo a withdrawal if every entry between the two is there.
+  claim if succeeds and result.allowed and withdrawn_at > 0 and not facts.is_overridden() {
+    granted_at > withdrawn_at or any number: Position {
+      withdrawn_at < number <= facts.snapshot_at and known.unseen.has(number)
+    }
   }
 
   // Rule 3: until the return, these grants work, and no others do.

@@ -18,10 +18,10 @@ import ./state { State }
 type Ward = icu | lab
 type Permission = chart | order
 data Target { ward: Ward, permission: Permission }
-type Small = Int where 0 <= it <= 7
+type Small = Int where 0 <= it <= 8
 
-const snapshot_at = 2
-const past_everything = 9
+const snapshot_at = 3
+const past_everything = 10
 const signed = Signature { by: "sam", at: Moment.epoch() }
 
 const targets =
@@ -95,15 +95,20 @@ fn Model.withdrawals(self, target: Target) -> List<Int> {
 }
 
 fn Model.holds(self, target: Target) -> Bool {
-  var holds = false
+  is_in_snapshot = @snapshot.has(target)
+  var by_snapshot = is_in_snapshot, by_entry = false
   for number in 1..past_everything {
-    here = @lines().filter(line => line.number == number and line.target == target)
-    if here.any(line => line.action is :grant) { holds = true }
-    if number == snapshot_at { holds = @snapshot.has(target) }
-    if here.any(line => line.action is :withdraw) { holds = false }
+    all = @lines().filter(line => line.number == number)
+    here = all.filter(line => line.target == target)
+    if all.is_empty() and number <= snapshot_at { by_snapshot = is_in_snapshot }
+    if here.any(line => line.action is :grant) { by_entry = is_in_snapshot or number > snapshot_at }
+    if here.any(line => line.action is :withdraw) {
+      by_snapshot = false
+      by_entry = false
+    }
   }
 
-  holds
+  by_snapshot or by_entry
 }
 
 fn Model.is_withdrawn(self, target: Target) -> Bool {
@@ -241,11 +246,7 @@ fn Model.accepts(edit self, step: Step) -> Bool {
   true
 }
 
-test "a whole recovery agrees with the model" (
-  snapshot: List<Target>,
-  steps: List<Step>,
-  main: List<Target>,
-) {
+fn expect_agreement(snapshot: List<Target>, steps: [Step], main: [Target]) {
   var state = opened(snapshot), model = Model { snapshot }
   for step in steps {
     expect accepts(edit state, step) == model.accepts(step)
@@ -278,6 +279,32 @@ test "a whole recovery agrees with the model" (
     expect merge.ended.has(grant)
       == (model.given.has(target) and not model.kept.has(target) and not main.has(target))
   }
+}
+
+test "a whole recovery agrees with the model" (
+  snapshot: List<Target>,
+  steps: List<Step>,
+  main: List<Target>,
+) {
+  expect_agreement(snapshot, steps, main)
+}
+
+// Drawn pieces seldom fill a stretch, so this mixes the steps with an entry for each number.
+test "a recovery whose gaps fill one by one agrees with the model" (
+  snapshot: List<Target>,
+  changes: [(Action, Target); 6],
+  others: [Step; 8],
+  main: List<Target>,
+  seed: u32,
+) {
+  var steps = copy others[..], rng = random.new(seed)
+  for before, (action, target) in changes {
+    line = DrawnLine { before, action, target, back: none }
+    steps.push(:load(Piece { drawn: [line], checkpoint: none, end: none }))
+  }
+
+  rng.shuffle(edit steps)
+  expect_agreement(snapshot, steps, main)
 }
 
 test "fragments in any order, and loaded twice, give the same directory" (
@@ -391,6 +418,27 @@ test "nothing that the main site withdrew works, unless it's essential and in a 
       expect is_allowed == truth.has(target)
     } else {
       expect target.permission is :chart or not is_allowed
+    }
+  }
+}
+
+// Nor does this. The snapshot may have read its rows at any time, so it may hold anything.
+test "whatever the snapshot has, nothing works that a whole journal leaves withdrawn" (
+  snapshot: List<Target>,
+  events: List<(Action, Target)>,
+) {
+  if events.size < snapshot_at { return }
+  var state = opened(snapshot), last_actions = Map<Target, Action>()
+  for index, (action, target) in events {
+    Grant { department, person, permission } = target.grant()
+    entry = Entry { number: index + 1, action, department, person, permission }
+    fragments.apply(edit state, "r", Fragment { entries: [entry], journal_end: events.size })
+    last_actions[target] = action
+  }
+
+  for target, action in last_actions {
+    if action is :withdraw {
+      expect lookup.status(state, "r", target.grant()) is :withdrawn
     }
   }
 }
