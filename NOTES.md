@@ -12,7 +12,6 @@ SPEC.md is a brief, so these were decided here.
 - **Should a wrong fragment be removable?** Today it isn't. A `journal_end` that's mistyped too high makes the true main directory look behind. The way out is a new recovery, which starts without the old one's emergency withdrawals.
 - **Should a late grant end a confirmation even if it changes nobody's access?** Assumed so: it ends it even if the grant is known to be withdrawn again, or was already held. Otherwise it would matter whether the grant or its withdrawal was loaded first, which breaks rule 2. The cost is that a supervisor sometimes confirms again for nothing.
 - **What does the main site's journal look like?** Assumed: one sequence of numbered entries, each of which grants or withdraws one permission of one person in one department. Someone who leaves takes one entry for each grant. An entry may give the number of its department's previous entry, and a fragment may have a checkpoint of each department's latest entry. Without those, a missing stretch limits every department.
-- **Is a grant in the snapshot older than a withdrawal numbered before the snapshot?** Assumed not: the snapshot's grants date from the snapshot's number, so it must have been granted again. A snapshot number that's too high would therefore hide withdrawals. That goes unreported even if every entry between the two was found, and none grants it again.
 - **May a supervisor grant, in an emergency, what a fragment withdrew?** Assumed so, if they say that they're overriding it. They don't say which withdrawal, so that includes one that arrived after they last looked.
 - **Who wins a conflict on the return?** The withdrawal does, even where the main site may have granted it again in a missing stretch. The conflict is listed, and people settle it at the main site.
 - **Should a kept emergency grant outlast its holder's leaving?** It does today. The merge compares one grant at a time, so it doesn't notice that the main site withdrew the same person's other grants. Whoever applies the kept grants should check for that.
@@ -26,10 +25,12 @@ SPEC.md is a brief, so these were decided here.
 5. The return never quietly gives back access that either site is known to have withdrawn. It's listed as a conflict.
 6. Only a supervisor confirms a department, or makes or keeps an emergency change.
 7. What the service has acknowledged survives a crash.
+8. A withdrawal is never undone by a snapshot that the journal shows to be older than it.
 
 ## Other rules
 - A withdrawal wins a tie with a grant or a snapshot of the same number.
-- A grant numbered up to the snapshot is ignored, since the snapshot would have it if it still stood.
+- A grant numbered up to the snapshot is ignored if the snapshot lacks it, since the snapshot would have it if it still stood. If the snapshot has it, that entry can undo an earlier withdrawal.
+- The snapshot by itself outweighs an earlier withdrawal only while some number after that withdrawal, up to and including the snapshot's, has no entry in any fragment. For this, a disputed entry is still an entry, and a link or a checkpoint isn't one.
 - If fragments disagree about a number, both entries are replayed, and the number is disputed and counts as missing for good.
 - A link or a checkpoint clears nothing for a department if another fragment shows a change where it says that there was none.
 - Links and checkpoints that name the same change of a department stand or fall together. Say that the lab has an entry at 13, and checkpoints at 12 and at 13 both give its latest as 3. The second is contradicted, so neither clears anything, and the lab is limited for a missing 11 and 12.
@@ -37,7 +38,7 @@ SPEC.md is a brief, so these were decided here.
 - The essential set is declared once, for all departments. It never gives a permission to someone who lacks it.
 - Only a limited department can be confirmed, and only if no fragment was loaded since the supervisor's review.
 - A confirmation ends if a later fragment has a new grant in the department: an entry that's newer than the snapshot, and than any known entry that makes the same grant. It also ends if a number after the snapshot becomes disputed, unless that was ruled out for the department, or past the journal's end, when it was confirmed. And it doesn't count while there's a missing stretch that it didn't cover. So the order of fragments doesn't matter, but whether one came before or after a confirmation does.
-- An emergency grant stops if a withdrawal turns up that's newer than any its supervisor overrode. It works again if a still newer entry grants the same thing.
+- An emergency grant stops while a withdrawal stands that's newer than any its supervisor overrode. One that was undone when the grant was made wasn't overridden, even with `overrides_withdrawal`. The grant works again if a still newer entry undoes the withdrawal.
 - An emergency withdrawal outweighs every grant in the journal, and applies again when an emergency grant over it ends.
 - Keeping has to come before the return. It applies to one emergency grant, and not to a later one in its place.
 - A kept grant that a fragment's withdrawal has stopped is listed as a conflict on the return, and doesn't work.

@@ -28,18 +28,21 @@ pub data Facts {
   snapshot_at: Position,
   is_in_snapshot: Bool,
   standing: Standing,
+  // Some number after the withdrawal, up to and including the snapshot's, is in no fragment.
+  has_gap_to_snapshot: Bool,
   is_essential: Bool,
   emergency: Emergency,
 }
 
 // Whether the snapshot and the fragments leave the grant in place. The snapshot has the last word
-// on grants up to its own number: one that it lacks was withdrawn, even if that entry is lost.
+// on grants up to its own number: one that it lacks was withdrawn, even if that entry is lost. But
+// a backup takes time, so one that it has may have been read before an earlier-numbered withdrawal.
 pub fn Facts.is_restored(self) -> Bool {
   claim result == @outlasts_withdrawals()
 
   Standing { granted_at, withdrawn_at } = @standing
-  if granted_at > @snapshot_at { return granted_at > withdrawn_at }
-  @is_in_snapshot and (withdrawn_at == 0 or @snapshot_at > withdrawn_at)
+  if not @is_in_snapshot and granted_at <= @snapshot_at { return false }
+  withdrawn_at == 0 or granted_at > withdrawn_at or (@is_in_snapshot and @has_gap_to_snapshot)
 }
 
 // Whether a fragment withdraws the grant, and nothing newer gives it back.
@@ -57,16 +60,16 @@ pub spec fn Facts.is_overridden(self) -> Bool {
   @emergency.grant is some(given) and given.overrides >= @standing.withdrawn_at
 }
 
-// Whether the snapshot or a fragment has the grant at a later point than this one.
-pub spec fn Facts.is_granted_after(self, number: Int) -> Bool {
-  @standing.granted_at > number or (@is_in_snapshot and @snapshot_at > number)
+// Whether an entry grants it after the latest withdrawal, or the snapshot may have it from one that
+// nobody has.
+pub spec fn Facts.is_granted_again(self) -> Bool {
+  @standing.granted_at > @standing.withdrawn_at or (@is_in_snapshot and @has_gap_to_snapshot)
 }
 
-// Whether the snapshot or a later entry has the grant, and no withdrawal is as new as that.
+// Whether the snapshot or a later entry has the grant, and any withdrawal is undone.
 pub spec fn Facts.outlasts_withdrawals(self) -> Bool {
-  Standing { granted_at, withdrawn_at } = @standing
-  (@is_in_snapshot and (withdrawn_at == 0 or @snapshot_at > withdrawn_at))
-    or granted_at > max(@snapshot_at, withdrawn_at)
+  (@is_in_snapshot or @standing.granted_at > @snapshot_at)
+    and (@standing.withdrawn_at == 0 or @is_granted_again())
 }
 
 // Whether a fragment has a withdrawal that nothing newer makes up for.
@@ -83,7 +86,7 @@ pub spec fn Facts.is_given(self) -> Bool {
 pub fn decide(facts: Facts, trust: Trust) -> Status {
   // A withdrawal is undone only by a newer grant, or on purpose.
   claim if result.is_allowed and facts.standing.withdrawn_at > 0 {
-    facts.is_granted_after(facts.standing.withdrawn_at) or facts.is_overridden()
+    facts.is_granted_again() or facts.is_overridden()
   }
 
   claim if result.is_allowed and facts.emergency.grant is none {

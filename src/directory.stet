@@ -45,8 +45,8 @@ fn answer(state: State, id: Str, grant: Grant) -> Answer {
   claim if succeeds and result.allowed { stored.is_open(state, id) }
 
   // Rule 1: a withdrawal is undone only by a newer grant, or by a supervisor who overrode it.
-  claim if succeeds and result.allowed and facts.standing.withdrawn_at > 0 {
-    facts.is_granted_after(facts.standing.withdrawn_at) or facts.is_overridden()
+  claim if succeeds and result.allowed and withdrawn_at > 0 {
+    facts.is_granted_again() or facts.is_overridden()
   }
 
   // Rule 8: the snapshot doesn't undo a withdrawal if every entry between the two is there.

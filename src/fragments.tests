@@ -29,7 +29,7 @@ test "a withdrawal ends a grant in the snapshot, and a newer grant gives it back
   })
 }
 
-test "the snapshot has the last word on what came before it" {
+test "the snapshot has the last word on what came before it, across a gap" {
   with_server(() => {
     open(["icu/bo/chart"])
     load([entry(8, "+icu/ann/chart"), entry(9, "-icu/bo/chart")])

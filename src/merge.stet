@@ -67,8 +67,7 @@ pub fn merged(facts: Facts, is_at_main: Bool) -> Status {
 
   // A fragment's withdrawal is undone only by a newer grant, or by an override that was kept.
   claim if result.is_allowed and facts.standing.withdrawn_at > 0 {
-    facts.is_granted_after(facts.standing.withdrawn_at)
-      or (facts.is_overridden() and is_marked_kept(facts))
+    facts.is_granted_again() or (facts.is_overridden() and is_marked_kept(facts))
   }
 
   // What the main site has taken away stays away, even if it was kept.

@@ -189,7 +189,9 @@ proof fn loads_agree(
   ends_agree(one, other, id)
   prove every number: Position {
     stored.recovery(one, id).coverage.undisputed.has(number)
-      == stored.recovery(other, id).coverage.undisputed.has(number)
+        == stored.recovery(other, id).coverage.undisputed.has(number)
+      and stored.recovery(one, id).coverage.unseen.has(number)
+        == stored.recovery(other, id).coverage.unseen.has(number)
   } by {
     numbers_agree(one, other, id, number)
   }

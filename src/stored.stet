@@ -54,10 +54,15 @@ pub spec fn is_at_main(state: State, id: Str, grant: Grant) -> Bool {
 }
 
 pub spec fn facts(state: State, id: Str, grant: Grant) -> Facts {
+  Recovery { coverage, snapshot_at, .. } = recovery(state, id)
   Facts {
-    snapshot_at: recovery(state, id).snapshot_at,
+    snapshot_at,
     is_in_snapshot: lists(state.snapshots, id, grant),
     standing: standing(state, id, grant),
+    has_gap_to_snapshot: any number: Position {
+      standing(state, id, grant).withdrawn_at < number <= snapshot_at
+        and coverage.unseen.has(number)
+    },
     is_essential: recovery(state, id).essential.has(grant.permission),
     emergency: emergency(state, id, grant),
   }

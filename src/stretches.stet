@@ -38,6 +38,19 @@ pub fn Stretches.is_empty(self) -> Bool {
   @runs.is_empty()
 }
 
+// Whether it has any number that comes after `start`, up to and including `end`. The merge report
+// asks this for every grant, so it doesn't walk the runs.
+pub fn Stretches.has_any_between(self, start: Int, end: Position) -> Bool {
+  claim result == any number: Position { start < number <= end and @has(number) }
+
+  proof neighbors_suffice(@runs)
+
+  run = @runs.get(@runs.partition_point(earlier => earlier.last <= start)) else return false
+  next = max(run.first, start + 1)
+  prove @has(next)
+  next <= end
+}
+
 pub fn Stretches.ends_before(self, number: Int) -> Bool {
   if @runs.last() is some(run) { run.last < number } else { true }
 }
