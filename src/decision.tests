@@ -52,3 +52,77 @@ test "a withdrawal that the snapshot no longer outweighs stops an emergency gran
     expect access("icu/ann/chart") == "yes emergency"
   })
 }
+
+test "a grant before the snapshot undoes a withdrawal, until its number is disputed" {
+  with_server(() => {
+    open_icu_at_100()
+    load(
+      [entry(98, "-icu/ann/chart"), entry(99, "+icu/ann/chart"), entry(100, "-lab/cy/order")],
+      journal_end: 100,
+    )
+    expect access("icu/ann/chart") == "yes held"
+    load([entry(99, "+lab/cy/order")])
+    expect access("icu/ann/chart") == "no withdrawn"
+    expect trust("icu") == "complete"
+  })
+}
+
+fn withdraw_and_grant_again() {
+  load([entry(101, "-icu/ann/chart"), entry(102, "+icu/ann/chart")], journal_end: 102)
+}
+
+test "a disputed grant undoes no withdrawal, and a newer one that's undisputed does" {
+  with_server(() => {
+    open_icu_at_100()
+    withdraw_and_grant_again()
+    expect access("icu/ann/chart") == "yes held"
+    load([entry(102, "+lab/cy/order")])
+    expect access("icu/ann/chart") == "no withdrawn"
+    expect trust("icu") == "limited"
+    load([entry(103, "+icu/ann/chart")], journal_end: 103)
+    expect access("icu/ann/chart") == "yes held"
+  })
+}
+
+test "a withdrawal that a disputed grant leaves standing is like any other" {
+  with_server(() => {
+    open_icu_at_100()
+    load([entry(102, "+lab/cy/order")])
+    withdraw_and_grant_again()
+    expect access("icu/ann/chart") == "no withdrawn"
+    expect give("icu/ann/chart").text_at("error") == "withdrawn"
+    expect give("icu/ann/chart", overrides: true).status() == 204
+    expect access("icu/ann/chart") == "yes emergency"
+    expect_conflict_on_return()
+  })
+}
+
+test "only the newest grant counts, and a link can dispute it" {
+  with_server(() => {
+    open_icu_at_100()
+    withdraw_and_grant_again()
+    load([entry(103, "+icu/ann/chart"), linked(104, "+lab/cy/order", 103)])
+    expect access("icu/ann/chart") == "no withdrawn"
+  })
+}
+
+test "a disputed withdrawal counts, and so does a disputed grant that nothing withdraws" {
+  with_server(() => {
+    open_icu_at_100()
+    load([entry(101, "-icu/ann/chart"), entry(101, "+icu/dee/chart")])
+    expect access("icu/ann/chart") == "no withdrawn" and access("icu/dee/chart") == "yes held"
+  })
+}
+
+test "a disputed grant doesn't stop the snapshot from outweighing a withdrawal" {
+  with_server(() => {
+    open_icu_at_100()
+    number = each(99, 102)
+    load([
+      entry(98, "-icu/ann/chart"),
+      entry(number, "+icu/ann/chart"),
+      entry(number, "+lab/cy/order"),
+    ])
+    expect access("icu/ann/chart") == "yes held"
+  })
+}

@@ -47,13 +47,13 @@ test "a withdrawal wins a tie with an entry or with the snapshot" {
   })
 }
 
-test "a newer grant whose number is disputed gives back only what's essential" {
+test "a newer grant whose number is disputed gives back nothing, essential or not" {
   with_server(() => {
     open([])
     load([entry(11, "-icu/ann/chart"), entry(12, "-icu/ann/order")])
     load([entry(13, "+icu/ann/chart"), entry(13, "+icu/ann/order")])
     load_json(`{"entries":[],"journal_end":13}`)
-    expect access("icu/ann/chart") == "yes held" and access("icu/ann/order") == "no limited"
+    expect access("icu/ann/chart") == "no withdrawn" and access("icu/ann/order") == "no withdrawn"
   })
 }
 
