@@ -49,11 +49,15 @@ fn answer(state: State, id: Str, grant: Grant) -> Answer {
     facts.is_granted_again() or facts.is_overridden()
   }
 
-  // Rule 8: the snapshot doesn't undo a withdrawal if every entry between the two is there.
+  // Rule 8: a disputed entry undoes no withdrawal, and nor does the snapshot if every entry between
+  // the two is there.
   claim if succeeds and result.allowed and withdrawn_at > 0 and not facts.is_overridden() {
-    granted_at > withdrawn_at or any number: Position {
+    has_gap = any number: Position {
       withdrawn_at < number <= facts.snapshot_at and known.unseen.has(number)
     }
+
+    (granted_at > withdrawn_at and known.undisputed.has(granted_at))
+      or (facts.is_in_snapshot and has_gap)
   }
 
   // Rule 3: until the return, these grants work, and no others do.

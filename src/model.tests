@@ -101,7 +101,11 @@ fn Model.holds(self, target: Target) -> Bool {
     all = @lines().filter(line => line.number == number)
     here = all.filter(line => line.target == target)
     if all.is_empty() and number <= snapshot_at { by_snapshot = is_in_snapshot }
-    if here.any(line => line.action is :grant) { by_entry = is_in_snapshot or number > snapshot_at }
+    if here.any(line => line.action is :grant) {
+      by_entry = (is_in_snapshot or number > snapshot_at)
+        and (@withdrawals(target).is_empty() or not @is_disputed(number))
+    }
+
     if here.any(line => line.action is :withdraw) {
       by_snapshot = false
       by_entry = false
