@@ -3,7 +3,6 @@
 ## Open questions
 SPEC.md is a brief, so these were decided here.
 
-- **Should a disputed grant undo an earlier withdrawal?** It does today. If entry 11 withdraws Ann's essential permission, and only one of two accounts of 12 grants it again, it works, and the merge lists no conflict. Ignoring disputed grants would instead lock her out if that account is the true one.
 - **Should a checkpoint that's wrong about one department still clear the others?** It does today. The alternative is to limit every department that it lists.
 - **How far does a confirmation reach while the journal's end is unknown?** Today it covers all that might follow, and stands even if a checkpoint then shows that the department did change in a lost entry. The alternative is to have the supervisor confirm again.
 - **Should a supervisor be able to withdraw access after the return?** Not today, though access is answered until the recovery is closed. The alternative lets the merge report change after people have acted on it.
@@ -25,13 +24,14 @@ SPEC.md is a brief, so these were decided here.
 5. The return never quietly gives back access that either site is known to have withdrawn. It's listed as a conflict.
 6. Only a supervisor confirms a department, or makes or keeps an emergency change.
 7. What the service has acknowledged survives a crash.
-8. A withdrawal is never undone by a snapshot that the journal shows to be older than it.
+8. A withdrawal is never undone by a disputed entry, or by a snapshot that the journal shows to be older than it.
 
 ## Other rules
 - A withdrawal wins a tie with a grant or a snapshot of the same number.
 - A grant numbered up to the snapshot is ignored if the snapshot lacks it, since the snapshot would have it if it still stood. If the snapshot has it, that entry can undo an earlier withdrawal.
 - The snapshot by itself outweighs an earlier withdrawal only while some number after that withdrawal, up to and including the snapshot's, has no entry in any fragment. For this, a disputed entry is still an entry, and a link or a checkpoint isn't one.
-- If fragments disagree about a number, both entries are replayed, and the number is disputed and counts as missing for good.
+- If fragments disagree about a number, it's disputed for good, and counts as missing if it's after the snapshot.
+- A granting entry at a disputed number undoes no withdrawal. Where several entries grant the same thing, only the newest counts. A disputed grant is replayed if no fragment withdraws it, and a disputed withdrawal always is.
 - A link or a checkpoint clears nothing for a department if another fragment shows a change where it says that there was none.
 - Links and checkpoints that name the same change of a department stand or fall together. Say that the lab has an entry at 13, and checkpoints at 12 and at 13 both give its latest as 3. The second is contradicted, so neither clears anything, and the lab is limited for a missing 11 and 12.
 - The highest `journal_end` counts, and only while no entry, checkpoint or snapshot is past it.

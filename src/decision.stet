@@ -28,6 +28,7 @@ pub data Facts {
   snapshot_at: Position,
   is_in_snapshot: Bool,
   standing: Standing,
+  is_grant_undisputed: Bool,  // No fragments disagree about the newest granting entry's number.
   // Some number after the withdrawal, up to and including the snapshot's, is in no fragment.
   has_gap_to_snapshot: Bool,
   is_essential: Bool,
@@ -42,7 +43,9 @@ pub fn Facts.is_restored(self) -> Bool {
 
   Standing { granted_at, withdrawn_at } = @standing
   if not @is_in_snapshot and granted_at <= @snapshot_at { return false }
-  withdrawn_at == 0 or granted_at > withdrawn_at or (@is_in_snapshot and @has_gap_to_snapshot)
+  withdrawn_at == 0
+    or (granted_at > withdrawn_at and @is_grant_undisputed)
+    or (@is_in_snapshot and @has_gap_to_snapshot)
 }
 
 // Whether a fragment withdraws the grant, and nothing newer gives it back.
@@ -60,10 +63,11 @@ pub spec fn Facts.is_overridden(self) -> Bool {
   @emergency.grant is some(given) and given.overrides >= @standing.withdrawn_at
 }
 
-// Whether an entry grants it after the latest withdrawal, or the snapshot may have it from one that
-// nobody has.
+// Whether the newest granting entry is undisputed and follows the latest withdrawal, or the
+// snapshot may have the grant from a later entry that nobody has.
 pub spec fn Facts.is_granted_again(self) -> Bool {
-  @standing.granted_at > @standing.withdrawn_at or (@is_in_snapshot and @has_gap_to_snapshot)
+  (@standing.granted_at > @standing.withdrawn_at and @is_grant_undisputed)
+    or (@is_in_snapshot and @has_gap_to_snapshot)
 }
 
 // Whether the snapshot or a later entry has the grant, and any withdrawal is undone.

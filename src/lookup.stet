@@ -38,14 +38,14 @@ pub fn facts(state: State, id: Str, recovery: Recovery, grant: Grant) -> Facts {
     result == stored.facts(state, id, grant)
   }
 
+  Recovery { coverage, snapshot_at, .. } = recovery
   standing = replay.standing(state.standings, id, grant)
   Facts {
-    snapshot_at: recovery.snapshot_at,
+    snapshot_at,
     is_in_snapshot: is_listed(state.snapshots, id, grant),
     standing,
-    has_gap_to_snapshot: recovery.coverage.unseen.has_any_between(
-      standing.withdrawn_at, recovery.snapshot_at,
-    ),
+    is_grant_undisputed: coverage.undisputed.contains(standing.granted_at),
+    has_gap_to_snapshot: coverage.unseen.has_any_between(standing.withdrawn_at, snapshot_at),
     is_essential: recovery.essential.has(grant.permission),
     emergency: state.emergencies.get(key_of(id, grant)) else Emergency {},
   }

@@ -59,6 +59,7 @@ pub spec fn facts(state: State, id: Str, grant: Grant) -> Facts {
     snapshot_at,
     is_in_snapshot: lists(state.snapshots, id, grant),
     standing: standing(state, id, grant),
+    is_grant_undisputed: coverage.undisputed.has(standing(state, id, grant).granted_at),
     has_gap_to_snapshot: any number: Position {
       standing(state, id, grant).withdrawn_at < number <= snapshot_at
         and coverage.unseen.has(number)

@@ -51,6 +51,12 @@ pub fn Stretches.has_any_between(self, start: Int, end: Position) -> Bool {
   next <= end
 }
 
+pub fn Stretches.contains(self, number: Position) -> Bool {
+  claim result == @has(number)
+
+  @has_any_between(number - 1, number)
+}
+
 pub fn Stretches.ends_before(self, number: Int) -> Bool {
   if @runs.last() is some(run) { run.last < number } else { true }
 }
