@@ -1,7 +1,8 @@
 import tasks
-import server/scenarios
+import server/scenarios { kill, start }
 import ./scenes {
-  access, confirm, entry, load, load_json, open, operator, reader, supervisor, with_server,
+  access, confirm, entry, linked, load, load_json, open, open_icu_at_100, operator, reader,
+  supervisor, trust, with_server,
 }
 
 with scenarios
@@ -120,5 +121,96 @@ test "a department whose name is just dots can be confirmed" {
     open(["{name}/ann/order"])
     expect confirm(name).status() == 204
     expect access("{name}/ann/order") == "yes held"
+  })
+}
+
+const icu_changed_at_102 =
+  `{"entries":[],"checkpoint":{"at":103,"latest":{"icu":102}},"journal_end":103}`
+
+fn open_and_confirm_icu() {
+  open_icu_at_100()
+  expect supervisor().post(confirm_icu, `{"revision":0}`).status() == 204
+}
+
+test "news of a lost change limits a department until it's confirmed again" {
+  with_server(() => {
+    open_and_confirm_icu()
+    restarts = each(false, true)
+    load_json(icu_changed_at_102)
+    if restarts {
+      kill()
+      start([])
+    }
+
+    expect access("icu/ann/prescribe") == "no limited" and access("icu/ann/chart") == "yes held"
+    expect trust("icu") == "limited"
+
+    expect supervisor().post(confirm_icu, `{"revision":1}`).status() == 204
+    load_json(icu_changed_at_102)
+    if restarts {
+      kill()
+      start([])
+    }
+
+    expect trust("icu") == "confirmed" and access("icu/ann/prescribe") == "yes held"
+  })
+}
+
+test "a confirmation counts again once the lost change turns up" {
+  with_server(() => {
+    open_and_confirm_icu()
+    is_news_first = each(true, false)
+    if is_news_first { load_json(icu_changed_at_102) }
+    load([entry(102, "-icu/bo/chart")])
+    if not is_news_first { load_json(icu_changed_at_102) }
+    expect trust("icu") == "confirmed"
+    expect access("icu/ann/prescribe") == "yes held" and access("icu/bo/chart") == "no withdrawn"
+  })
+}
+
+test "a confirmation has ended if the lost change turns up as a grant, or as the lab's" {
+  with_server(() => {
+    open_and_confirm_icu()
+    load_json(icu_changed_at_102)
+    load([entry(102, each("+icu/dee/chart", "-lab/cy/order"))])
+    expect access("icu/ann/prescribe") == "no limited"
+  })
+}
+
+test "a gap leaves a confirmation standing, until a link shows a change in it" {
+  with_server(() => {
+    open_and_confirm_icu()
+    load([entry(105, "+lab/cy/order")], journal_end: 105)
+    expect trust("icu") == "confirmed"
+    load([linked(104, "-icu/bo/chart", 101)])
+    expect trust("icu") == "limited"
+  })
+}
+
+test "news of a lost change limits a department that was confirmed with the journal's end known" {
+  with_server(() => {
+    open_icu_at_100()
+    load_json(icu_changed_at_102)
+    expect confirm("icu").status() == 204
+
+    // This finds one lost change, and shows another.
+    load([linked(102, "-icu/bo/chart", 101)])
+    expect access("icu/ann/prescribe") == "no limited"
+  })
+}
+
+test "a confirmation that races with a fragment never covers its lost change" {
+  with_server(() => {
+    open_icu_at_100()
+    (reply, _) = simulate(
+      only: [],
+      () => tasks.all(
+        () => supervisor().post(confirm_icu, `{"revision":0}`),
+        () => load_json(icu_changed_at_102),
+      ),
+    )
+
+    expect reply.status() == 204 or reply.text_at("error") == "stale_review"
+    expect access("icu/ann/prescribe") == "no limited"
   })
 }
