@@ -75,7 +75,7 @@ fn Piece.fragment(self) -> Fragment {
 }
 
 // How a ward stood when it was confirmed.
-data Review { doubts: List<Int>, possible: List<Int> }
+data Review { doubts: List<Int>, possible: List<Int>, lost: List<Int> }
 
 data Model {
   snapshot: List<Target>,
@@ -145,14 +145,23 @@ fn Model.is_disputed(self, number: Int) -> Bool {
   Set.of(here).size > 1 or Set.of(wards).size > 1
 }
 
+fn Model.is_missing(self, number: Int) -> Bool {
+  number > snapshot_at and (@is_disputed(number) or @lines().all(line => line.number != number))
+}
+
 fn Model.doubts(self, ward: Ward) -> List<Int> {
-  @possible(ward)
-    .filter(number => @is_disputed(number) or @lines().all(line => line.number != number))
+  @possible(ward).filter(number => @is_missing(number))
+}
+
+fn Model.lost(self, ward: Ward) -> List<Int> {
+  changes = @vouchers().filter(voucher => voucher.0 == ward).map(voucher => voucher.1)
+  Set.of(changes).keys().sorted().filter(number => @is_missing(number))
 }
 
 fn Model.is_limited(self, ward: Ward) -> Bool {
-  @doubts(ward)
-    .any(number => not (@confirmed.get(ward) is some(review) and review.doubts.has(number)))
+  review = @confirmed.get(ward) else return not @doubts(ward).is_empty()
+  @doubts(ward).any(number => not review.doubts.has(number))
+    or @lost(ward).any(number => not review.lost.has(number))
 }
 
 fn Model.is_given(self, target: Target) -> Bool {
@@ -228,7 +237,11 @@ fn Model.accepts(edit self, step: Step) -> Bool {
     }
     :confirm(ward) => {
       if not @is_limited(ward) { return false }
-      @confirmed[ward] = Review { doubts: @doubts(ward), possible: @possible(ward) }
+      @confirmed[ward] = Review {
+        doubts: @doubts(ward),
+        possible: @possible(ward),
+        lost: @lost(ward),
+      }
     }
     :give(target, overrides) => {
       if @is_given(target) { return false }

@@ -84,7 +84,7 @@ spec fn has_ended_confirmations(start: State, now: State, id: Str, all: [Fragmen
   }
 }
 
-fn loaded(start: State, id: Str, all: [Fragment]) -> State {
+pub fn loaded(start: State, id: Str, all: [Fragment]) -> State {
   claim if stored.is_ongoing(start, id) { succeeds }
   claim if succeeds { has_loaded(start, result, id, all) }
 

@@ -76,6 +76,13 @@ pub spec fn is_in_doubt(state: State, id: Str, name: Str, number: Position) -> B
     and not doubts.is_ruled_out(department(state, id, name).sightings, number)
 }
 
+// Whether this entry is missing, and an entry, a link or a checkpoint gives it as the department's.
+pub spec fn is_lost(state: State, id: Str, name: Str, number: Position) -> Bool {
+  Recovery { coverage, snapshot_at, .. } = recovery(state, id)
+  coverage.is_missing(snapshot_at, number)
+    and any sighting in department(state, id, name).sightings { sighting.changed_at == number }
+}
+
 // Whether the department's confirmation covers this entry.
 pub spec fn is_confirmed(state: State, id: Str, name: Str, number: Position) -> Bool {
   department(state, id, name).confirmation is some(given) and given.covered.has(number)
