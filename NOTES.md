@@ -4,7 +4,6 @@
 SPEC.md is a brief, so these were decided here.
 
 - **Should a checkpoint that's wrong about one department still clear the others?** It does today. The alternative is to limit every department that it lists.
-- **How far does a confirmation reach while the journal's end is unknown?** Today it covers all that might follow, and stands even if a checkpoint then shows that the department did change in a lost entry. The alternative is to have the supervisor confirm again.
 - **Should a supervisor be able to withdraw access after the return?** Not today, though access is answered until the recovery is closed. The alternative lets the merge report change after people have acted on it.
 - **Should a recovery that's at its size limits still take withdrawals?** Today a fragment that doesn't fit is refused whole, so there rules 1 and 2 hold only for the fragments that were accepted. A supervisor can still withdraw by hand.
 - **May old recoveries be deleted?** Today none is, and emergency changes have no quota, so enough large drills would leave no memory for a real failover.
@@ -25,6 +24,7 @@ SPEC.md is a brief, so these were decided here.
 6. Only a supervisor confirms a department, or makes or keeps an emergency change.
 7. What the service has acknowledged survives a crash.
 8. A withdrawal is never undone by a disputed entry, or by a snapshot that the journal shows to be older than it.
+9. A department is never `confirmed` while it has a lost change that came to light after its confirmation.
 
 ## Other rules
 - A withdrawal wins a tie with a grant or a snapshot of the same number.
@@ -38,6 +38,8 @@ SPEC.md is a brief, so these were decided here.
 - The essential set is declared once, for all departments. It never gives a permission to someone who lacks it.
 - Only a limited department can be confirmed, and only if no fragment was loaded since the supervisor's review.
 - A confirmation ends if a later fragment has a new grant in the department: an entry that's newer than the snapshot, and than any known entry that makes the same grant. It also ends if a number after the snapshot becomes disputed, unless that was ruled out for the department, or past the journal's end, when it was confirmed. And it doesn't count while there's a missing stretch that it didn't cover. So the order of fragments doesn't matter, but whether one came before or after a confirmation does.
+- A department's *lost changes* are the missing numbers, disputed ones included, that any entry, link or checkpoint gives as its changes. A confirmation doesn't count while there's one that the department didn't have when it was confirmed, whether or not the journal's end was known then. The supervisor can confirm again. If the entry turns up instead, the confirmation counts again, unless it has ended.
+- A confirmation that was saved before the service knew of lost changes allows for those that were known before the upgrade. It still doesn't count while there's a missing stretch that it didn't cover, so the upgrade lifts no limit.
 - An emergency grant stops while a withdrawal stands that's newer than any its supervisor overrode. One that was undone when the grant was made wasn't overridden, even with `overrides_withdrawal`. The grant works again if a still newer entry undoes the withdrawal.
 - An emergency withdrawal outweighs every grant in the journal, and applies again when an emergency grant over it ends.
 - Keeping has to come before the return. It applies to one emergency grant, and not to a later one in its place.

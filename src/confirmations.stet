@@ -9,6 +9,7 @@ import ./grants { Position }
 import ./lookup
 import ./state { database, State }
 import ./stored
+import ./stretches
 
 pub fn add_routes(edit router: http.Router<Text>) {
   router.write("POST /recoveries/:id/departments/:name/confirm", add_confirmation)
@@ -47,13 +48,22 @@ pub fn confirm_department(edit state: State, id: Str, name: Str, revision: Int, 
     }
   }
 
+  // It allows for just the changes that are known to be lost now.
+  claim every number: Position {
+    if succeeds {
+      stored.is_confirmed_lost(state, id, name, number)
+        == stored.is_lost(old state, id, name, number)
+    }
+  }
+
   claim if succeeds {
     stored.department(state, id, name).confirmation?.signed == signed
   }
 
   // What it saves grows with the department's own changes, and not with the rest of the journal.
   claim if succeeds and stored.department(state, id, name).confirmation is some(saved) {
-    saved.covered.runs.size <= stored.department(state, id, name).sightings.size + 1
+    changes = stored.department(state, id, name).sightings.size
+    saved.covered.runs.size <= changes + 1 and saved.lost.runs.size <= changes
   }
 
   // Nothing else changes, so it revives no grant and lifts no other department's limit.
@@ -68,11 +78,13 @@ pub fn confirm_department(edit state: State, id: Str, name: Str, revision: Int, 
     fail error.conflict("a fragment was loaded since that review", code: "stale_review")
   }
 
-  if department.trust(recovery.missing()) is not :limited {
+  missing = recovery.missing()
+  if department.trust(missing) is not :limited {
     fail error.conflict("the department isn't limited", code: "not_limited")
   }
 
   covered = department.doubts(recovery.coverage.span(recovery.snapshot_at))
-  department.confirmation = Confirmation { signed, covered }
+  lost = stretches.of_numbers(department.lost(missing))
+  department.confirmation = Confirmation { signed, covered, lost }
   state.departments.put((id, name), department)
 }

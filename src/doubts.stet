@@ -68,7 +68,11 @@ proof fn neighbors_suffice(sightings: [Sighting]) {
 // those that are `covered`. That includes the found ones, since leaving them out would store all
 // of the journal's gaps again for each department. A found entry only goes missing by a dispute,
 // and then the confirmation ends.
-pub data Confirmation { signed: Signature, covered: Stretches }
+pub data Confirmation {
+  signed: Signature,
+  covered: Stretches,
+  lost: Stretches = Stretches(),  // The lost changes that it allows for. Any other suspends it.
+}
 
 pub Confirmation is store.Row {
   version = 2
@@ -82,6 +86,22 @@ pub ConfirmationV1 is store.Row
 
 // A department that no fragment mentions has the defaults, so any missing entry could be its own.
 pub data Department { sightings: Sightings = [], confirmation: Confirmation? = none }
+
+pub Department is store.Row {
+  version = 2
+
+  // An older confirmation allows for every change that was known by the upgrade. The row doesn't
+  // say which of those were found, but one that goes missing later is disputed, and no confirmation
+  // covers that.
+  fn upgrade(take old: DepartmentV1) -> Department {
+    var department = Department { sightings: old.sightings, confirmation: old.confirmation }
+    if edit department.confirmation is some(given) { given.lost = changes(old.sightings) }
+    department
+  }
+}
+
+data DepartmentV1 { sightings: Sightings = [], confirmation: Confirmation? = none }
+pub DepartmentV1 is store.Row
 
 // Whether one of these names the same change as `sighting`, and reaches at least as far.
 pub spec fn includes(sightings: [Sighting], sighting: Sighting) -> Bool {
@@ -146,6 +166,29 @@ pub fn Department.doubts(self, missing: Stretches) -> Stretches {
   missing.minus(quiet_stretches(@sightings))
 }
 
+pub spec fn has_change_at(sightings: [Sighting], number: Int) -> Bool {
+  any sighting in sightings { sighting.changed_at == number }
+}
+
+fn changes(sightings: [Sighting]) -> Stretches {
+  claim every number: Position { result.has(number) == has_change_at(sightings, number) }
+
+  stretches.of_numbers(sightings.map(sighting => sighting.changed_at))
+}
+
+// The missing numbers that an entry, a link or a checkpoint gives as the department's changes.
+pub fn Department.lost(self, missing: Stretches) -> List<Position> {
+  claim every number: Position {
+    result.has(number) == (missing.has(number) and has_change_at(@sightings, number))
+  }
+
+  claim every i in 1..result.size { result[i - 1] < result[i] }
+
+  proof neighbors_suffice(@sightings)
+
+  @sightings.map(sighting => sighting.changed_at).filter(number => missing.contains(number))
+}
+
 pub type Trust = complete | confirmed | limited
 pub Trust is Json
 
@@ -153,15 +196,20 @@ pub fn Department.trust(self, missing: Stretches) -> Trust {
   claim (result is :complete)
     == every number: Int { not missing.has(number) or is_ruled_out(@sightings, number) }
 
-  // It's limited unless each missing entry is ruled out, or was allowed for by a supervisor.
+  // It's limited unless each missing entry is ruled out, or was allowed for by a supervisor, who
+  // has to have been told if it's one of the department's changes.
   claim (result is not :limited) == every number: Int {
     not missing.has(number)
       or is_ruled_out(@sightings, number)
-      or (@confirmation is some(given) and given.covered.has(number))
+      or (@confirmation is some(given)
+        and given.covered.has(number)
+        and (given.lost.has(number) or not has_change_at(@sightings, number)))
   }
 
   doubts = @doubts(missing)
   if doubts.is_empty() { return :complete }
   confirmation = @confirmation else return :limited
-  if doubts.minus(confirmation.covered).is_empty() { :confirmed } else { :limited }
+  if not doubts.minus(confirmation.covered).is_empty() { return :limited }
+  unreviewed = changes(@sightings).minus(confirmation.lost)
+  if unreviewed.overlaps(missing) { :limited } else { :confirmed }
 }

@@ -108,3 +108,16 @@ test "a link or a checkpoint can't point ahead" {
     expect operator().post("/recoveries/r/fragments", fragment).status() == 400
   })
 }
+
+test "a confirmation from before the upgrade allows for the lost changes known by then, and no others" {
+  signed = Signature { by: "sam", at: Moment.epoch() }
+  var icu = Department.upgrade(DepartmentV1 {
+    sightings: [Sighting { changed_at: 102, quiet_through: 103 }],
+    confirmation: Confirmation { signed, covered: stretches.between(100, 103) },
+  })
+
+  expect icu.trust(stretches.between(100, 103)) is :confirmed
+  expect icu.trust(stretches.between(100, 104)) is :limited
+  icu.add_sightings([Sighting { changed_at: 101, quiet_through: 101 }])
+  expect icu.trust(stretches.between(100, 103)) is :limited
+}

@@ -198,7 +198,9 @@ proof fn loads_agree(
 
   prove every number: Position {
     stored.is_in_doubt(one, id, grant.department, number)
-      == stored.is_in_doubt(other, id, grant.department, number)
+        == stored.is_in_doubt(other, id, grant.department, number)
+      and stored.is_lost(one, id, grant.department, number)
+        == stored.is_lost(other, id, grant.department, number)
   } by {
     sightings_agree(one, other, id, grant.department, number)
   }
@@ -258,6 +260,7 @@ proof fn sightings_agree(one: State, other: State, id: Str, name: Name, number: 
   spec b = stored.department(other, id, name).sightings
 
   claim doubts.is_ruled_out(a, number) == doubts.is_ruled_out(b, number)
+  claim doubts.has_change_at(a, number) == doubts.has_change_at(b, number)
 
   prove every sighting: Sighting {
     knows(one, id, :sighted(name, sighting)) == knows(other, id, :sighted(name, sighting))

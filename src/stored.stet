@@ -80,7 +80,7 @@ pub spec fn is_in_doubt(state: State, id: Str, name: Str, number: Position) -> B
 pub spec fn is_lost(state: State, id: Str, name: Str, number: Position) -> Bool {
   Recovery { coverage, snapshot_at, .. } = recovery(state, id)
   coverage.is_missing(snapshot_at, number)
-    and any sighting in department(state, id, name).sightings { sighting.changed_at == number }
+    and doubts.has_change_at(department(state, id, name).sightings, number)
 }
 
 // Whether the department's confirmation covers this entry.
@@ -88,8 +88,14 @@ pub spec fn is_confirmed(state: State, id: Str, name: Str, number: Position) -> 
   department(state, id, name).confirmation is some(given) and given.covered.has(number)
 }
 
+// Whether the department's confirmation allows for this entry as a lost change.
+pub spec fn is_confirmed_lost(state: State, id: Str, name: Str, number: Position) -> Bool {
+  department(state, id, name).confirmation is some(given) and given.lost.has(number)
+}
+
 pub spec fn is_limited(state: State, id: Str, name: Str) -> Bool {
   any number: Position {
-    is_in_doubt(state, id, name, number) and not is_confirmed(state, id, name, number)
+    (is_in_doubt(state, id, name, number) and not is_confirmed(state, id, name, number))
+      or (is_lost(state, id, name, number) and not is_confirmed_lost(state, id, name, number))
   }
 }

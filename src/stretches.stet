@@ -84,6 +84,7 @@ pub fn between(start: Position, end: Position) -> Stretches {
 
 pub fn of_numbers(numbers: [Position]) -> Stretches {
   claim every number: Position { result.has(number) == numbers.has(number) }
+  claim result.runs.size <= numbers.size
 
   var found = Stretches {}
   ascending = numbers.sorted()
