@@ -31,7 +31,7 @@ It listens on `HOST` and `PORT` (127.0.0.1:8080), and keeps its data in `DATA` (
     as door /jan/departments    # icu is limited, and lab is complete
     as door '/jan/access?department=icu&person=ann&permission=prescribe'    # {"allowed":false,"status":"limited"}
 
-    as sam /jan/departments/icu    # its doubts, its grants and "revision":1
+    as sam /jan/departments/icu    # its doubts, its lost changes, its grants and "revision":1
     as sam /jan/departments/icu/confirm --json '{"revision": 1}'
     as sam /jan/emergency/grant --json '{"department": "icu", "person": "dee", "permission": "chart", "reason": "locum"}'
 
@@ -53,7 +53,7 @@ A *grant* is a `department`, a `person` and a `permission`. Each name is 1 to 64
 | `POST /fragments` | operator | Loads `entries`, with an optional `checkpoint` and `journal_end` |
 | `GET /access` | any | Whether the grant in the query is `allowed`, and its `status` |
 | `GET /departments` | any | Each one's `trust`: `complete`, `limited` or `confirmed` |
-| `GET /departments/:name` | any | Its `doubts`, its `grants` and the `revision` |
+| `GET /departments/:name` | any | Its `doubts`, its `lost` changes, its `grants` and the `revision` |
 | `POST /departments/:name/confirm` | supervisor | Lifts the limit, given the `revision` that was reviewed |
 | `POST /emergency/grant` | supervisor | A grant and a `reason`. One that was withdrawn needs `"overrides_withdrawal": true` |
 | `POST /emergency/withdraw` | supervisor | A grant and a `reason`. The reply says what its status `was` |
@@ -66,6 +66,8 @@ A *grant* is a `department`, a `person` and a `permission`. Each name is 1 to 64
 The two lists come in pages: pass a reply's `next` as `from`. A refusal is `{"error": code, "message": text}`. `GET /healthz` needs no token.
 
 **What clears a department.** A missing number could have been any department's, unless a fragment rules that out. An entry's optional `previous` is the number of its department's previous entry, or 0. A checkpoint's `latest` is each listed department's latest entry as of `at`. Until `journal_end` is given, all that might follow the last fragment is missing too, so every department is limited.
+
+**Lost changes.** A department's `lost` is the missing numbers, disputed ones included, that any entry, link or checkpoint gives as its changes, in rising order. After the return there are none. One that comes to light after a confirmation limits the department again, until that entry turns up or a supervisor confirms again.
 
 **Statuses.** `held`, `emergency` and `kept` are allowed. `limited`, `withdrawn`, `no_grant`, `ended`, `conflict` and `closed` aren't.
 

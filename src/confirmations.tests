@@ -1,7 +1,7 @@
 import tasks
 import server/scenarios { kill, start }
 import ./scenes {
-  access, confirm, entry, linked, load, load_json, open, open_icu_at_100, operator, reader,
+  access, confirm, entry, linked, load, load_json, lost, open, open_icu_at_100, operator, reader,
   supervisor, trust, with_server,
 }
 
@@ -143,7 +143,7 @@ test "news of a lost change limits a department until it's confirmed again" {
     }
 
     expect access("icu/ann/prescribe") == "no limited" and access("icu/ann/chart") == "yes held"
-    expect trust("icu") == "limited"
+    expect trust("icu") == "limited" and lost("icu") == "[102]"
 
     expect supervisor().post(confirm_icu, `{"revision":1}`).status() == 204
     load_json(icu_changed_at_102)
@@ -152,7 +152,8 @@ test "news of a lost change limits a department until it's confirmed again" {
       start([])
     }
 
-    expect trust("icu") == "confirmed" and access("icu/ann/prescribe") == "yes held"
+    expect trust("icu") == "confirmed" and lost("icu") == "[102]"
+    expect access("icu/ann/prescribe") == "yes held"
   })
 }
 
@@ -163,7 +164,7 @@ test "a confirmation counts again once the lost change turns up" {
     if is_news_first { load_json(icu_changed_at_102) }
     load([entry(102, "-icu/bo/chart")])
     if not is_news_first { load_json(icu_changed_at_102) }
-    expect trust("icu") == "confirmed"
+    expect trust("icu") == "confirmed" and lost("icu") == "[]"
     expect access("icu/ann/prescribe") == "yes held" and access("icu/bo/chart") == "no withdrawn"
   })
 }
@@ -183,7 +184,7 @@ test "a gap leaves a confirmation standing, until a link shows a change in it" {
     load([entry(105, "+lab/cy/order")], journal_end: 105)
     expect trust("icu") == "confirmed"
     load([linked(104, "-icu/bo/chart", 101)])
-    expect trust("icu") == "limited"
+    expect trust("icu") == "limited" and lost("icu") == "[101]"
   })
 }
 

@@ -1,6 +1,6 @@
 import server/scenarios
 import ./scenes {
-  access, entry, give, linked, load, load_json, open_icu_at_100, reader, return_with, trust,
+  access, entry, give, linked, load, load_json, lost, open_icu_at_100, reader, return_with, trust,
   with_server,
 }
 
@@ -63,7 +63,7 @@ test "a grant before the snapshot undoes a withdrawal, until its number is dispu
     expect access("icu/ann/chart") == "yes held"
     load([entry(99, "+lab/cy/order")])
     expect access("icu/ann/chart") == "no withdrawn"
-    expect trust("icu") == "complete"
+    expect trust("icu") == "complete" and lost("icu") == "[]"
   })
 }
 
@@ -78,7 +78,7 @@ test "a disputed grant undoes no withdrawal, and a newer one that's undisputed d
     expect access("icu/ann/chart") == "yes held"
     load([entry(102, "+lab/cy/order")])
     expect access("icu/ann/chart") == "no withdrawn"
-    expect trust("icu") == "limited"
+    expect trust("icu") == "limited" and lost("icu") == "[102]"
     load([entry(103, "+icu/ann/chart")], journal_end: 103)
     expect access("icu/ann/chart") == "yes held"
   })

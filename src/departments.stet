@@ -6,7 +6,7 @@ import server/verbs { Verbs }
 import ./callers { Signature }
 import ./decision { Status }
 import ./doubts { Trust }
-import ./grants { department_in_path }
+import ./grants { department_in_path, Position }
 import ./lookup
 import ./state { database }
 import ./stretches { StretchView }
@@ -45,6 +45,7 @@ data DepartmentView is Json {
   revision: Int,
   confirmed: Signature?,
   doubts: List<StretchView>,
+  lost: List<Position>,
   grants: List<GrantView>,
 }
 
@@ -72,6 +73,7 @@ fn show(_: SignedIn<Text>, request: Request, id: Str, name: Str) -> DepartmentVi
       revision: recovery.revision,
       confirmed: if trust is :confirmed { department.confirmation?.signed } else { none },
       doubts: department.doubts(missing).view(),
+      lost: department.lost(missing),
       grants,
     }
   })

@@ -1,5 +1,5 @@
 import server/scenarios
-import ./scenes { entry, linked, load, load_json, open, reader, with_server }
+import ./scenes { entry, linked, load, load_json, lost, open, reader, return_with, with_server }
 
 with scenarios
 
@@ -28,5 +28,17 @@ test "the list has the departments of the snapshot and of the fragments" {
     expect first.json_at("departments") == `[{"name":"icu","trust":"complete"}]`
     second = reader().get("/recoveries/r/departments?from={first.text_at("next")}")
     expect second.body == `{"departments":[{"name":"lab","trust":"limited"}],"next":null}`
+  })
+}
+
+test "a department lists its lost changes once each, in rising order, until the return" {
+  with_server(() => {
+    open(["lab/bo/order"])
+    load_json(`{"entries":[],"checkpoint":{"at":20,"latest":{"icu":18,"lab":10}}}`)
+    load([linked(19, "-icu/ann/chart", 18), linked(12, "-icu/cy/chart", 11)])
+    load([linked(12, "-icu/dee/chart", 4)])
+    expect lost("icu") == "[11,12,18]" and lost("lab") == "[]"
+    expect return_with(20, []).status() == 204
+    expect lost("icu") == "[]"
   })
 }

@@ -194,6 +194,11 @@ fn doubts_in(state: State, ward: Ward) -> List<Int> {
   numbers
 }
 
+fn lost_in(state: State, ward: Ward) -> List<Int> {
+  missing = lookup.recovery(state, "r").missing()
+  lookup.department(state, "r", ward.name).lost(missing).map(number => Int(number))
+}
+
 type Step = load(Piece) | confirm(Ward) | give(Target, Bool) | take_away(Target) | keep(Target)
 
 // Takes the step in the service, and returns whether it was accepted.
@@ -267,7 +272,11 @@ fn expect_agreement(snapshot: List<Target>, steps: [Step], main: [Target]) {
   var state = opened(snapshot), model = Model { snapshot }
   for step in steps {
     expect accepts(edit state, step) == model.accepts(step)
-    for ward in Ward.all { expect doubts_in(state, ward) == model.doubts(ward) }
+    for ward in Ward.all {
+      expect doubts_in(state, ward) == model.doubts(ward)
+      expect lost_in(state, ward) == model.lost(ward)
+    }
+
     for target in targets {
       expect lookup.status(state, "r", target.grant()).is_allowed == model.allows(target)
     }

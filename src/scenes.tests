@@ -81,6 +81,11 @@ pub fn trust(department: Str) -> Text {
   reader().get("/recoveries/r/departments/{department}").text_at("trust")
 }
 
+// A department's lost changes, as JSON.
+pub fn lost(department: Str) -> Text {
+  reader().get("/recoveries/r/departments/{department}").json_at("lost")
+}
+
 // Reviews a department as it is now, and confirms it.
 pub fn confirm(department: Str) -> Reply {
   escape = if department == "." or department == ".." { "~" } else { "" }

@@ -123,6 +123,10 @@ fn main() {
     panic("a grant is lost")
   }
 
+  if count(api, "/recoveries/r/departments/{name("d", 0)}", "lost") != 100 {
+    panic("a lost change isn't listed")
+  }
+
   // The main site comes back with every grant that was withdrawn.
   main_directory = json.object().put("directory_at", 2 * grant_count).put("grants", grants)
   post(api, "/recoveries/r/return", main_directory.finish(), 204)
