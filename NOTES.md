@@ -1,19 +1,8 @@
 # Notes
 
 ## Open questions
-SPEC.md is a brief, so these were decided here.
-
-- **Should a checkpoint that's wrong about one department still clear the others?** It does today. The alternative is to limit every department that it lists.
-- **Should a supervisor be able to withdraw access after the return?** Not today, though access is answered until the recovery is closed. The alternative lets the merge report change after people have acted on it.
-- **Should a recovery that's at its size limits still take withdrawals?** Today a fragment that doesn't fit is refused whole, so there rules 1 and 2 hold only for the fragments that were accepted. A supervisor can still withdraw by hand.
-- **May old recoveries be deleted?** Today none is, and emergency changes have no quota, so enough large drills would leave no memory for a real failover.
-- **Should a wrong fragment be removable?** Today it isn't. A `journal_end` that's mistyped too high makes the true main directory look behind. The way out is a new recovery, which starts without the old one's emergency withdrawals.
-- **Should a late grant end a confirmation even if it changes nobody's access?** Assumed so: it ends it even if the grant is known to be withdrawn again, or was already held. Otherwise it would matter whether the grant or its withdrawal was loaded first, which breaks rule 2. The cost is that a supervisor sometimes confirms again for nothing.
-- **What does the main site's journal look like?** Assumed: one sequence of numbered entries, each of which grants or withdraws one permission of one person in one department. Someone who leaves takes one entry for each grant. An entry may give the number of its department's previous entry, and a fragment may have a checkpoint of each department's latest entry. Without those, a missing stretch limits every department.
-- **May a supervisor grant, in an emergency, what a fragment withdrew?** Assumed so, if they say that they're overriding it. They don't say which withdrawal, so that includes one that arrived after they last looked.
-- **Who wins a conflict on the return?** The withdrawal does, even where the main site may have granted it again in a missing stretch. The conflict is listed, and people settle it at the main site.
 - **Should a kept emergency grant outlast its holder's leaving?** It does today. The merge compares one grant at a time, so it doesn't notice that the main site withdrew the same person's other grants. Whoever applies the kept grants should check for that.
-- **Does a supervisor belong to a department?** Assumed not: any supervisor acts for any department.
+- **How should a mistyped `journal_end` be put right?** Today it can't be, and one that's too high makes the true main directory look behind. The way out is a new recovery, which starts without the old one's emergency withdrawals.
 
 ## Rules that must always hold
 1. A withdrawal found in any fragment is never undone by an older grant.
@@ -27,23 +16,28 @@ SPEC.md is a brief, so these were decided here.
 9. A department is never `confirmed` while it has a lost change that came to light after its confirmation.
 
 ## Other rules
+- The journal is one sequence of numbered entries, each of which grants or withdraws one permission of one person in one department. Someone who leaves takes one entry for each grant.
 - A withdrawal wins a tie with a grant or a snapshot of the same number.
 - A grant numbered up to the snapshot is ignored if the snapshot lacks it, since the snapshot would have it if it still stood. If the snapshot has it, that entry can undo an earlier withdrawal.
 - The snapshot by itself outweighs an earlier withdrawal only while some number after that withdrawal, up to and including the snapshot's, has no entry in any fragment. For this, a disputed entry is still an entry, and a link or a checkpoint isn't one.
 - If fragments disagree about a number, it's disputed for good, and counts as missing if it's after the snapshot.
 - A granting entry at a disputed number undoes no withdrawal. Where several entries grant the same thing, only the newest counts. A disputed grant is replayed if no fragment withdraws it, and a disputed withdrawal always is.
-- A link or a checkpoint clears nothing for a department if another fragment shows a change where it says that there was none.
+- A link or a checkpoint clears nothing for a department if another fragment shows a change where it says that there was none. A checkpoint that's wrong about one department still clears the others.
 - Links and checkpoints that name the same change of a department stand or fall together. Say that the lab has an entry at 13, and checkpoints at 12 and at 13 both give its latest as 3. The second is contradicted, so neither clears anything, and the lab is limited for a missing 11 and 12.
 - The highest `journal_end` counts, and only while no entry, checkpoint or snapshot is past it.
 - The essential set is declared once, for all departments. It never gives a permission to someone who lacks it.
 - Only a limited department can be confirmed, and only if no fragment was loaded since the supervisor's review.
-- A confirmation ends if a later fragment has a new grant in the department: an entry that's newer than the snapshot, and than any known entry that makes the same grant. It also ends if a number after the snapshot becomes disputed, unless that was ruled out for the department, or past the journal's end, when it was confirmed. And it doesn't count while there's a missing stretch that it didn't cover. So the order of fragments doesn't matter, but whether one came before or after a confirmation does.
+- A confirmation ends if a later fragment has a new grant in the department: an entry that's newer than the snapshot, and than any known entry that makes the same grant. That's so even if it changes nobody's access, or the order of fragments would matter. It also ends if a number after the snapshot becomes disputed, unless that was ruled out for the department, or past the journal's end, when it was confirmed. And it doesn't count while there's a missing stretch that it didn't cover. So the order of fragments doesn't matter, but whether one came before or after a confirmation does.
 - A department's *lost changes* are the missing numbers, disputed ones included, that any entry, link or checkpoint gives as its changes. A confirmation doesn't count while there's one that the department didn't have when it was confirmed, whether or not the journal's end was known then. The supervisor can confirm again. If the entry turns up instead, the confirmation counts again, unless it has ended.
 - A confirmation that was saved before the service knew of lost changes allows for those that were known before the upgrade. It still doesn't count while there's a missing stretch that it didn't cover, so the upgrade lifts no limit.
+- Any supervisor acts for any department.
+- An override needn't name its withdrawal. It overrides whichever one stands when it's made.
 - An emergency grant stops while a withdrawal stands that's newer than any its supervisor overrode. One that was undone when the grant was made wasn't overridden, even with `overrides_withdrawal`. The grant works again if a still newer entry undoes the withdrawal.
 - An emergency withdrawal outweighs every grant in the journal, and applies again when an emergency grant over it ends.
 - Keeping has to come before the return. It applies to one emergency grant, and not to a later one in its place.
 - A kept grant that a fragment's withdrawal has stopped is listed as a conflict on the return, and doesn't work.
+- The withdrawal wins a conflict, even where the main site may have granted it again in a missing stretch.
 - A main directory that's behind the snapshot or the known journal is refused.
-- After the return, no more fragments or changes are accepted. Access is answered from the merged directory until the recovery is closed, so close it once its callers have moved back.
-- Recoveries are independent of each other, and are kept after they close. To replace a wrong snapshot, close the recovery, open another, and load the fragments and make the emergency changes again.
+- After the return, no more fragments or changes are accepted, not even a withdrawal. Access is answered from the merged directory until the recovery is closed, so close it once its callers have moved back.
+- A fragment that doesn't fit is refused whole, so the rules above hold for those that were accepted. No fragment is removed.
+- Recoveries are independent of each other, and none is ever deleted. To replace a wrong snapshot, close the recovery, open another, and load the fragments and make the emergency changes again.

@@ -73,15 +73,27 @@ The two lists come in pages: pass a reply's `next` as `from`. A refusal is `{"er
 
 **Conflicts.** The main directory has a grant that was `withdrawn_in_journal` or `withdrawn_in_emergency`, or a supervisor kept one that was `withdrawn_at_main`. To bring the main site into line, remove the conflicts from it and add what was kept.
 
-**Sizes.** A snapshot or a main directory may have 200,000 grants in 2,000 departments, a fragment 2,000 entries, and the essential set 1,000 permissions. A recovery's fragments may touch 200,000 grants and name 400,000 changes, and may bring it to 4,000 departments. Emergency changes count toward none of these. A recovery at those limits takes about 600 MB of memory.
+## Limits
+- **Sizes.** A snapshot or a main directory may have 200,000 grants in 2,000 departments, a fragment 2,000 entries, and the essential set 1,000 permissions. A recovery's fragments may touch 200,000 grants and name 400,000 changes, and may bring it to 4,000 departments. Emergency changes count toward none of these. A recovery at those limits takes about 600 MB of memory.
+- **A fragment that doesn't fit is refused whole,** withdrawals included. If it's the recovery that's full, the error is `journal_too_large`. A supervisor can still withdraw by hand.
+- **No fragment can be removed.** To get rid of a wrong one, open a new recovery, and load the fragments, confirm and make the emergency changes again. That goes for a `journal_end` that's too high as well, which makes the return fail with `main_is_behind`.
+- **No recovery can be deleted.** A closed one still takes memory, so run large drills with another `DATA`.
+- **An entry is one grant.** Someone who leaves takes an entry for each of theirs. Without links or checkpoints, a gap limits every department.
+- **A checkpoint that's wrong about one department still clears the others.**
+- **Any new grant entry ends its department's confirmation,** even if it changes nobody's access. So load what you have before supervisors confirm.
+- **Any supervisor acts for any department.** An override doesn't name its withdrawal, so it includes one that arrived after the supervisor last looked.
+- **The withdrawal wins a conflict,** even if the main site granted it again in a missing stretch. Settle it at the main site.
+- **Nothing can be withdrawn after the return,** though access is answered until the recovery is closed. Close it once its callers have moved back.
+- **A kept grant outlasts its holder's leaving,** since the merge compares one grant at a time. Check for that before you add it at the main site.
+- **Going back to an older build may take a backup** of `DATA`. A newer build opens what an older one saved.
 
 ## What's proved, and what's tested
 The proofs take the store's word for reading and writing rows. They're about calls that return, so they don't rule out a 500.
 
 **Proved of `GET /access`,** from the stored tables, whatever they hold:
-- A grant that a fragment withdrew works only if something newer grants it, or a supervisor overrode that withdrawal or a later one.
+- A grant that a fragment withdrew works only if the newest entry that grants it is later and undisputed, or the snapshot has it and a number after the withdrawal, up to the snapshot's own, has no entry, or a supervisor overrode that withdrawal or a later one.
 - Before the return, an emergency grant works unless a withdrawal stands that its supervisor didn't override. Any other grant works exactly when it's restored, no supervisor withdrew it, and it's essential or its department isn't limited.
-- A department is limited exactly when some missing number is neither ruled out for it nor covered by its confirmation.
+- A department is limited exactly when some missing number is neither ruled out for it nor covered by its confirmation, or it has a lost change that its confirmation doesn't allow for.
 - After the return, a grant works exactly when the main directory has it or it's a kept emergency grant that no withdrawal has stopped, and it's not in conflict. What nobody kept works only if the main directory has it and no withdrawal stands. What a supervisor kept either works or is in conflict.
 - A closed recovery lets nobody in.
 
@@ -89,7 +101,8 @@ The proofs take the store's word for reading and writing rows. They're about cal
 - Opening and returning save just the grants that they're given. The return keeps no emergency grant.
 - Loading a fragment records all of its entries, links, checkpoint and end, and makes none up. A number is disputed once fragments disagree about it, and one at which a department is said to have changed is never ruled out for it. A confirmation ends exactly when its department gets a new grant, or a number that it covers becomes disputed.
 - The same fragments, in any order and with any repeats, give every grant the same status, whatever came before them. This leaves out the size limits: if the fragments don't all fit, their order decides which is refused.
-- Of the missing numbers, a confirmation covers just those that are in doubt, and never one that goes missing later. It changes nothing else, and what it saves doesn't grow with the number of gaps.
+- Of the missing numbers, a confirmation covers just those that are in doubt, and never one that goes missing later. It allows for just the lost changes that are known then. It changes nothing else, and what it saves grows only with its own department's changes.
+- Whatever fragments follow a confirmation, the department is limited while it has a lost change that it didn't have when it was confirmed.
 - An emergency change touches one grant. A new emergency grant isn't kept, and overrides only a withdrawal that's known, and only on purpose.
 
 **Proved of the function behind `GET /merge`:** it lists every conflict with the right kind, and every emergency grant that the main directory lacks as kept, ended or in conflict. It lists nothing else.
@@ -101,6 +114,6 @@ The proofs take the store's word for reading and writing rows. They're about cal
 
 **Checked by the store on every change, and not proved:** only an operator opens, loads a fragment, returns or closes, and only a supervisor confirms or makes an emergency change.
 
-**Only tested:** sign-in; reading requests and writing replies; that each route gives its function the saved tables and what was sent, though the second is proved for `GET /access`; the pages of a recovery, its departments and its emergency changes; the order of the merge report; the size limits; that recoveries are independent of each other; and surviving crashes and races. So is the end result of rule 3, that a complete department has just what the main site had, by an honest journal that loses entries at random. The tests also include a slow model of a whole recovery.
+**Only tested:** sign-in; reading requests and writing replies; that each route gives its function the saved tables and what was sent, though the second is proved for `GET /access`; the pages of a recovery, its departments and its emergency changes, though the function that lists `lost` is proved; the upgrade of an older confirmation; the order of the merge report; the size limits; that recoveries are independent of each other; and surviving crashes and races. So is the end result of rule 3, that a complete department has just what the main site had, by an honest journal that loses entries at random. The tests also include a slow model of a whole recovery.
 
 Nothing can check that a link, a checkpoint or a `journal_end` is true. One that no other fragment contradicts is believed.
