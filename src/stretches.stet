@@ -43,11 +43,8 @@ pub fn Stretches.is_empty(self) -> Bool {
 pub fn Stretches.has_any_between(self, start: Int, end: Position) -> Bool {
   claim result == any number: Position { start < number <= end and @has(number) }
 
-  proof neighbors_suffice(@runs)
-
   run = @runs.get(@runs.partition_point(earlier => earlier.last <= start)) else return false
   next = max(run.first, start + 1)
-  prove @has(next)
   next <= end
 }
 
@@ -148,8 +145,6 @@ pub fn Stretches.minus(self, holes: Stretches) -> Stretches {
 
 pub fn Stretches.overlaps(self, other: Stretches) -> Bool {
   claim result == any number: Position { @has(number) and other.has(number) }
-
-  proof neighbors_suffice(@runs)
 
   var our_at = 0, their_at = 0
   while our_at < @runs.size and their_at < other.runs.size {
