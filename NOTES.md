@@ -1,8 +1,7 @@
 # Notes
 
 ## Open questions
-- **Should a kept emergency grant outlast its holder's leaving?** It does today. The merge compares one grant at a time, so it doesn't notice that the main site withdrew the same person's other grants. Whoever applies the kept grants should check for that.
-- **How should a mistyped `journal_end` be put right?** Today it can't be, and one that's too high makes the true main directory look behind. The way out is a new recovery, which starts without the old one's emergency withdrawals.
+- **How should a mistyped `journal_end` be put right?** Today it can't be, and one that's too high makes the true main directory look behind. The way out is a new recovery, which starts without the old one's emergency withdrawals and bars.
 
 ## Rules that must always hold
 1. A withdrawal found in any fragment is never undone by an older grant.
@@ -10,10 +9,13 @@
 3. If a missing stretch could have changed a department, only its essential grants work until a supervisor confirms it, or grants more in an emergency.
 4. Emergency grants end on the return to the main site, unless someone explicitly keeps them.
 5. The return never quietly gives back access that either site is known to have withdrawn. It's listed as a conflict.
-6. Only a supervisor confirms a department, or makes or keeps an emergency change.
+6. Only a supervisor confirms a department, makes or keeps an emergency change, or bars someone or lifts a bar.
 7. What the service has acknowledged survives a crash.
 8. A withdrawal is never undone by a disputed entry, or by a snapshot that the journal shows to be older than it.
 9. A department is never `confirmed` while it has a lost change that came to light after its confirmation.
+10. No grant of a barred person works, whatever is loaded, confirmed, kept or returned, until a supervisor lifts the bar.
+11. Barring and lifting change nobody else's access, and lifting undoes no withdrawal.
+12. A person's page, the department pages and `GET /access` always agree.
 
 ## Other rules
 - The journal is one sequence of numbered entries, each of which grants or withdraws one permission of one person in one department. Someone who leaves takes one entry for each grant.
@@ -36,8 +38,16 @@
 - An emergency withdrawal outweighs every grant in the journal, and applies again when an emergency grant over it ends.
 - Keeping has to come before the return. It applies to one emergency grant, and not to a later one in its place.
 - A kept grant that a fragment's withdrawal has stopped is listed as a conflict on the return, and doesn't work.
+- Any valid name can be barred. A name in a path that isn't valid is `not_found`.
+- Until the return, every grant of a barred person is `barred`, known or not. Making or keeping an emergency grant for them is refused as `barred`, ahead of any other 409 but `recovery_is_over`. Emergency withdrawals and fragments are still accepted.
+- A bar erases nothing. Once it's lifted, each grant has the status that the other rules give it, emergency and kept grants included. Barring the person again replaces the lifted bar.
+- Barring and lifting change no revision, confirmation or list of departments, and bars count toward no size limit.
+- Someone who isn't barred is `maybe_left` if a journal withdrawal of theirs stands next to a missing number, and they still have a grant that's `held`, `limited` or `emergency`. Only each grant's newest withdrawal counts. One that an emergency grant overrides still stands. A number is missing just when the recovery's page lists it so. The flag changes no access.
+- On the return, a barred person's grant that the main directory has, or that a supervisor kept, is the conflict `holder_barred`. Their other grants have the usual statuses, and their flag stays, even after the close.
+- A kept grant is the conflict `holder_left` if the snapshot or any entry names its holder, and the main directory has no grant of theirs. Any entry will do, even one that withdraws, is disputed or is older than the snapshot.
+- A grant has one kind of conflict. A withdrawal's comes first, then `holder_barred`, and then `holder_left`.
 - The withdrawal wins a conflict, even where the main site may have granted it again in a missing stretch.
 - A main directory that's behind the snapshot or the known journal is refused.
 - After the return, no more fragments or changes are accepted, not even a withdrawal. Access is answered from the merged directory until the recovery is closed, so close it once its callers have moved back.
 - A fragment that doesn't fit is refused whole, so the rules above hold for those that were accepted. No fragment is removed.
-- Recoveries are independent of each other, and none is ever deleted. To replace a wrong snapshot, close the recovery, open another, and load the fragments and make the emergency changes again.
+- Recoveries are independent of each other, and none is ever deleted. To replace a wrong snapshot, close the recovery, open another, and load the fragments and make the emergency changes and bars again.
