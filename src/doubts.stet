@@ -206,10 +206,11 @@ pub fn Department.trust(self, missing: Stretches) -> Trust {
         and (given.lost.has(number) or not has_change_at(@sightings, number)))
   }
 
-  doubts = @doubts(missing)
-  if doubts.is_empty() { return :complete }
+  // One request may ask this of every department, so it doesn't walk all of the journal's gaps.
+  possible = @doubts(stretches.every_position())
+  if not possible.overlaps(missing) { return :complete }
   confirmation = @confirmation else return :limited
-  if not doubts.minus(confirmation.covered).is_empty() { return :limited }
+  if possible.minus(confirmation.covered).overlaps(missing) { return :limited }
   unreviewed = changes(@sightings).minus(confirmation.lost)
   if unreviewed.overlaps(missing) { :limited } else { :confirmed }
 }

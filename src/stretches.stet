@@ -79,6 +79,14 @@ pub fn between(start: Position, end: Position) -> Stretches {
   found
 }
 
+pub fn every_position() -> Stretches {
+  claim every number: Position { result.has(number) }
+
+  var found = Stretches {}
+  found.push(0, grants.max_number)
+  found
+}
+
 pub fn of_numbers(numbers: [Position]) -> Stretches {
   claim every number: Position { result.has(number) == numbers.has(number) }
   claim result.runs.size <= numbers.size
@@ -143,22 +151,11 @@ pub fn Stretches.minus(self, holes: Stretches) -> Stretches {
   left
 }
 
+// This walks our runs and searches the other's, so call it on the one that has fewer.
 pub fn Stretches.overlaps(self, other: Stretches) -> Bool {
   claim result == any number: Position { @has(number) and other.has(number) }
 
-  var our_at = 0, their_at = 0
-  while our_at < @runs.size and their_at < other.runs.size {
-    (ours, theirs) = (@runs[our_at], other.runs[their_at])
-    if ours.last < theirs.first {
-      our_at += 1
-    } else if theirs.last < ours.first {
-      their_at += 1
-    } else {
-      return true
-    }
-  }
-
-  false
+  @runs.any(run => other.has_any_between(run.first - 1, run.last))
 }
 
 // A run as clients see it. One that has no known end has no `last`.
