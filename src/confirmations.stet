@@ -25,7 +25,7 @@ fn add_confirmation(
   name: Str,
   reviewed: Reviewed,
 ) -> Response {
-  department = grants.department_in_path(name)
+  department = grants.name_in_path(name)
   database.write(request, supervisor.caller, (state, tx) => {
     confirm_department(edit state, id, department, reviewed.revision, callers.signature(tx))
     http.empty(204)

@@ -11,6 +11,7 @@ pub table Status | is_allowed: Bool {
   limited        | false  // It's held, but isn't essential, and its department is in doubt.
   withdrawn      | false
   no_grant       | false
+  barred         | false  // Every grant of a barred person, until the return.
 
   // These only come after the return to the main site.
   kept           | true
@@ -33,6 +34,7 @@ pub data Facts {
   has_gap_to_snapshot: Bool,
   is_essential: Bool,
   emergency: Emergency,
+  is_barred: Bool,  // A bar on its holder stands.
 }
 
 // Whether the snapshot and the fragments leave the grant in place. The snapshot has the last word
@@ -88,6 +90,8 @@ pub spec fn Facts.is_given(self) -> Bool {
 
 // Decides until the return. After that, merge.stet does.
 pub fn decide(facts: Facts, trust: Trust) -> Status {
+  claim (result is :barred) == facts.is_barred
+
   // A withdrawal is undone only by a newer grant, or on purpose.
   claim if result.is_allowed and facts.standing.withdrawn_at > 0 {
     facts.is_granted_again() or facts.is_overridden()
@@ -103,12 +107,13 @@ pub fn decide(facts: Facts, trust: Trust) -> Status {
 
   // Apart from that, nobody loses a grant that wasn't withdrawn.
   claim if facts.emergency.withdrawal is none and (facts.is_essential or trust is not :limited) {
-    if facts.outlasts_withdrawals() { result.is_allowed }
+    if facts.outlasts_withdrawals() and not facts.is_barred { result.is_allowed }
   }
 
-  claim if facts.is_overridden() { result.is_allowed }
-  claim (result is :emergency) == facts.is_given()
+  claim if facts.is_overridden() and not facts.is_barred { result.is_allowed }
+  claim (result is :emergency) == (facts.is_given() and not facts.is_barred)
 
+  if facts.is_barred { return :barred }
   if facts.has_emergency_grant() { return :emergency }
   if facts.is_withdrawn() or facts.emergency.withdrawal is not none { return :withdrawn }
   if not facts.is_restored() { return :no_grant }

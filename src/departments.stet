@@ -6,7 +6,7 @@ import server/verbs { Verbs }
 import ./callers { Signature }
 import ./decision { Status }
 import ./doubts { Trust }
-import ./grants { department_in_path, Position }
+import ./grants { name_in_path, Position }
 import ./lookup
 import ./state { database }
 import ./stretches { StretchView }
@@ -51,7 +51,7 @@ data DepartmentView is Json {
 
 // This isn't paged, so that a supervisor reviews the whole department as it was at one moment.
 fn show(_: SignedIn<Text>, request: Request, id: Str, name: Str) -> DepartmentView {
-  wanted = department_in_path(name)
+  wanted = name_in_path(name)
   database.read(request, state => {
     recovery = lookup.recovery(state, id)
     department = error.found(state.departments.get((id, wanted)))

@@ -63,8 +63,12 @@ fn answer(state: State, id: Str, grant: Grant) -> Answer {
   // Rule 3: until the return, these grants work, and no others do.
   claim if succeeds and stored.is_ongoing(state, id) {
     result.allowed
-      == (facts.is_given()
-        or (facts.outlasts_withdrawals() and facts.emergency.withdrawal is none and is_cleared))
+        == (not facts.is_barred
+          and (facts.is_given()
+            or (facts.outlasts_withdrawals()
+              and facts.emergency.withdrawal is none
+              and is_cleared)))
+      and (result.status is :barred) == facts.is_barred
   }
 
   // After it, what the main site has or a supervisor kept works, unless it's in conflict.

@@ -4,7 +4,7 @@ import json { Json }
 import server/http { Request, Response, SignedIn }
 import server/verbs { Verbs }
 import ./callers { Signature, Supervisor }
-import ./decision { Status }
+import ./decision { Facts, Status }
 import ./emergency { Emergency, EmergencyGrant, EmergencyWithdrawal, Reason }
 import ./grants { Grant, Name }
 import ./lookup
@@ -49,6 +49,7 @@ pub fn grant_access(
   // What was withdrawn is only granted on purpose.
   claim succeeds
     == (stored.is_ongoing(old state, id)
+      and not was.is_barred
       and not was.is_given()
       and (overrides_withdrawal
         or not (was.stays_withdrawn() or was.emergency.withdrawal is not none)))
@@ -66,7 +67,7 @@ pub fn grant_access(
 
   claim changes_only(old state, state, id, target)
 
-  facts = lookup.facts(state, id, lookup.ongoing_recovery(state, id), target)
+  facts = unbarred_facts(state, id, target)
   if facts.has_emergency_grant() {
     fail error.conflict("it already has an emergency grant", code: "already_granted")
   }
@@ -138,7 +139,7 @@ fn add_keep(supervisor: Supervisor, request: Request, id: Str, keep: Keep) -> Re
 pub fn keep_grant(edit state: State, id: Str, target: Grant, signed: Signature) {
   spec was = stored.facts(old state, id, target)
 
-  claim succeeds == (stored.is_ongoing(old state, id) and was.is_given())
+  claim succeeds == (stored.is_ongoing(old state, id) and not was.is_barred and was.is_given())
   claim if succeeds {
     was.emergency.grant is some(before)
       and stored.emergency(state, id, target)
@@ -147,13 +148,20 @@ pub fn keep_grant(edit state: State, id: Str, target: Grant, signed: Signature) 
 
   claim changes_only(old state, state, id, target)
 
-  facts = lookup.facts(state, id, lookup.ongoing_recovery(state, id), target)
+  facts = unbarred_facts(state, id, target)
   if facts.emergency.grant is some(given) and facts.has_emergency_grant() {
     kept = EmergencyGrant { ..given, kept: signed }
     return save(edit state, id, target, Emergency { ..facts.emergency, grant: kept })
   }
 
   fail error.conflict("it has no emergency grant in force", code: "no_emergency_grant")
+}
+
+// The facts of a grant that a supervisor wants to make or keep.
+fn unbarred_facts(state: State, id: Str, target: Grant) -> Facts {
+  facts = lookup.facts(state, id, lookup.ongoing_recovery(state, id), target)
+  if facts.is_barred { fail error.conflict("its holder is barred", code: "barred") }
+  facts
 }
 
 // Whether nothing that decides access has changed, apart from this grant's emergency changes.

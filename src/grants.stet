@@ -10,8 +10,10 @@ pub type Name = Text
   where 1 <= it.size <= 64 and it.bytes.all(byte => name_characters.has(byte)),
     "must be 1 to 64 of a-z, 0-9 and ._@:-"
 
-// A path can't have "." or ".." as a segment, so there a department's name may follow a "~".
-pub fn department_in_path(segment: Str) -> Str { segment.trim_prefix("~") }
+// A path can't have "." or ".." as a segment, so there a name may follow a "~".
+pub fn name_in_path(segment: Str) -> Str { segment.trim_prefix("~") }
+
+pub fn person_in_path(segment: Str) -> Name { error.found(Name.of(name_in_path(segment))) }
 
 // The largest integer that every JSON reader holds exactly.
 pub const max_number = (1 << 53) - 1

@@ -79,4 +79,5 @@ pub spec fn has_same_terms(before: State, after: State, id: Str) -> Bool {
     and identical(now.essential, was.essential)
     and identical(after.snapshots, before.snapshots)
     and identical(after.emergencies, before.emergencies)
+    and identical(after.bars, before.bars)
 }

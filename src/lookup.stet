@@ -33,6 +33,10 @@ pub fn department(state: State, id: Str, name: Str) -> Department {
   state.departments.get((id, name)) else Department {}
 }
 
+pub fn is_barred(state: State, id: Str, person: Str) -> Bool {
+  state.bars.read((id, person), bar => bar.lifted is none) == true
+}
+
 pub fn facts(state: State, id: Str, recovery: Recovery, grant: Grant) -> Facts {
   claim if identical(recovery, stored.recovery(state, id)) {
     result == stored.facts(state, id, grant)
@@ -48,6 +52,7 @@ pub fn facts(state: State, id: Str, recovery: Recovery, grant: Grant) -> Facts {
     has_gap_to_snapshot: coverage.unseen.has_any_between(standing.withdrawn_at, snapshot_at),
     is_essential: recovery.essential.has(grant.permission),
     emergency: state.emergencies.get(key_of(id, grant)) else Emergency {},
+    is_barred: is_barred(state, id, grant.person),
   }
 }
 

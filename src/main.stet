@@ -7,6 +7,7 @@ import system
 import server/config
 import server/http
 import server/saved_state
+import ./bars
 import ./callers
 import ./confirmations
 import ./departments
@@ -25,6 +26,7 @@ fn add_routes(edit router: http.Router<Text>) {
   departments.add_routes(edit router)
   confirmations.add_routes(edit router)
   emergencies.add_routes(edit router)
+  bars.add_routes(edit router)
   returning.add_routes(edit router)
   report.add_routes(edit router)
   router.health("/healthz", () => true)

@@ -45,6 +45,10 @@ pub fn open_icu_at_100() {
   open(["icu/ann/chart", "icu/ann/prescribe", "icu/bo/chart"], 100)
 }
 
+pub const ann_and_bo = ["icu/ann/chart", "icu/ann/prescribe", "lab/ann/chart", "icu/bo/chart"]
+
+pub fn open_with_ann_and_bo() { open(ann_and_bo, 100) }
+
 // Asks whether a grant works, and returns the answer as in "yes held" or "no withdrawn".
 pub fn access(path: Str) -> Text {
   Grant { department, person, permission } = grant(path)
@@ -112,6 +116,14 @@ pub fn take_away(path: Str) -> Reply {
 
 pub fn keep(path: Str) -> Reply {
   supervisor().post("/recoveries/r/emergency/keep", emergency_body(path).finish())
+}
+
+pub fn bar(person: Str) -> Reply {
+  supervisor().post("/recoveries/r/people/{person}/bar", `{"reason":"has left"}`)
+}
+
+pub fn lift(person: Str) -> Reply {
+  supervisor().post("/recoveries/r/people/{person}/lift", `{"reason":"only moved wards"}`)
 }
 
 pub fn return_with(directory_at: Int, paths: [Str]) -> Reply {

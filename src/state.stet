@@ -2,6 +2,7 @@
 import json { Json }
 import server/saved_state { Tx }
 import server/store
+import ./bar { Bar }
 import ./callers { Signature }
 import ./coverage { Account, Coverage }
 import ./doubts { Department }
@@ -69,6 +70,7 @@ pub type State {
   pub accounts: store.Table<(Text, Int), Account> = store.Table(),  // by the entry's number
   pub departments: store.Table<(Text, Text), Department> = store.Table(),
   pub emergencies: store.Table<GrantKey, Emergency> = store.Table(),
+  pub bars: store.Table<(Text, Text), Bar> = store.Table(),  // each person's latest
 }
 
 pub State is store.Tables
@@ -100,6 +102,7 @@ pub State is saved_state.Stored {
       accounts,
       departments,
       emergencies,
+      bars,
     } = after
 
     // ## Who may make a change, which is checked as each one is made
@@ -126,6 +129,9 @@ pub State is saved_state.Stored {
 
     supervisors_change = emergencies.all_changes(before.emergencies, (_, _, _) => is_supervisor)
     tx.guard_rule("only a supervisor makes an emergency change", supervisors_change)
+
+    supervisors_bar = bars.all_changes(before.bars, (_, _, _) => is_supervisor)
+    tx.guard_rule("only a supervisor bars someone or lifts a bar", supervisors_bar)
 
     // ## What a change may do, which is also proved for every route
 
@@ -212,6 +218,15 @@ pub State is saved_state.Stored {
       tx.keeps_rule("an emergency grant is only kept by a change of its own", keeping_is_explicit)
     proved require kept_keeping_is_explicit
 
+    bars_stand = bars.all_changes(before.bars, (_, was, now) => {
+      later = now else return false
+      earlier = was else return true
+      earlier.lifted is not none or later == Bar { ..earlier, lifted: later.lifted }
+    })
+
+    kept_bars_stand = tx.keeps_rule("a bar stands until it's lifted", bars_stand)
+    proved require kept_bars_stand
+
     only_closes = recoveries.all_changes(before.recoveries, (_, was, now) => {
       earlier = was else return true
       earlier.is_ongoing()
@@ -229,6 +244,7 @@ pub State is saved_state.Stored {
         before.emergencies,
         ((id, _, _, _), _, _) => before.is_ongoing(id),
       )
+      and bars.all_changes(before.bars, ((id, _), _, _) => before.is_ongoing(id))
 
     kept_merge_is_final = tx.keeps_rule("a recovery that's over can only be closed", merge_is_final)
     proved require kept_merge_is_final

@@ -1,5 +1,6 @@
 // These break each rule in `State.rules` on purpose. The routes never do, so nothing else would
 // notice if a rule were weakened.
+import ./bar { Lifting }
 import ./callers { operator_role, supervisor_role }
 import ./coverage { Findings }
 import ./doubts { Confirmation, Sighting }
@@ -12,6 +13,7 @@ const given = EmergencyGrant { signed, reason: "a locum", overrides: 0 }
 const withdrawal = EmergencyWithdrawal { signed, reason: "a lost badge" }
 const given_key: GrantKey = ("r", "icu", "cy", "chart")
 const withdrawn_key: GrantKey = ("r", "icu", "dee", "chart")
+const barred = Bar { signed, reason: "has left" }
 
 fn with_disputes(disputed: List<Position>) -> Recovery {
   var recovery = fresh
@@ -36,6 +38,7 @@ fn is_allowed(role: Int, make_edit: fn(edit State)) -> Bool {
   before.departments.put(("r", "lab"), sighted([(3, 12), (15, 15)]))
   before.emergencies.put(given_key, Emergency { grant: given })
   before.emergencies.put(withdrawn_key, Emergency { withdrawal })
+  before.bars.put(("r", "eve"), barred)
   before.recoveries.put("disputed", with_disputes([11]))
   before.accounts.put(("disputed", 11), :disputed)
   var after = copy before, tx = saved_state.fake_tx("someone", Moment.epoch(), role)
@@ -148,6 +151,20 @@ test "only a supervisor confirms, or makes an emergency change" {
     == (role == supervisor_role)
 }
 
+test "only a supervisor bars someone or lifts a bar, and nothing else ends one" {
+  role = each(0, operator_role, supervisor_role)
+  lifted = Bar { ..barred, lifted: Lifting { signed, reason: "a mistake" } }
+  expect is_allowed(role, state => state.bars.put(("r", "bo"), barred)) == (role == supervisor_role)
+  expect is_allowed(role, state => state.bars.put(("r", "eve"), lifted))
+    == (role == supervisor_role)
+  expect not is_allowed(role, state => state.bars.put(("r", "eve"), Bar {
+    signed,
+    reason: "other",
+  }))
+
+  expect not is_allowed(role, state => state.bars.remove(("r", "eve")))
+}
+
 test "a recovery that's over can only be closed" {
   key: GrantKey = ("old", "icu", "bo", "chart")
   expect is_allowed(operator_role, state => state.recoveries.put("old", Recovery {
@@ -160,6 +177,7 @@ test "a recovery that's over can only be closed" {
   expect not is_allowed(operator_role, state => state.accounts.put(("old", 11), :disputed))
   expect not is_allowed(operator_role, state => state.list_department("old", "icu"))
   expect not is_allowed(supervisor_role, state => state.emergencies.put(key, Emergency {}))
+  expect not is_allowed(supervisor_role, state => state.bars.put(("old", "bo"), barred))
   expect not is_allowed(
     operator_role,
     state => state.main_directories.put(("old", "icu"), Frozen.of(Set())),

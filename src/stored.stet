@@ -44,6 +44,10 @@ pub spec fn emergency(state: State, id: Str, grant: Grant) -> Emergency {
   state.emergencies.row((id, grant.department, grant.person, grant.permission)) else Emergency {}
 }
 
+pub spec fn is_barred(state: State, id: Str, person: Str) -> Bool {
+  state.bars.row((id, person)) is some(bar) and bar.lifted is none
+}
+
 pub spec fn lists(rosters: Rosters, id: Str, grant: Grant) -> Bool {
   rosters.row((id, grant.department)) is some(roster)
     and roster.has((grant.person, grant.permission))
@@ -66,6 +70,7 @@ pub spec fn facts(state: State, id: Str, grant: Grant) -> Facts {
     },
     is_essential: recovery(state, id).essential.has(grant.permission),
     emergency: emergency(state, id, grant),
+    is_barred: is_barred(state, id, grant.person),
   }
 }
 
