@@ -44,6 +44,9 @@ fn answer(state: State, id: Str, grant: Grant) -> Answer {
   claim succeeds == state.recoveries.has(id)
   claim if succeeds and result.allowed { stored.is_open(state, id) }
 
+  // Rule 10: nothing of a barred person's works, before the return or after it.
+  claim if succeeds and stored.is_barred(state, id, grant.person) { not result.allowed }
+
   // Rule 1: a withdrawal is undone only by a newer grant, or by a supervisor who overrode it.
   claim if succeeds and result.allowed and withdrawn_at > 0 {
     facts.is_granted_again() or facts.is_overridden()

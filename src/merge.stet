@@ -2,11 +2,12 @@
 import json { Json }
 import ./decision { Facts, Status }
 
-// One site has the grant and the other withdrew it. It doesn't work in the merged directory.
+// The two sites disagree about the grant or its holder. It doesn't work in the merged directory.
 pub type Conflict =
-  | withdrawn_in_journal    // The main directory has what a fragment withdrew.
+  | withdrawn_in_journal  // The main directory has what a fragment withdrew.
   | withdrawn_in_emergency  // The main directory has what a supervisor withdrew.
-  | withdrawn_at_main       // A supervisor kept what the main site has taken away.
+  | withdrawn_at_main  // A supervisor kept what the main site has taken away.
+  | holder_barred  // The main directory has it or a supervisor kept it, and its holder is barred.
 
 pub Conflict is Json
 
@@ -16,6 +17,16 @@ pub spec fn is_marked_kept(facts: Facts) -> Bool {
 
 // Whether a supervisor kept an emergency grant, and no withdrawal has stopped it.
 pub spec fn is_kept_in_force(facts: Facts) -> Bool { is_marked_kept(facts) and facts.is_given() }
+
+// Whether one site has the grant, and the other withdrew it.
+spec fn is_withdrawn_by_one(facts: Facts, is_at_main: Bool) -> Bool {
+  if is_at_main {
+    not is_kept_in_force(facts)
+      and (facts.stays_withdrawn() or facts.emergency.withdrawal is not none)
+  } else {
+    is_marked_kept(facts) and (facts.outlasts_withdrawals() or not facts.is_given())
+  }
+}
 
 // What each kind means. Where a supervisor and a fragment both withdrew, the supervisor is named.
 pub spec fn Conflict.describes(self, facts: Facts, is_at_main: Bool) -> Bool {
@@ -27,6 +38,9 @@ pub spec fn Conflict.describes(self, facts: Facts, is_at_main: Bool) -> Bool {
     :withdrawn_at_main => is_marked_kept(facts)
       and not is_at_main
       and (facts.outlasts_withdrawals() or not facts.is_given())
+    :holder_barred => facts.is_barred
+      and (is_at_main or is_marked_kept(facts))
+      and not is_withdrawn_by_one(facts, is_at_main)
   }
 }
 
@@ -34,6 +48,7 @@ pub spec fn is_in_conflict(facts: Facts, is_at_main: Bool) -> Bool {
   Conflict.withdrawn_in_journal.describes(facts, is_at_main)
     or Conflict.withdrawn_in_emergency.describes(facts, is_at_main)
     or Conflict.withdrawn_at_main.describes(facts, is_at_main)
+    or Conflict.holder_barred.describes(facts, is_at_main)
 }
 
 fn is_kept(facts: Facts) -> Bool {
@@ -44,6 +59,11 @@ pub fn conflict(facts: Facts, is_at_main: Bool) -> Conflict? {
   claim every kind: Conflict { (result == kind) == kind.describes(facts, is_at_main) }
   claim (result is not none) == is_in_conflict(facts, is_at_main)
 
+  if withdrawal_conflict(facts, is_at_main) is some(kind) { return kind }
+  if facts.is_barred and (is_at_main or is_kept(facts)) { :holder_barred } else { none }
+}
+
+fn withdrawal_conflict(facts: Facts, is_at_main: Bool) -> Conflict? {
   if is_kept(facts) {
     return if facts.is_restored() and not is_at_main { :withdrawn_at_main } else { none }
   }
@@ -60,6 +80,8 @@ pub fn conflict(facts: Facts, is_at_main: Bool) -> Conflict? {
 }
 
 pub fn merged(facts: Facts, is_at_main: Bool) -> Status {
+  claim if facts.is_barred { not result.is_allowed }
+
   // An emergency grant that nobody kept gives nothing, and doesn't outweigh a withdrawal.
   claim if result.is_allowed and not is_marked_kept(facts) {
     is_at_main and facts.emergency.withdrawal is none
@@ -82,13 +104,17 @@ pub fn merged(facts: Facts, is_at_main: Bool) -> Status {
 
   // An emergency grant that the main directory lacks is kept, ended or in conflict.
   claim (result is :kept)
-    == (is_kept_in_force(facts) and not is_at_main and not facts.outlasts_withdrawals())
+    == (is_kept_in_force(facts)
+      and not is_at_main
+      and not facts.outlasts_withdrawals()
+      and not facts.is_barred)
   claim (result is :ended)
     == (facts.emergency.grant is not none and not is_marked_kept(facts) and not is_at_main)
 
-  // There's no conflict where nothing was withdrawn.
+  // There's no conflict where nothing was withdrawn, and its holder isn't in question.
   claim if facts.standing.withdrawn_at == 0
       and facts.emergency.withdrawal is none
+      and not facts.is_barred
       and (is_at_main or not facts.outlasts_withdrawals()) {
     result is not :conflict
   }

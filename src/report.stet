@@ -36,7 +36,10 @@ type Verdict = conflict(Conflict) | kept | ended
 spec fn Verdict.describes(self, facts: Facts, is_at_main: Bool) -> Bool {
   match self {
     :conflict(kind) => kind.describes(facts, is_at_main)
-    :kept => merge.is_kept_in_force(facts) and not is_at_main and not facts.outlasts_withdrawals()
+    :kept => merge.is_kept_in_force(facts)
+      and not is_at_main
+      and not facts.outlasts_withdrawals()
+      and not facts.is_barred
     :ended =>
       facts.emergency.grant is not none and not merge.is_marked_kept(facts) and not is_at_main
   }
@@ -70,13 +73,42 @@ fn Report.add(edit self, grant: Grant, facts: Facts, is_at_main: Bool) {
   if status is :ended { @ended.push(grant) }
 }
 
+spec fn is_barred_at_main(state: State, key: GrantKey) -> Bool {
+  (id, department, person, permission) = key
+  stored.is_barred(state, id, person)
+    and state.main_directories.row((id, department)) is some(roster)
+    and roster.has((person, permission))
+}
+
+// The main directory's grants to people who are barred.
+fn barred_keys(state: State, id: Str) -> List<GrantKey> {
+  claim every key: GrantKey {
+    result.has(key) == (key.0 == id and is_barred_at_main(state, key))
+  }
+
+  var found = List<GrantKey>()
+  for ((_, department), roster) in state.main_directories.all().under(id).to_list() {
+    for (person, permission) in roster {
+      if lookup.is_barred(state, id, person) { found.push((id, department, person, permission)) }
+    }
+  }
+
+  found
+}
+
 // Any grant that no fragment or supervisor touched is just as the main directory has it.
 fn touched_keys(state: State, id: Str) -> List<GrantKey> {
   claim every key: GrantKey {
-    result.has(key) == (key.0 == id and (state.standings.has(key) or state.emergencies.has(key)))
+    result.has(key)
+      == (key.0 == id
+        and (state.standings.has(key)
+          or state.emergencies.has(key)
+          or is_barred_at_main(state, key)))
   }
 
-  var touched = state.standings.all().under(id).keys() + state.emergencies.all().under(id).keys()
+  var touched = state.standings.all().under(id).keys()
+    + state.emergencies.all().under(id).keys()
+    + barred_keys(state, id)
   touched.sort()
   touched.dedup()
   touched

@@ -1,6 +1,7 @@
 import server/scenarios
 import ./scenes {
-  access, entry, give, grant, keep, load, open, reader, return_with, take_away, with_server,
+  access, bar, entry, give, grant, keep, lift, load, open, open_with_ann_and_bo, reader,
+  return_with, take_away, with_server,
 }
 
 with scenarios
@@ -53,5 +54,47 @@ test "a kept grant that the main site withdrew is a conflict, whether or not tha
 
     expect fetch() == Report { conflicts: [conflict] }
     expect access("icu/ann/order") == "no conflict"
+  })
+}
+
+fn conflicts() -> List<Text> {
+  fetch().conflicts
+    .map(found => "{found.department}/{found.person}/{found.permission} {found.kind.name}")
+}
+
+test "a barred person's grants are conflicts if the main directory has them or they were kept" {
+  with_server(() => {
+    open_with_ann_and_bo()
+    _ = (give("er/ann/order"), give("er/ann/results"), keep("er/ann/order"))
+    load([entry(101, "-icu/ann/chart")])
+    _ = (bar("ann"), return_with(110, scenes.ann_and_bo))
+    expect conflicts() == [
+      "er/ann/order holder_barred",
+      "icu/ann/chart withdrawn_in_journal",
+      "icu/ann/prescribe holder_barred",
+      "lab/ann/chart holder_barred",
+    ]
+
+    for listed in conflicts() { expect access(listed.cut(' ').0) == "no conflict" }
+    expect fetch().ended == [grant("er/ann/results")] and fetch().kept.is_empty()
+    expect access("er/ann/results") == "no ended" and access("er/ann/chart") == "no no_grant"
+    expect access("icu/bo/chart") == "yes held"
+    expect lift("ann").text_at("error") == "recovery_is_over"
+  })
+}
+
+test "a bar covers what only the main directory has, and a withdrawal's conflict comes first" {
+  with_server(() => {
+    open_with_ann_and_bo()
+    _ = (give("icu/ann/chart"), keep("icu/ann/chart"), take_away("lab/ann/chart"))
+    _ = (bar("ann"), bar("bo"), lift("bo"))
+    _ = return_with(110, ["lab/ann/chart", "xray/ann/chart", "icu/bo/chart"])
+    expect conflicts() == [
+      "icu/ann/chart withdrawn_at_main",
+      "lab/ann/chart withdrawn_in_emergency",
+      "xray/ann/chart holder_barred",
+    ]
+
+    expect access("icu/ann/prescribe") == "no withdrawn"
   })
 }
