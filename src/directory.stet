@@ -38,7 +38,7 @@ fn answer(state: State, id: Str, grant: Grant) -> Answer {
   spec granted_at = facts.standing.granted_at
   spec withdrawn_at = facts.standing.withdrawn_at
   spec known = stored.recovery(state, id).coverage
-  spec is_at_main = stored.is_at_main(state, id, grant)
+  spec main = stored.at_main(state, id, grant)
   spec is_cleared = facts.is_essential or not stored.is_limited(state, id, grant.department)
 
   claim succeeds == state.recoveries.has(id)
@@ -77,15 +77,15 @@ fn answer(state: State, id: Str, grant: Grant) -> Answer {
   // After it, what the main site has or a supervisor kept works, unless it's in conflict.
   claim if succeeds and stored.is_open(state, id) and stored.has_returned(state, id) {
     result.allowed
-        == ((is_at_main or merge.is_kept_in_force(facts))
-          and not merge.is_in_conflict(facts, is_at_main))
-      and (result.status is :conflict) == merge.is_in_conflict(facts, is_at_main)
+        == ((main.has_grant or merge.is_kept_in_force(facts))
+          and not merge.is_in_conflict(facts, main))
+      and (result.status is :conflict) == merge.is_in_conflict(facts, main)
   }
 
   // Rules 4 and 5: after the return, what nobody kept works only if neither site withdrew it.
   claim if succeeds and result.allowed and stored.has_returned(state, id) {
     merge.is_marked_kept(facts)
-      or (is_at_main and facts.emergency.withdrawal is none and not facts.stays_withdrawn())
+      or (main.has_grant and facts.emergency.withdrawal is none and not facts.stays_withdrawn())
   }
 
   // And what a supervisor kept never just ends: it works, or people are asked to settle it.

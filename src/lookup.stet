@@ -4,7 +4,8 @@ import ./decision { Facts, Status }
 import ./doubts { Department, Trust }
 import ./emergency { Emergency }
 import ./grants { Grant, Name }
-import ./merge
+import ./leavers
+import ./merge { AtMain }
 import ./replay
 import ./state { key_of, Recovery, Rosters, State }
 import ./stored
@@ -74,7 +75,16 @@ pub fn status_in(state: State, id: Str, recovery: Recovery, trust: Trust, grant:
   if recovery.closed is not none { return :closed }
   known = facts(state, id, recovery, grant)
   if recovery.returned is none { return decision.decide(known, trust) }
-  merge.merged(known, is_listed(state.main_directories, id, grant))
+  merge.merged(known, at_main(state, id, grant, known))
+}
+
+pub fn at_main(state: State, id: Str, grant: Grant, known: Facts) -> AtMain {
+  claim if known == stored.facts(state, id, grant) { result == stored.at_main(state, id, grant) }
+
+  AtMain {
+    has_grant: is_listed(state.main_directories, id, grant),
+    has_holder_left: known.emergency.grant?.kept is not none and leavers.includes(state, id, grant),
+  }
 }
 
 // Every grant in the department that anything has mentioned, by person and then permission.

@@ -6,7 +6,7 @@ import server/verbs { Verbs }
 import ./decision { Facts }
 import ./grants { Grant }
 import ./lookup
-import ./merge { Conflict }
+import ./merge { AtMain, Conflict }
 import ./state { database, key_of, GrantKey, State }
 import ./stored
 
@@ -33,15 +33,16 @@ fn show(_: SignedIn<Text>, request: Request, id: Str) -> Report {
 // What the report can say about a grant.
 type Verdict = conflict(Conflict) | kept | ended
 
-spec fn Verdict.describes(self, facts: Facts, is_at_main: Bool) -> Bool {
+spec fn Verdict.describes(self, facts: Facts, main: AtMain) -> Bool {
   match self {
-    :conflict(kind) => kind.describes(facts, is_at_main)
+    :conflict(kind) => kind.describes(facts, main)
     :kept => merge.is_kept_in_force(facts)
-      and not is_at_main
+      and not main.has_grant
       and not facts.outlasts_withdrawals()
       and not facts.is_barred
+      and not main.has_holder_left
     :ended =>
-      facts.emergency.grant is not none and not merge.is_marked_kept(facts) and not is_at_main
+      facts.emergency.grant is not none and not merge.is_marked_kept(facts) and not main.has_grant
   }
 }
 
@@ -54,21 +55,20 @@ spec fn Report.says(self, grant: Grant, verdict: Verdict) -> Bool {
   }
 }
 
-fn Report.add(edit self, grant: Grant, facts: Facts, is_at_main: Bool) {
+fn Report.add(edit self, grant: Grant, facts: Facts, main: AtMain) {
   claim every other: Grant {
     every verdict: Verdict {
       @says(other, verdict)
-        == ((old self).says(other, verdict)
-          or (other == grant and verdict.describes(facts, is_at_main)))
+        == ((old self).says(other, verdict) or (other == grant and verdict.describes(facts, main)))
     }
   }
 
   Grant { department, person, permission } = grant
-  if merge.conflict(facts, is_at_main) is some(kind) {
+  if merge.conflict(facts, main) is some(kind) {
     @conflicts.push(ConflictView { department, person, permission, kind })
   }
 
-  status = merge.merged(facts, is_at_main)
+  status = merge.merged(facts, main)
   if status is :kept { @kept.push(grant) }
   if status is :ended { @ended.push(grant) }
 }
@@ -122,7 +122,7 @@ pub fn merge_report(state: State, id: Str) -> Report {
     every verdict: Verdict {
       if succeeds {
         result.says(grant, verdict)
-          == verdict.describes(stored.facts(state, id, grant), stored.is_at_main(state, id, grant))
+          == verdict.describes(stored.facts(state, id, grant), stored.at_main(state, id, grant))
       }
     }
   }
@@ -139,16 +139,13 @@ pub fn merge_report(state: State, id: Str) -> Report {
       every verdict: Verdict {
         report.says(other, verdict)
           == (touched[..done].has(key_of(id, other))
-            and verdict.describes(
-              stored.facts(state, id, other),
-              stored.is_at_main(state, id, other),
-            ))
+            and verdict.describes(stored.facts(state, id, other), stored.at_main(state, id, other)))
       }
     }
 
     grant = Grant { department, person, permission }
-    is_at_main = lookup.is_listed(state.main_directories, id, grant)
-    report.add(grant, lookup.facts(state, id, recovery, grant), is_at_main)
+    facts = lookup.facts(state, id, recovery, grant)
+    report.add(grant, facts, lookup.at_main(state, id, grant, facts))
   }
 
   report

@@ -1,6 +1,6 @@
 import server/scenarios
 import ./scenes {
-  access, bar, entry, give, grant, keep, lift, load, open, open_with_ann_and_bo, reader,
+  access, bar, conflicts, entry, give, grant, keep, lift, load, open, open_with_ann_and_bo, reader,
   return_with, take_away, with_server,
 }
 
@@ -55,11 +55,6 @@ test "a kept grant that the main site withdrew is a conflict, whether or not tha
     expect fetch() == Report { conflicts: [conflict] }
     expect access("icu/ann/order") == "no conflict"
   })
-}
-
-fn conflicts() -> List<Text> {
-  fetch().conflicts
-    .map(found => "{found.department}/{found.person}/{found.permission} {found.kind.name}")
 }
 
 test "a barred person's grants are conflicts if the main directory has them or they were kept" {

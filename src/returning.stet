@@ -5,6 +5,7 @@ import server/http { Request, Response }
 import server/verbs { Verbs }
 import ./callers { Operator, Signature }
 import ./grants { Grant, Grants, Name, Position, Roster }
+import ./leavers
 import ./lookup
 import ./recoveries
 import ./state { database, save_rosters, Return, State }
@@ -54,6 +55,12 @@ pub fn return_to_main(
     stored.facts(state, id, grant) == stored.facts(old state, id, grant)
   }
 
+  claim every grant: Grant {
+    if succeeds and stored.is_marked_kept(state, id, grant) {
+      stored.counts_as_left(state, id, grant.person) == stored.has_left(state, id, grant.person)
+    }
+  }
+
   var recovery = lookup.ongoing_recovery(state, id)
 
   // A directory that's behind would bring back whatever the missing entries after it withdrew.
@@ -65,4 +72,5 @@ pub fn return_to_main(
   state.recoveries.put(id, recovery)
   save_rosters(edit state.main_directories, id, rosters)
   for department, _ in rosters { state.list_department(id, department) }
+  leavers.record(edit state, id)
 }

@@ -4,6 +4,7 @@ import server/scenarios { Reply, TestClient, as_user }
 import ./grants { Grant, Position }
 import ./journal { Entry, Fragment }
 import ./main
+import ./report { Report }
 
 const tokens = """
   door 0 token-of-door-0123456789
@@ -130,4 +131,12 @@ pub fn return_with(directory_at: Int, paths: [Str]) -> Reply {
   body =
     json.object().put("directory_at", directory_at).put("grants", paths.map(path => grant(path)))
   operator().post("/recoveries/r/return", body.finish())
+}
+
+// The merge's conflicts, as in "icu/ann/chart holder_barred".
+pub fn conflicts() -> List<Text> {
+  merge = json.decode<Report>(reader().get("/recoveries/r/merge").body) catch e { panic("{e}") }
+  merge.conflicts.map(found => {
+    "{found.department}/{found.person}/{found.permission} {found.kind.name}"
+  })
 }

@@ -71,6 +71,7 @@ pub type State {
   pub departments: store.Table<(Text, Text), Department> = store.Table(),
   pub emergencies: store.Table<GrantKey, Emergency> = store.Table(),
   pub bars: store.Table<(Text, Text), Bar> = store.Table(),  // each person's latest
+  pub leavers: store.Table<Text, Frozen<Set<Text>>, store.Unsaved> = store.Table(),  // a cache
 }
 
 pub State is store.Tables
@@ -82,7 +83,7 @@ fn State.is_ongoing(self, id: Str) -> Bool {
   @recoveries.read(id, recovery => recovery.is_ongoing()) == true
 }
 
-fn State.has_returned(self, id: Str) -> Bool {
+pub fn State.has_returned(self, id: Str) -> Bool {
   @recoveries.read(id, recovery => recovery.returned is not none) == true
 }
 
@@ -103,6 +104,7 @@ pub State is saved_state.Stored {
       departments,
       emergencies,
       bars,
+      leavers,
     } = after
 
     // ## Who may make a change, which is checked as each one is made
@@ -160,6 +162,12 @@ pub State is saved_state.Stored {
     kept_main_is_fixed =
       tx.keeps_rule("a main directory is only loaded on the return", main_is_fixed)
     proved require kept_main_is_fixed
+
+    // By then, nothing that they're found from can change.
+    leavers_are_final = leavers.all_changes(before.leavers, (id, _, _) => after.has_returned(id))
+    kept_leavers_are_final =
+      tx.keeps_rule("no leavers are recorded before the return", leavers_are_final)
+    proved require kept_leavers_are_final
 
     withdrawals_are_kept = standings.all_changes(before.standings, (_, was, now) => {
       (now?.withdrawn_at else 0) >= (was?.withdrawn_at else 0)

@@ -88,6 +88,11 @@ test "a main directory is only loaded on the return" {
   expect is_made == does_return
 }
 
+test "no leavers are recorded before the return" {
+  id = each("r", "old")
+  expect is_allowed(0, state => state.leavers.put(id, Frozen.of(Set()))) == (id == "old")
+}
+
 test "a disputed number stays disputed" {
   expect is_allowed(operator_role, state => state.recoveries.put("disputed", with_disputes([
     11, 12,

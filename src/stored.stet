@@ -4,9 +4,10 @@ import ./coverage { Coverage }
 import ./decision { Facts }
 import ./doubts { Department }
 import ./emergency { Emergency }
-import ./grants { Grant, Position }
+import ./grants { Grant, Name, Position }
 import ./journal { Standing }
-import ./state { Recovery, Rosters, State }
+import ./merge { AtMain }
+import ./state { GrantKey, Recovery, Rosters, State }
 
 pub spec fn is_open(state: State, id: Str) -> Bool {
   state.recoveries.row(id) is some(found) and found.closed is none
@@ -55,6 +56,34 @@ pub spec fn lists(rosters: Rosters, id: Str, grant: Grant) -> Bool {
 
 pub spec fn is_at_main(state: State, id: Str, grant: Grant) -> Bool {
   lists(state.main_directories, id, grant)
+}
+
+pub spec fn is_marked_kept(state: State, id: Str, grant: Grant) -> Bool {
+  emergency(state, id, grant).grant is some(given) and given.kept is not none
+}
+
+pub spec fn names(rosters: Rosters, id: Str, person: Name) -> Bool {
+  any grant: Grant { grant.person == person and lists(rosters, id, grant) }
+}
+
+// Whether the snapshot or an entry names them, and the main directory doesn't.
+pub spec fn has_left(state: State, id: Str, person: Name) -> Bool {
+  is_in_journal = any key: GrantKey { key.0 == id and key.2 == person and state.standings.has(key) }
+  (names(state.snapshots, id, person) or is_in_journal)
+    and not names(state.main_directories, id, person)
+}
+
+// The same, but taking the cache's word for it if there is one.
+pub spec fn counts_as_left(state: State, id: Str, person: Name) -> Bool {
+  cached = state.leavers.row(id) else return has_left(state, id, person)
+  cached.has(person)
+}
+
+pub spec fn at_main(state: State, id: Str, grant: Grant) -> AtMain {
+  AtMain {
+    has_grant: is_at_main(state, id, grant),
+    has_holder_left: is_marked_kept(state, id, grant) and counts_as_left(state, id, grant.person),
+  }
 }
 
 pub spec fn facts(state: State, id: Str, grant: Grant) -> Facts {
