@@ -15,6 +15,7 @@ import ./directory
 import ./emergencies
 import ./fragments
 import ./leavers
+import ./people
 import ./recoveries
 import ./report
 import ./returning
@@ -27,6 +28,7 @@ fn add_routes(edit router: http.Router<Text>) {
   departments.add_routes(edit router)
   confirmations.add_routes(edit router)
   emergencies.add_routes(edit router)
+  people.add_routes(edit router)
   bars.add_routes(edit router)
   returning.add_routes(edit router)
   report.add_routes(edit router)

@@ -13,10 +13,10 @@ import ./stretches
 
 with scenarios
 
-const people = ["ann", "bo", "cy"]
+const staff = ["ann", "bo", "cy"]
 
 fn send_withdrawal(index: Int) -> Reply {
-  fragment = Fragment { entries: [entry(11 + index, "-icu/{people[index]}/chart")] }
+  fragment = Fragment { entries: [entry(11 + index, "-icu/{staff[index]}/chart")] }
   operator().post("/recoveries/r/fragments", json.encode(fragment))
 }
 
@@ -29,7 +29,7 @@ test "whatever fails, fragments that are sent at once are each loaded whole or n
       number = 11 + index
       is_missing = missing.any(run => run.first <= number <= (run.last else number))
       if reply.end is :status(204) { expect not is_missing }
-      expect access("icu/{people[index]}/chart")
+      expect access("icu/{staff[index]}/chart")
         == if is_missing { "yes held" } else { "no withdrawn" }
     }
 
