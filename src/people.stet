@@ -11,7 +11,37 @@ import ./state { database }
 
 pub fn add_routes(edit router: http.Router<Text>) {
   router.with(http.Options { cpu: 10s, memory: 1 << 30 }, group => {
+    group.read("GET /recoveries/:id/people", list)
     group.read("GET /recoveries/:id/people/:name", show)
+  })
+}
+
+type PageSize = Int where 1 <= it <= 200
+data Wanted is http.Query { from: Text = "", limit: PageSize = 200 }
+
+data Summary { name: Text, flag: Flag }
+data Summaries { people: List<Summary>, next: Text? }
+Summaries is Json { writes_null = true }
+
+// This list isn't a table, so it has a cursor of its own: the recovery's id, and the page's last
+// name. As with the store's cursors, anything else gets the first page.
+fn list(_: SignedIn<Text>, request: Request, id: Str, wanted: Wanted) -> Summaries {
+  prefix = "{id}~"
+  after = wanted.from.strip_prefix(prefix) else ""
+  database.read(request, state => {
+    var people = flags.of_everyone(state, id).filter_map((name, flag) => {
+      if name > after { some(Summary { name, flag }) } else { none }
+    })
+
+    people.sort_by(person => person.name[..])
+    next: Text? = if people.size > wanted.limit {
+      prefix + people[wanted.limit - 1].name
+    } else {
+      none
+    }
+
+    people.truncate(wanted.limit)
+    Summaries { people, next }
   })
 }
 

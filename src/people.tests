@@ -13,6 +13,24 @@ fn page(name: Str) -> (Flag?, List<Text>) {
   (view.flag, view.grants.map(held => "{held.department}/{held.permission} {held.status.name}"))
 }
 
+// Follows `next` to the end, and returns each page's people, as in "ann barred".
+fn pages(limit: Int) -> List<List<Text>> {
+  var found = List<List<Text>>(), from = ""
+  loop {
+    reply = reader().get("/recoveries/r/people?limit={limit}&from={from}")
+    listed = json.decode<Summaries>(reply.body) catch e { panic("{e}") }
+    found.push(listed.people.map(person => "{person.name} {person.flag.name}"))
+    from = listed.next else return found
+  }
+}
+
+// The whole list, which has to agree with each person's page.
+fn flagged() -> List<Text> {
+  listed = pages(200).join([])
+  expect listed == ["ann", "bo"].filter_map(name => page(name).0.map(flag => "{name} {flag.name}"))
+  listed
+}
+
 test "someone may have left while a gap cuts through their withdrawals" {
   with_server(() => {
     open_with_ann_and_bo()
@@ -20,8 +38,10 @@ test "someone may have left while a gap cuts through their withdrawals" {
     expect page("ann")
       == (:maybe_left, ["icu/chart withdrawn", "icu/prescribe limited", "lab/chart held"])
     expect reader().get("/recoveries/r/people/ann").json_at("bar") == "null"
+    expect flagged() == ["ann maybe_left"]
     load([entry(102, "-icu/ann/prescribe"), entry(103, "-lab/ann/chart")])
-    expect page("ann").0 is none
+    expect flagged() == []
+      and reader().get("/recoveries/r/people").body == `{"people":[],"next":null}`
     expect reader().get("/recoveries/r/people/bo").body
       == `{"name":"bo","flag":null,"grants":[{"department":"icu","permission":"chart","allowed":true,"status":"held"}],"bar":null}`
   })
@@ -73,16 +93,96 @@ test "after the return or the close, a bar's flag stays, and nobody may have lef
     open(["icu/ann/chart", "icu/bo/chart"])
     load([entry(12, "-lab/bo/order")])
     _ = (give("er/ann/order"), bar("ann"))
-    expect page("bo").0 == :maybe_left
+    expect flagged() == ["ann barred", "bo maybe_left"]
     if each(false, true) {
       _ = return_with(20, ["icu/bo/chart", "xray/ann/chart"])
       expect page("ann")
         == (:barred, ["er/order ended", "icu/chart withdrawn", "xray/chart conflict"])
       expect page("bo") == (none, ["icu/chart held", "lab/order withdrawn"])
+      expect flagged() == ["ann barred"]
     }
 
     _ = operator().post("/recoveries/r/close", "")
-    expect page("ann").0 == :barred
+    expect flagged() == ["ann barred"]
     expect page("bo") == (none, ["icu/chart closed", "lab/order closed"])
+  })
+}
+
+test "someone who has nothing left isn't listed, and nor is anyone once their gap is filled" {
+  with_server(() => {
+    open_with_ann_and_bo()
+    load([entry(102, "-icu/ann/prescribe"), entry(103, "-icu/bo/chart")], journal_end: 104)
+    expect flagged() == ["ann maybe_left"]
+    load([entry(101, "+lab/cy/order")])
+    expect flagged() == []
+  })
+}
+
+test "only a grant's newest withdrawal counts, and only while it stands" {
+  with_server(() => {
+    open_with_ann_and_bo()
+    load([entry(102, "-icu/ann/chart")], journal_end: 103)
+    expect flagged() == ["ann maybe_left"]
+    load([entry(103, each("-icu/ann/chart", "+icu/ann/chart"))])
+    expect flagged() == []
+  })
+}
+
+test "a disputed number or an unknown end is a gap, and nothing up to the snapshot is" {
+  with_server(() => {
+    open_with_ann_and_bo()
+    load([entry(98, "-er/bo/order"), entry(100, "-icu/ann/chart")])
+    expect flagged() == ["ann maybe_left"]
+    load([entry(101, "+lab/cy/order")])
+    expect flagged() == []
+    load([entry(101, "+lab/dee/order")])
+    expect flagged() == ["ann maybe_left"]
+  })
+}
+
+test "nothing is missing after the largest number" {
+  with_server(() => {
+    open_with_ann_and_bo()
+    load([
+      entry(grants.max_number - 1, "+lab/cy/order"),
+      entry(grants.max_number, "-icu/ann/chart"),
+    ])
+    expect flagged() == []
+  })
+}
+
+test "what's left may be the journal's grant or an emergency one, even over the withdrawal" {
+  with_server(() => {
+    open_with_ann_and_bo()
+    load([entry(102, "-icu/bo/chart")])
+    expect flagged() == []
+    _ = give("icu/bo/chart", overrides: true)
+    expect flagged() == ["bo maybe_left"]
+    _ = take_away("icu/bo/chart")
+    expect flagged() == []
+    load([entry(103, "+lab/bo/order")])
+    expect flagged() == ["bo maybe_left"]
+    _ = (bar("bo"), lift("bo"))
+    expect flagged() == ["bo maybe_left"]
+  })
+}
+
+test "the pages list each flagged person once, by name" {
+  with_server(() => {
+    expect reader().get("/recoveries/r/people").status() == 404
+    open_with_ann_and_bo()
+    _ = bar("cy")
+    load([entry(101, "+icu/cy/chart")], journal_end: 101)
+    _ = bar("bo")
+    expect pages(1) == [["bo barred"], ["cy barred"]]
+    load([entry(103, "-icu/ann/chart")])
+    _ = (bar("~.."), bar("b@:_-"))
+    all: List<Text> = [".. barred", "ann maybe_left", "b@:_- barred", "bo barred", "cy barred"]
+    for limit in 1..=6 { expect pages(limit).join([]) == all }
+    for route in ["people", "departments"] {
+      path = "/recoveries/r/{route}"
+      expect reader().get("{path}?from=nonsense").body == reader().get(path).body
+      for limit in [0, 201] { expect reader().get("{path}?limit={limit}").status() == 400 }
+    }
   })
 }
