@@ -6,7 +6,7 @@ import server/request_search
 import server/scenarios { Reply, power_loss, start }
 import ./journal { Fragment }
 import ./scenes {
-  access, confirm, entry, give, keep, load, open, operator, reader, recovery, return_with,
+  access, bar, confirm, entry, give, keep, load, open, operator, reader, recovery, return_with,
   supervisor, take_away, with_server,
 }
 import ./stretches
@@ -52,6 +52,19 @@ test "whatever fails, the return happens whole or not at all" {
   })
 }
 
+test "whatever fails, a bar that was acknowledged holds, and a leaver's grant ends with the return" {
+  with_server(() => {
+    open(["icu/ann/chart", "icu/bo/chart"])
+    _ = (give("er/ann/order"), keep("er/ann/order"))
+    (barred, _) = simulate(() => (bar("bo"), return_with(20, ["icu/bo/chart"])))
+    has_returned = recovery("returned") != "null"
+    expect access("er/ann/order") == if has_returned { "no conflict" } else { "yes emergency" }
+    if barred.end is :status(200) {
+      expect access("icu/bo/chart") == if has_returned { "no conflict" } else { "no barred" }
+    }
+  })
+}
+
 test "what supervisors did outlasts a power failure" {
   with_server(() => {
     open(["icu/ann/order", "icu/bo/order"])
@@ -69,7 +82,13 @@ fn set_up(_name: Str) -> Customer {
   if reader().get("/recoveries/r").status() == 404 {
     open(["icu/ann/order", "lab/bo/chart"])
     load([entry(12, "-icu/ann/order")])
-    _ = (confirm("icu"), give("icu/cy/order"), keep("icu/cy/order"), take_away("lab/bo/chart"))
+    _ = (
+      confirm("icu"),
+      give("icu/cy/order"),
+      keep("icu/cy/order"),
+      take_away("lab/bo/chart"),
+      bar("bo"),
+    )
   }
 
   Customer { people: [operator(), supervisor(), reader()] }

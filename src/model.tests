@@ -2,11 +2,14 @@
 // through the journal number by number. The model calls none of the service's functions.
 import error
 import random
+import ./bars
 import ./callers { Signature }
 import ./confirmations
 import ./emergencies
+import ./flags { Flag }
 import ./fragments
 import ./grants { Grant, Name, Position }
+import ./holdings
 import ./journal { Action, Checkpoint, Entry, Fragment }
 import ./lookup
 import ./recoveries
@@ -16,6 +19,7 @@ import ./state { State }
 
 // Few values of each, so that steps often meet.
 type Ward = icu | lab
+type Person = ann | bo
 type Permission = chart | order
 data Target { ward: Ward, permission: Permission }
 type Small = Int where 0 <= it <= 8
@@ -27,8 +31,15 @@ const signed = Signature { by: "sam", at: Moment.epoch() }
 const targets =
   Ward.all.flat_map(ward => Permission.all.map(permission => Target { ward, permission }))
 
+// Ann has three of the four, and Bo has the other.
+fn Target.person(self) -> Person {
+  if @ward is :lab and @permission is :order { :bo } else { :ann }
+}
+
+fn Person.targets(self) -> List<Target> { targets.filter(target => target.person() == self) }
+
 fn Target.grant(self) -> Grant {
-  Grant { department: @ward.name, person: "ann", permission: @permission.name }
+  Grant { department: @ward.name, person: @person().name, permission: @permission.name }
 }
 
 data Line { number: Int, action: Action, target: Target, previous: Int? }
@@ -84,6 +95,7 @@ data Model {
   given: Map<Target, List<Int>> = Map(),  // with the withdrawals that were overridden
   kept: Set<Target> = Set(),
   taken: Set<Target> = Set(),
+  barred: Set<Person> = Set(),
 }
 
 fn Model.lines(self) -> List<Line> { @pieces.flat_map(piece => piece.lines()) }
@@ -121,6 +133,12 @@ fn Model.is_withdrawn(self, target: Target) -> Bool {
 
 fn Model.vouchers(self) -> List<(Ward, Int, Int)> { @pieces.flat_map(piece => piece.vouchers()) }
 
+fn Model.end(self) -> Int {
+  highest = max(snapshot_at, @vouchers().map(voucher => voucher.2).max() else 0)
+  declared = @pieces.filter_map(piece => piece.end).max()
+  if declared is some(number) and number >= highest { number } else { past_everything }
+}
+
 // The numbers after the snapshot that no link or checkpoint rules out for the ward.
 fn Model.possible(self, ward: Ward) -> List<Int> {
   own = @vouchers().filter(voucher => voucher.0 == ward)
@@ -128,11 +146,8 @@ fn Model.possible(self, ward: Ward) -> List<Int> {
     own.all(((_, start, to)) => start != from or own.all(other => not (from < other.1 <= to)))
   })
 
-  highest = max(snapshot_at, @vouchers().map(voucher => voucher.2).max() else 0)
-  declared = @pieces.filter_map(piece => piece.end).max()
-  end = if declared is some(number) and number >= highest { number } else { past_everything }
   var possible = List<Int>()
-  for number in snapshot_at + 1..=end {
+  for number in snapshot_at + 1..=@end() {
     if not believed.any(((_, from, to)) => from < number <= to) { possible.push(number) }
   }
 
@@ -170,10 +185,29 @@ fn Model.is_given(self, target: Target) -> Bool {
 }
 
 fn Model.allows(self, target: Target) -> Bool {
+  if @barred.has(target.person()) { return false }
   @is_given(target)
     or (@holds(target)
       and not @taken.has(target)
       and (target.permission is :chart or not @is_limited(target.ward)))
+}
+
+fn Model.flag(self, person: Person) -> Flag? {
+  if @barred.has(person) { return :barred }
+  is_cut = person.targets().any(target => {
+    newest = @withdrawals(target).max() else return false
+    @is_withdrawn(target)
+      and [newest - 1, newest + 1].any(number => number <= @end() and @is_missing(number))
+  })
+
+  has_more =
+    person.targets().any(target => @is_given(target) or (@holds(target) and not @taken.has(target)))
+  if is_cut and has_more { :maybe_left } else { none }
+}
+
+fn Model.has_left(self, person: Person, main: [Target]) -> Bool {
+  named = @snapshot + @lines().map(line => line.target)
+  named.any(target => target.person() == person) and main.all(target => target.person() != person)
 }
 
 fn opened(snapshot: [Target]) -> State {
@@ -199,7 +233,14 @@ fn lost_in(state: State, ward: Ward) -> List<Int> {
   lookup.department(state, "r", ward.name).lost(missing).map(number => Int(number))
 }
 
-type Step = load(Piece) | confirm(Ward) | give(Target, Bool) | take_away(Target) | keep(Target)
+type Step =
+  | load(Piece)
+  | confirm(Ward)
+  | give(Target, Bool)
+  | take_away(Target)
+  | keep(Target)
+  | bar(Person)
+  | lift(Person)
 
 // Takes the step in the service, and returns whether it was accepted.
 fn accepts(edit state: State, step: Step) -> Bool {
@@ -214,6 +255,8 @@ fn accepts(edit state: State, step: Step) -> Bool {
       :take_away(target) =>
         emergencies.withdraw_access(edit state, "r", target.grant(), "why", signed)
       :keep(target) => emergencies.keep_grant(edit state, "r", target.grant(), signed)
+      :bar(person) => bars.bar_person(edit state, "r", person.name, "why", signed)
+      :lift(person) => bars.lift_bar(edit state, "r", person.name, "why", signed)
     }
   } catch error.Error { status: 409, .. } {
     return false
@@ -249,7 +292,7 @@ fn Model.accepts(edit self, step: Step) -> Bool {
       }
     }
     :give(target, overrides) => {
-      if @is_given(target) { return false }
+      if @barred.has(target.person()) or @is_given(target) { return false }
       if (@is_withdrawn(target) or @taken.has(target)) and not overrides { return false }
       @given[target] = if @is_withdrawn(target) { @withdrawals(target) } else { [] }
       _ = @kept.swap_remove(target)
@@ -260,12 +303,35 @@ fn Model.accepts(edit self, step: Step) -> Bool {
       _ = @kept.swap_remove(target)
     }
     :keep(target) => {
-      if not @is_given(target) { return false }
+      if @barred.has(target.person()) or not @is_given(target) { return false }
       @kept.add(target)
+    }
+    :bar(person) => {
+      if @barred.has(person) { return false }
+      @barred.add(person)
+    }
+    :lift(person) => {
+      if not @barred.has(person) { return false }
+      _ = @barred.swap_remove(person)
     }
   }
 
   true
+}
+
+fn expect_person(state: State, person: Person, flag: Flag?) {
+  held = holdings.of_person(state, "r", person.name)
+  expect flags.of_person(state, "r", person.name, held) == flag
+  expect flags.of_everyone(state, "r").get(person.name) == flag
+
+  // These are what the departments' pages list, with the answers of `GET /access`.
+  listed = Ward.all
+    .flat_map(ward => lookup.grants_of(state, "r", ward.name))
+    .filter(grant => grant.person == person.name)
+  expect held.map(holding => "{holding.department} {holding.permission} {holding.status}")
+    == listed.map(
+      grant => "{grant.department} {grant.permission} {lookup.status(state, "r", grant)}"
+    )
 }
 
 fn expect_agreement(snapshot: List<Target>, steps: [Step], main: [Target]) {
@@ -280,20 +346,30 @@ fn expect_agreement(snapshot: List<Target>, steps: [Step], main: [Target]) {
     for target in targets {
       expect lookup.status(state, "r", target.grant()).is_allowed == model.allows(target)
     }
+
+    for person in Person.all { expect_person(state, person, model.flag(person)) }
   }
 
   rosters = grants.rosters(main.map(target => target.grant()))
   returning.return_to_main(edit state, "r", past_everything, rosters, signed)
   merge = report.merge_report(state, "r")
+  for person in Person.all {
+    expect_person(state, person, if model.barred.has(person) { :barred } else { none })
+  }
+
   for target in targets {
     is_kept = model.is_given(target) and model.kept.has(target)
-    is_conflict = if is_kept {
+    is_withdrawn = if is_kept {
       model.holds(target) and not main.has(target)
     } else if main.has(target) {
       model.taken.has(target) or model.is_withdrawn(target)
     } else {
       model.kept.has(target)
     }
+
+    is_conflict = is_withdrawn
+      or (model.barred.has(target.person()) and (main.has(target) or model.kept.has(target)))
+      or (model.kept.has(target) and model.has_left(target.person(), main))
 
     grant = target.grant()
     expect lookup.status(state, "r", grant).is_allowed
@@ -319,7 +395,7 @@ test "a whole recovery agrees with the model" (
 test "a recovery whose gaps fill one by one agrees with the model" (
   snapshot: List<Target>,
   changes: [(Action, Target); 6],
-  others: [Step; 8],
+  others: [Step; 12],
   main: List<Target>,
   seed: u32,
 ) {
@@ -381,7 +457,8 @@ fn picture(state: State, id: Str) -> Text {
   statuses = targets.map(target => lookup.status(state, id, target.grant()))
   doubts =
     Ward.all.map(ward => lookup.department(state, id, ward.name).doubts(recovery.missing()).runs)
-  "{recovery.revision} {recovery.coverage.disputed().runs} {doubts} {statuses}"
+  people = (flags.of_everyone(state, id), holdings.of_person(state, id, "ann"))
+  "{recovery.revision} {recovery.coverage.disputed().runs} {doubts} {statuses} {people}"
 }
 
 test "what happens in one recovery changes nothing in another" (
