@@ -26,10 +26,11 @@ data Entry is Json {
 
 fn name(prefix: Str, index: Int) -> Text { "{prefix}{index}".pad_end(64, '_') }
 
+// The first person has a grant in every department.
 fn grant(index: Int) -> Grant {
   Grant {
     department: name("d", index % department_count),
-    person: name("p", index),
+    person: name("p", if index < department_count { 0 } else { index }),
     permission: name("m", index % 7),
   }
 }
@@ -126,6 +127,26 @@ fn main() {
   if count(api, "/recoveries/r/departments/{name("d", 0)}", "lost") != 100 {
     panic("a lost change isn't listed")
   }
+
+  // Everyone has a withdrawal beside a gap, but only the first person is given anything more.
+  given = json.object()
+    .put("department", name("d", 0))
+    .put("person", name("p", 0))
+    .put("permission", "order")
+    .put("reason", "a shift")
+  post(supervisor, "/recoveries/r/emergency/grant", given.finish(), 204)
+  if count(api, "/recoveries/r/people", "people") != 1 { panic("the wrong people are flagged") }
+  started = Clock.monotonic()
+  for (action, status) in [("bar", 200), ("lift", 204), ("bar", 200)] {
+    post(supervisor, "/recoveries/r/people/{name("p", 0)}/{action}", `{"reason":"why"}`, status)
+  }
+
+  if count(api, "/recoveries/r/people/{name("p", 0)}", "grants") != department_count + 1 {
+    panic("a person's grant is lost")
+  }
+
+  // Together these take about a tenth of that.
+  if Clock.monotonic() - started > 2s { panic("a person's routes are slow") }
 
   // The main site comes back with every grant that was withdrawn.
   main_directory = json.object().put("directory_at", 2 * grant_count).put("grants", grants)
