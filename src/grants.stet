@@ -30,6 +30,10 @@ pub data Grant is Json { department: Name, person: Name, permission: Name }
 // The people and permissions of one department's grants, in a copy of the main directory.
 pub type Roster = Set<(Name, Name)>
 
+pub spec fn has_holder(roster: Roster, person: Name) -> Bool {
+  any permission: Name { roster.has((person, permission)) }
+}
+
 // A whole copy of the main directory, as it's sent.
 pub type Grants = List<Grant> where it.size <= max_grants
 

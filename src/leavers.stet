@@ -1,7 +1,7 @@
 // Which holders of kept grants the main site no longer has. Finding them reads both directories, so
 // it's done on the return and at each start, and not for each question.
 import server/rules
-import ./grants { Grant, Name }
+import ./grants { Grant, Name, Roster }
 import ./state { database, Rosters, State }
 import ./stored
 
@@ -37,14 +37,36 @@ fn find(state: State, id: Str) -> Set<Text> {
     }
   }
 
-  kept =
-    state.emergencies.all().under(id).to_list().filter(((_, made)) => made.grant?.kept is not none)
-  holders = Set.of(kept.map((((_, _, person, _), _)) => person))
+  holders = holders_of_kept(state, id)
   absent = holders.difference(listed_among(state.main_directories, id, holders))
-  if absent.is_empty() { return absent }
-  var found = listed_among(state.snapshots, id, absent)
-  for (_, _, person, _) in state.standings.all().under(id).keys() {
-    if absent.has(person) { found.add(person) }
+  listed_among(state.snapshots, id, absent).union(entered_among(state, id, absent))
+}
+
+fn holders_of_kept(state: State, id: Str) -> Set<Text> {
+  claim every grant: Grant {
+    if stored.is_marked_kept(state, id, grant) { result.has(grant.person) }
+  }
+
+  keys = state.emergencies.all().under(id).keys()
+  kept = keys.filter(key => state.emergencies.get(key)?.grant?.kept is not none)
+  Set.of(kept.map(((_, _, person, _)) => person))
+}
+
+// Those of these people whom any entry names.
+fn entered_among(state: State, id: Str, people: Set<Text>) -> Set<Text> {
+  claim every person: Name {
+    result.has(person) == (people.has(person) and stored.is_in_journal(state, id, person))
+  }
+
+  var found = Set<Text>()
+  if people.is_empty() { return found }
+  keys = state.standings.all().under(id).keys()
+  for done, (_, _, holder, _) in keys {
+    invariant every person: Name {
+      found.has(person) == (people.has(person) and any key in keys[..done] { key.2 == person })
+    }
+
+    if people.has(holder) { found.add(holder) }
   }
 
   found
@@ -57,11 +79,37 @@ fn listed_among(rosters: Rosters, id: Str, people: Set<Text>) -> Set<Text> {
   }
 
   var found = Set<Text>()
-  for roster in rosters.all().under(id).values() {
-    for (person, _) in roster {
-      if people.has(person) { found.add(person) }
+  if people.is_empty() { return found }
+  keys = rosters.all().under(id).keys()
+  for done, key in keys {
+    invariant every person: Name {
+      found.has(person)
+        == (people.has(person) and any earlier in keys[..done] {
+          rosters.row(earlier) is some(roster) and grants.has_holder(roster, person)
+        })
     }
+
+    if rosters.get(key) is some(roster) { add_holders(edit found, roster, people) }
   }
 
   found
+}
+
+fn add_holders(edit found: Set<Text>, roster: Roster, people: Set<Text>) {
+  claim every person: Name {
+    found.has(person)
+      == ((old found).has(person) or (people.has(person) and grants.has_holder(roster, person)))
+  }
+
+  for (holder, _) in roster {
+    invariant every person: Name {
+      is_passed = any permission: Name {
+        roster.has((person, permission)) and not _rest.has((person, permission))
+      }
+
+      found.has(person) == ((old found).has(person) or (people.has(person) and is_passed))
+    }
+
+    if people.has(holder) { found.add(holder) }
+  }
 }

@@ -4,7 +4,7 @@ import json { Json }
 import server/http { Request, SignedIn }
 import server/verbs { Verbs }
 import ./decision { Facts }
-import ./grants { Grant }
+import ./grants { Grant, Name }
 import ./lookup
 import ./merge { AtMain, Conflict }
 import ./state { database, key_of, GrantKey, State }
@@ -77,6 +77,8 @@ spec fn is_barred_at_main(state: State, key: GrantKey) -> Bool {
   (id, department, person, permission) = key
   stored.is_barred(state, id, person)
     and state.main_directories.row((id, department)) is some(roster)
+    and Name.of(person) is not none
+    and Name.of(permission) is not none
     and roster.has((person, permission))
 }
 
@@ -87,10 +89,35 @@ fn barred_keys(state: State, id: Str) -> List<GrantKey> {
   }
 
   var found = List<GrantKey>()
-  for ((_, department), roster) in state.main_directories.all().under(id).to_list() {
-    for (person, permission) in roster {
-      if lookup.is_barred(state, id, person) { found.push((id, department, person, permission)) }
+  rows = state.main_directories.all().under(id).keys()
+  for done, (_, department) in rows {
+    invariant every key: GrantKey {
+      found.has(key) == (rows[..done].has((key.0, key.1)) and is_barred_at_main(state, key))
     }
+
+    found.append(barred_keys_in(state, id, department))
+  }
+
+  found
+}
+
+fn barred_keys_in(state: State, id: Str, department: Str) -> List<GrantKey> {
+  claim every key: GrantKey {
+    result.has(key) == (key.0 == id and key.1 == department and is_barred_at_main(state, key))
+  }
+
+  roster = state.main_directories.get((id, department)) else return []
+  var found = List<GrantKey>()
+  for (person, permission) in roster {
+    invariant every key: GrantKey {
+      found.has(key)
+        == (key.0 == id
+          and key.1 == department
+          and is_barred_at_main(state, key)
+          and not _rest.has((key.2, key.3)))
+    }
+
+    if lookup.is_barred(state, id, person) { found.push((id, department, person, permission)) }
   }
 
   found
@@ -106,12 +133,16 @@ fn touched_keys(state: State, id: Str) -> List<GrantKey> {
           or is_barred_at_main(state, key)))
   }
 
-  var touched = state.standings.all().under(id).keys()
-    + state.emergencies.all().under(id).keys()
-    + barred_keys(state, id)
-  touched.sort()
-  touched.dedup()
-  touched
+  changed = state.standings.all().under(id).keys() + state.emergencies.all().under(id).keys()
+  sorted_once_each(changed + barred_keys(state, id))
+}
+
+fn sorted_once_each(take keys: List<GrantKey>) -> List<GrantKey> {
+  claim every key: GrantKey { result.has(key) == (old keys).has(key) }
+
+  keys.sort()
+  keys.dedup()
+  keys
 }
 
 pub fn merge_report(state: State, id: Str) -> Report {

@@ -63,13 +63,18 @@ pub spec fn is_marked_kept(state: State, id: Str, grant: Grant) -> Bool {
 }
 
 pub spec fn names(rosters: Rosters, id: Str, person: Name) -> Bool {
-  any grant: Grant { grant.person == person and lists(rosters, id, grant) }
+  any department: Text {
+    rosters.row((id, department)) is some(roster) and grants.has_holder(roster, person)
+  }
+}
+
+pub spec fn is_in_journal(state: State, id: Str, person: Name) -> Bool {
+  any key: GrantKey { key.0 == id and key.2 == person and state.standings.has(key) }
 }
 
 // Whether the snapshot or an entry names them, and the main directory doesn't.
 pub spec fn has_left(state: State, id: Str, person: Name) -> Bool {
-  is_in_journal = any key: GrantKey { key.0 == id and key.2 == person and state.standings.has(key) }
-  (names(state.snapshots, id, person) or is_in_journal)
+  (names(state.snapshots, id, person) or is_in_journal(state, id, person))
     and not names(state.main_directories, id, person)
 }
 
