@@ -6,7 +6,7 @@ import server/verbs { Verbs }
 import ./bar { Bar, Lifting }
 import ./callers { Signature, Supervisor }
 import ./emergency { Reason }
-import ./grants { person_in_path, Name }
+import ./grants { Grant, person_in_path, Name }
 import ./holdings
 import ./lookup
 import ./state { database, State }
@@ -51,6 +51,7 @@ pub fn bar_person(edit state: State, id: Str, person: Name, reason: Reason, sign
   }
 
   claim changes_only(old state, state, id, person)
+  claim spares_others(old state, state, id, person)
 
   _ = lookup.ongoing_recovery(state, id)
   if lookup.is_barred(state, id, person) {
@@ -83,6 +84,15 @@ pub fn lift_bar(edit state: State, id: Str, person: Name, reason: Reason, signed
   }
 
   claim changes_only(old state, state, id, person)
+  claim spares_others(old state, state, id, person)
+
+  // It undoes no withdrawal. Only an emergency grant that was already in force outweighs one.
+  claim every grant: Grant {
+    was = stored.facts(old state, id, grant)
+    if succeeds and (was.stays_withdrawn() or was.emergency.withdrawal is not none) {
+      was.is_given() or not lookup.agreed_status(state, id, grant).is_allowed
+    }
+  }
 
   _ = lookup.ongoing_recovery(state, id)
   if not lookup.is_barred(state, id, person) {
@@ -96,4 +106,12 @@ pub fn lift_bar(edit state: State, id: Str, person: Name, reason: Reason, signed
 spec fn changes_only(before: State, after: State, id: Str, person: Str) -> Bool {
   identical(after, State { ..before, bars: after.bars })
     and after.bars.differs_only_at(before.bars, (id, person))
+}
+
+// Whether everyone else's grants have the statuses that they had.
+spec fn spares_others(before: State, after: State, id: Str, person: Str) -> Bool {
+  every grant: Grant {
+    grant.person == person
+      or lookup.agreed_status(after, id, grant) == lookup.agreed_status(before, id, grant)
+  }
 }

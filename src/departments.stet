@@ -6,9 +6,9 @@ import server/verbs { Verbs }
 import ./callers { Signature }
 import ./decision { Status }
 import ./doubts { Trust }
-import ./grants { name_in_path, Position }
+import ./grants { Grant, name_in_path, Name, Position }
 import ./lookup
-import ./state { database }
+import ./state { Recovery, State, database }
 import ./stretches { StretchView }
 
 pub fn add_routes(edit router: http.Router<Text>) {
@@ -37,7 +37,7 @@ fn list(_: SignedIn<Text>, request: Request, id: Str, wanted: Wanted) -> Summari
   })
 }
 
-data GrantView is Json { person: Text, permission: Text, allowed: Bool, status: Status }
+data GrantView is Json { person: Name, permission: Name, allowed: Bool, status: Status }
 
 data DepartmentView is Json {
   name: Text,
@@ -52,29 +52,55 @@ data DepartmentView is Json {
 // This isn't paged, so that a supervisor reviews the whole department as it was at one moment.
 fn show(_: SignedIn<Text>, request: Request, id: Str, name: Str) -> DepartmentView {
   wanted = name_in_path(name)
-  database.read(request, state => {
-    recovery = lookup.recovery(state, id)
-    department = error.found(state.departments.get((id, wanted)))
-    missing = recovery.missing()
-    trust = department.trust(missing)
-    grants = lookup.grants_of(state, id, wanted).map(grant => {
-      status = lookup.status_in(state, id, recovery, trust, grant)
-      GrantView {
-        person: grant.person,
-        permission: grant.permission,
-        allowed: status.is_allowed,
-        status,
-      }
-    })
+  database.read(request, state => view(state, id, wanted))
+}
 
-    DepartmentView {
-      name: wanted,
-      trust,
-      revision: recovery.revision,
-      confirmed: if trust is :confirmed { department.confirmation?.signed } else { none },
-      doubts: department.doubts(missing).view(),
-      lost: department.lost(missing),
-      grants,
-    }
-  })
+fn view(state: State, id: Str, wanted: Str) -> DepartmentView {
+  claim if succeeds {
+    every shown in result.grants { shown.is_agreed(state, id, wanted) }
+  }
+
+  recovery = lookup.recovery(state, id)
+  department = error.found(state.departments.get((id, wanted)))
+  missing = recovery.missing()
+  trust = department.trust(missing)
+  grants = grant_views(state, id, recovery, wanted, trust)
+  DepartmentView {
+    name: wanted,
+    trust,
+    revision: recovery.revision,
+    confirmed: if trust is :confirmed { department.confirmation?.signed } else { none },
+    doubts: department.doubts(missing).view(),
+    lost: department.lost(missing),
+    grants,
+  }
+}
+
+fn grant_views(
+  state: State,
+  id: Str,
+  recovery: Recovery,
+  name: Str,
+  trust: Trust,
+) -> List<GrantView> {
+  proved require lookup.is_current(state, id, recovery, name, trust)
+
+  claim every shown in result { shown.is_agreed(state, id, name) }
+
+  var views = List<GrantView>()
+  for grant in lookup.grants_of(state, id, name) {
+    invariant every shown in views { shown.is_agreed(state, id, name) }
+
+    status = lookup.status_in(state, id, recovery, trust, grant)
+    Grant { person, permission, .. } = grant
+    views.push(GrantView { person, permission, allowed: status.is_allowed, status })
+  }
+
+  views
+}
+
+spec fn GrantView.is_agreed(self, state: State, id: Str, name: Str) -> Bool {
+  department = Name.of(name) else return false
+  grant = Grant { department, person: @person, permission: @permission }
+  @status == lookup.agreed_status(state, id, grant) and @allowed == @status.is_allowed
 }

@@ -44,6 +44,12 @@ fn answer(state: State, id: Str, grant: Grant) -> Answer {
   claim succeeds == state.recoveries.has(id)
   claim if succeeds and result.allowed { stored.is_open(state, id) }
 
+  // Rule 12: it's the status that the pages show.
+  claim if succeeds {
+    result.status == lookup.agreed_status(state, id, grant)
+      and result.allowed == result.status.is_allowed
+  }
+
   // Rule 10: nothing of a barred person's works, before the return or after it.
   claim if succeeds and stored.is_barred(state, id, grant.person) { not result.allowed }
 

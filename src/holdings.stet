@@ -10,21 +10,35 @@ pub data Holding { department: Name, permission: Name, allowed: Bool, status: St
 // person would save the search, but nearly doubles the time that the largest snapshot takes to
 // load.
 pub fn of_person(state: State, id: Str, person: Name) -> List<Holding> {
+  claim if succeeds {
+    every holding in result { holding.is_agreed(state, id, person) }
+  }
+
   recovery = lookup.recovery(state, id)
   missing = recovery.missing()
   var found = List<Holding>()
   for (_, department) in state.departments.all().under(id).keys() {
+    invariant every holding in found { holding.is_agreed(state, id, person) }
+
     permissions = permissions_in(state, id, department, person)
     if permissions.is_empty() { continue }
     trust = lookup.department(state, id, department).trust(missing)
+    prove lookup.is_current(state, id, recovery, department, trust)
     for permission in permissions {
-      status =
-        lookup.status_in(state, id, recovery, trust, Grant { department, person, permission })
+      invariant every holding in found { holding.is_agreed(state, id, person) }
+
+      grant = Grant { department, person, permission }
+      status = lookup.status_in(state, id, recovery, trust, grant)
       found.push(Holding { department, permission, allowed: status.is_allowed, status })
     }
   }
 
   found
+}
+
+spec fn Holding.is_agreed(self, state: State, id: Str, person: Name) -> Bool {
+  grant = Grant { department: @department, person, permission: @permission }
+  @status == lookup.agreed_status(state, id, grant) and @allowed == @status.is_allowed
 }
 
 fn permissions_in(state: State, id: Str, department: Name, person: Name) -> List<Text> {

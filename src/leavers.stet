@@ -15,7 +15,15 @@ pub fn includes(state: State, id: Str, grant: Grant) -> Bool {
   recorded.has(grant.person)
 }
 
-pub fn record(edit state: State, id: Str) { state.leavers.put(id, Frozen.of(find(state, id))) }
+pub fn record(edit state: State, id: Str) {
+  claim every grant: Grant {
+    if stored.is_marked_kept(state, id, grant) {
+      stored.counts_as_left(state, id, grant.person) == stored.has_left(state, id, grant.person)
+    }
+  }
+
+  state.leavers.put(id, Frozen.of(find(state, id)))
+}
 
 // The server can start without this, since `includes` is then only slower.
 pub fn record_all() {

@@ -65,6 +65,23 @@ fn trust_of(state: State, id: Str, recovery: Recovery, name: Str) -> Trust {
   department(state, id, name).trust(recovery.missing())
 }
 
+// The one status that the tables give a grant. Each page claims to show it, so they all agree.
+pub spec fn agreed_status(state: State, id: Str, grant: Grant) -> Status {
+  if stored.recovery(state, id).closed is not none { return :closed }
+  known = stored.facts(state, id, grant)
+  if stored.has_returned(state, id) { return merge.merged(known, stored.at_main(state, id, grant)) }
+  decision.decide(
+    known,
+    if stored.is_limited(state, id, grant.department) { :limited } else { :complete },
+  )
+}
+
+// Whether these are the saved recovery, and as much of the department's trust as decides a status.
+pub spec fn is_current(state: State, id: Str, recovery: Recovery, name: Str, trust: Trust) -> Bool {
+  identical(recovery, stored.recovery(state, id))
+    and (recovery.returned is not none or (trust is :limited) == stored.is_limited(state, id, name))
+}
+
 pub fn status(state: State, id: Str, grant: Grant) -> Status {
   found = recovery(state, id)
   status_in(state, id, found, trust_of(state, id, found, grant.department), grant)
@@ -72,6 +89,10 @@ pub fn status(state: State, id: Str, grant: Grant) -> Status {
 
 // The same, for a caller that asks about many grants in one department.
 pub fn status_in(state: State, id: Str, recovery: Recovery, trust: Trust, grant: Grant) -> Status {
+  claim if is_current(state, id, recovery, grant.department, trust) {
+    result == agreed_status(state, id, grant)
+  }
+
   if recovery.closed is not none { return :closed }
   known = facts(state, id, recovery, grant)
   if recovery.returned is none { return decision.decide(known, trust) }
@@ -89,6 +110,8 @@ pub fn at_main(state: State, id: Str, grant: Grant, known: Facts) -> AtMain {
 
 // Every grant in the department that anything has mentioned, by person and then permission.
 pub fn grants_of(state: State, id: Str, name: Str) -> List<Grant> {
+  claim every grant in result { grant.department == name }
+
   var found = Set<(Name, Name)>()
   if state.snapshots.get((id, name)) is some(roster) { found.add_all(roster) }
   if state.main_directories.get((id, name)) is some(roster) { found.add_all(roster) }
