@@ -2,7 +2,7 @@
 
 An HTTP service that brings an old backup of staff access up to date from incomplete journals, so that failing over doesn't revive withdrawn credentials.
 
-An operator opens a *recovery* from a snapshot, and loads whatever fragments of the journal survived. A department that a missing stretch could have changed keeps only its essential permissions until a supervisor confirms it. When the main site returns, emergency changes are merged with its directory, and the conflicts are listed. NOTES.md has the rules and the open questions.
+An operator opens a *recovery* from a snapshot, and loads whatever fragments of the journal survived. A department that a missing stretch could have changed keeps only its essential permissions until a supervisor confirms it. A supervisor can also bar someone who has left, which stops all of their grants. When the main site returns, emergency changes are merged with its directory, and the conflicts are listed. NOTES.md has the rules and the open questions.
 
 ## Running it
 
@@ -35,6 +35,10 @@ It listens on `HOST` and `PORT` (127.0.0.1:8080), and keeps its data in `DATA` (
     as sam /jan/departments/icu/confirm --json '{"revision": 1}'
     as sam /jan/emergency/grant --json '{"department": "icu", "person": "dee", "permission": "chart", "reason": "locum"}'
 
+    as sam /jan/people       # who is barred, or may have left
+    as sam /jan/people/cy    # all of his grants
+    as sam /jan/people/cy/bar --json '{"reason": "left on Friday"}'    # {"stopped":1}
+
     # The main directory comes back, still with Bo's grant.
     as olga /jan/return --json '{"directory_at": 103, "grants": [
       {"department": "icu", "person": "ann", "permission": "prescribe"},
@@ -44,7 +48,7 @@ It listens on `HOST` and `PORT` (127.0.0.1:8080), and keeps its data in `DATA` (
     as olga /jan/close -X POST
 
 ## Routes
-A *grant* is a `department`, a `person` and a `permission`. Each name is 1 to 64 of `a-z`, `0-9` and `._@:-`. Every path but the first is under `/recoveries/:id`. A path can't hold `.` or `..`, so an `id` can't be either, and a department with such a name is written there as `~.` or `~..`.
+A *grant* is a `department`, a `person` and a `permission`. Each name is 1 to 64 of `a-z`, `0-9` and `._@:-`. Every path but the first is under `/recoveries/:id`. A path can't hold `.` or `..`, so an `id` can't be either, and a department or a person with such a name is written there as `~.` or `~..`.
 
 | Route | Who | What |
 |-|-|-|
@@ -59,40 +63,47 @@ A *grant* is a `department`, a `person` and a `permission`. Each name is 1 to 64
 | `POST /emergency/withdraw` | supervisor | A grant and a `reason`. The reply says what its status `was` |
 | `POST /emergency/keep` | supervisor | Makes an emergency grant outlast the return |
 | `GET /emergency` | any | Each grant's latest emergency changes, with who made them and why |
+| `GET /people` | any | Everyone who has a `flag`, by name: `barred` or `maybe_left` |
+| `GET /people/:name` | any | Their `flag`, their `grants` in every department, and their latest `bar` |
+| `POST /people/:name/bar` | supervisor | Stops all of their grants, given a `reason`. The reply says how many it `stopped` |
+| `POST /people/:name/lift` | supervisor | Lifts the bar, given a `reason` |
 | `POST /return` | operator | Merges the main site's `grants`, as of entry `directory_at` |
 | `GET /merge` | any | The `conflicts`, and the emergency grants that were `kept` or `ended` |
 | `POST /close` | operator | Refuses all access from then on |
 
-The two lists come in pages: pass a reply's `next` as `from`. A refusal is `{"error": code, "message": text}`. `GET /healthz` needs no token.
+The three lists come in pages: pass a reply's `next` as `from`. A refusal is `{"error": code, "message": text}`. `GET /healthz` needs no token.
 
 **What clears a department.** A missing number could have been any department's, unless a fragment rules that out. An entry's optional `previous` is the number of its department's previous entry, or 0. A checkpoint's `latest` is each listed department's latest entry as of `at`. Until `journal_end` is given, all that might follow the last fragment is missing too, so every department is limited.
 
 **Lost changes.** A department's `lost` is the missing numbers, disputed ones included, that any entry, link or checkpoint gives as its changes, in rising order. After the return there are none. One that comes to light after a confirmation limits the department again, until that entry turns up or a supervisor confirms again.
 
-**Statuses.** `held`, `emergency` and `kept` are allowed. `limited`, `withdrawn`, `no_grant`, `ended`, `conflict` and `closed` aren't.
+**Leavers.** Someone is `maybe_left` if a journal withdrawal of theirs stands next to a missing number, and they still have a grant that's `held`, `limited` or `emergency`. It's a hint, and changes no access. It misses anyone whose withdrawals were all lost. A bar stops every grant of theirs, known or not, and no emergency grant can be made or kept for them until it's lifted.
 
-**Conflicts.** The main directory has a grant that was `withdrawn_in_journal` or `withdrawn_in_emergency`, or a supervisor kept one that was `withdrawn_at_main`. To bring the main site into line, remove the conflicts from it and add what was kept.
+**Statuses.** `held`, `emergency` and `kept` are allowed. `limited`, `withdrawn`, `no_grant`, `barred`, `ended`, `conflict` and `closed` aren't.
+
+**Conflicts.** The main directory has a grant that was `withdrawn_in_journal` or `withdrawn_in_emergency`, or a supervisor kept one that was `withdrawn_at_main`. Failing those, it's `holder_barred` if the main directory has it or a supervisor kept it, and its holder is barred. Last, it's `holder_left` if a supervisor kept it, the snapshot or an entry names its holder, and the main directory has no grant of theirs. To bring the main site into line, remove the conflicts from it and add what was kept.
 
 ## Limits
-- **Sizes.** A snapshot or a main directory may have 200,000 grants in 2,000 departments, a fragment 2,000 entries, and the essential set 1,000 permissions. A recovery's fragments may touch 200,000 grants and name 400,000 changes, and may bring it to 4,000 departments. Emergency changes count toward none of these. A recovery at those limits takes about 600 MB of memory.
+- **Sizes.** A snapshot or a main directory may have 200,000 grants in 2,000 departments, a fragment 2,000 entries, and the essential set 1,000 permissions. A recovery's fragments may touch 200,000 grants and name 400,000 changes, and may bring it to 4,000 departments. Emergency changes and bars count toward none of these. A recovery at those limits takes about 600 MB of memory.
 - **A fragment that doesn't fit is refused whole,** withdrawals included. If it's the recovery that's full, the error is `journal_too_large`. A supervisor can still withdraw by hand.
-- **No fragment can be removed.** To get rid of a wrong one, open a new recovery, and load the fragments, confirm and make the emergency changes again. That goes for a `journal_end` that's too high as well, which makes the return fail with `main_is_behind`.
+- **No fragment can be removed.** To get rid of a wrong one, open a new recovery, and load the fragments, confirm and make the emergency changes and bars again. That goes for a `journal_end` that's too high as well, which makes the return fail with `main_is_behind`.
 - **No recovery can be deleted.** A closed one still takes memory, so run large drills with another `DATA`.
 - **An entry is one grant.** Someone who leaves takes an entry for each of theirs. Without links or checkpoints, a gap limits every department.
 - **A checkpoint that's wrong about one department still clears the others.**
 - **Any new grant entry ends its department's confirmation,** even if it changes nobody's access. So load what you have before supervisors confirm.
 - **Any supervisor acts for any department.** An override doesn't name its withdrawal, so it includes one that arrived after the supervisor last looked.
 - **The withdrawal wins a conflict,** even if the main site granted it again in a missing stretch. Settle it at the main site.
-- **Nothing can be withdrawn after the return,** though access is answered until the recovery is closed. Close it once its callers have moved back.
-- **A kept grant outlasts its holder's leaving,** since the merge compares one grant at a time. Check for that before you add it at the main site.
+- **After the return, nothing can be withdrawn, and no bar made or lifted,** though access is answered until the recovery is closed. Close it once its callers have moved back.
+- **Each page of `GET /people` searches the whole recovery,** which takes up to about a second at the largest size.
 - **Going back to an older build may take a backup** of `DATA`. A newer build opens what an older one saved.
 
 ## What's proved, and what's tested
 The proofs take the store's word for reading and writing rows. They're about calls that return, so they don't rule out a 500.
 
 **Proved of `GET /access`,** from the stored tables, whatever they hold:
+- No grant of a barred person works, before the return or after it.
 - A grant that a fragment withdrew works only if the newest entry that grants it is later and undisputed, or the snapshot has it and a number after the withdrawal, up to the snapshot's own, has no entry, or a supervisor overrode that withdrawal or a later one.
-- Before the return, an emergency grant works unless a withdrawal stands that its supervisor didn't override. Any other grant works exactly when it's restored, no supervisor withdrew it, and it's essential or its department isn't limited.
+- Before the return, for someone who isn't barred, an emergency grant works unless a withdrawal stands that its supervisor didn't override. Any other grant works exactly when it's restored, no supervisor withdrew it, and it's essential or its department isn't limited.
 - A department is limited exactly when some missing number is neither ruled out for it nor covered by its confirmation, or it has a lost change that its confirmation doesn't allow for.
 - After the return, a grant works exactly when the main directory has it or it's a kept emergency grant that no withdrawal has stopped, and it's not in conflict. What nobody kept works only if the main directory has it and no withdrawal stands. What a supervisor kept either works or is in conflict.
 - A closed recovery lets nobody in.
@@ -104,16 +115,22 @@ The proofs take the store's word for reading and writing rows. They're about cal
 - Of the missing numbers, a confirmation covers just those that are in doubt, and never one that goes missing later. It allows for just the lost changes that are known then. It changes nothing else, and what it saves grows only with its own department's changes.
 - Whatever fragments follow a confirmation, the department is limited while it has a lost change that it didn't have when it was confirmed.
 - An emergency change touches one grant. A new emergency grant isn't kept, and overrides only a withdrawal that's known, and only on purpose.
+- Barring and lifting change just that person's bar, and no status of anyone else's. After a lifting, a withdrawn grant works only by an emergency grant that had already overridden the withdrawal.
+
+**Proved of the functions behind a person's page and a department's:** each grant that they show has the status that `GET /access` gives it. That they show every grant, and in order, is only tested.
 
 **Proved of the function behind `GET /merge`:** it lists every conflict with the right kind, and every emergency grant that the main directory lacks as kept, ended or in conflict. It lists nothing else.
+
+For `holder_left`, these proofs take the word of a cache, which is filled on the return and at each start. It's proved to be right when it's filled, and nothing that it's worked out from can change after the return.
 
 **Proved of every route,** and also checked by the store on every change:
 - No change forgets a withdrawal, an emergency withdrawal, a dispute, or what a fragment said about when a department changed.
 - An emergency withdrawal ends the emergency grant before it, so a grant that's beside one is the later. A grant is only kept by a change of its own.
+- A bar stands until it's lifted.
 - A recovery's terms and snapshot never change, a main directory is only saved by the return, and a recovery that's over can only be closed.
 
-**Checked by the store on every change, and not proved:** only an operator opens, loads a fragment, returns or closes, and only a supervisor confirms or makes an emergency change.
+**Checked by the store on every change, and not proved:** only an operator opens, loads a fragment, returns or closes, and only a supervisor confirms, makes an emergency change, bars someone or lifts a bar.
 
-**Only tested:** sign-in; reading requests and writing replies; that each route gives its function the saved tables and what was sent, though the second is proved for `GET /access`; the pages of a recovery, its departments and its emergency changes, though the function that lists `lost` is proved; the upgrade of an older confirmation; the order of the merge report; the size limits; that recoveries are independent of each other; and surviving crashes and races. So is the end result of rule 3, that a complete department has just what the main site had, by an honest journal that loses entries at random. The tests also include a slow model of a whole recovery.
+**Only tested:** sign-in; reading requests and writing replies; that each route gives its function the saved tables and what was sent, though the second is proved for `GET /access`; the pages of a recovery, its departments and its emergency changes, though the function that lists `lost` is proved; who has a flag, and the list of them; the count that a bar `stopped`; the upgrade of an older confirmation; the order of the merge report; the size limits; that recoveries are independent of each other; and surviving crashes and races. So is the end result of rule 3, that a complete department has just what the main site had, by an honest journal that loses entries at random. The tests also include a slow model of a whole recovery.
 
 Nothing can check that a link, a checkpoint or a `journal_end` is true. One that no other fragment contradicts is believed.
