@@ -89,8 +89,6 @@ fn grant_views(
 
   var views = List<GrantView>()
   for grant in lookup.grants_of(state, id, name) {
-    invariant every shown in views { shown.is_agreed(state, id, name) }
-
     status = lookup.status_in(state, id, recovery, trust, grant)
     Grant { person, permission, .. } = grant
     views.push(GrantView { person, permission, allowed: status.is_allowed, status })

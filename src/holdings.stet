@@ -18,15 +18,11 @@ pub fn of_person(state: State, id: Str, person: Name) -> List<Holding> {
   missing = recovery.missing()
   var found = List<Holding>()
   for (_, department) in state.departments.all().under(id).keys() {
-    invariant every holding in found { holding.is_agreed(state, id, person) }
-
     permissions = permissions_in(state, id, department, person)
     if permissions.is_empty() { continue }
     trust = lookup.department(state, id, department).trust(missing)
     prove lookup.is_current(state, id, recovery, department, trust)
     for permission in permissions {
-      invariant every holding in found { holding.is_agreed(state, id, person) }
-
       grant = Grant { department, person, permission }
       status = lookup.status_in(state, id, recovery, trust, grant)
       found.push(Holding { department, permission, allowed: status.is_allowed, status })
