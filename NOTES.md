@@ -1,7 +1,7 @@
 # Notes
 
 ## Open questions
-- **How should a mistyped `journal_end` be put right?** Today it can't be, and one that's too high makes the true main directory look behind. The way out is a new recovery, which starts without the old one's emergency withdrawals and bars.
+None.
 
 ## Rules that must always hold
 1. A withdrawal found in any fragment is never undone by an older grant.
@@ -16,6 +16,8 @@
 10. No grant of a barred person works, whatever is loaded, confirmed, kept or returned, until a supervisor lifts the bar.
 11. Barring and lifting change nobody else's access, and lifting undoes no withdrawal.
 12. A person's page, the department pages and `GET /access` always agree.
+13. A correction of the journal's end loses no entry, emergency change or bar.
+14. A refused correction changes nothing.
 
 ## Other rules
 - The journal is one sequence of numbered entries, each of which grants or withdraws one permission of one person in one department. Someone who leaves takes one entry for each grant.
@@ -27,8 +29,13 @@
 - A link or a checkpoint clears nothing for a department if another fragment shows a change where it says that there was none. A checkpoint that's wrong about one department still clears the others.
 - Links and checkpoints that name the same change of a department stand or fall together. Say that the lab has an entry at 13, and checkpoints at 12 and at 13 both give its latest as 3. The second is contradicted, so neither clears anything, and the lab is limited for a missing 11 and 12.
 - The highest `journal_end` counts, and only while no entry, checkpoint or snapshot is past it.
+- Only an operator corrects a `journal_end`, and only downward, from the one that the recovery's page shows to one that no entry, checkpoint or snapshot is past. The revision goes up by one.
+- A correction puts `right` in place of just the mistyped number, however many fragments gave it. Any other `journal_end` still counts, so with ends of 110 and 10300, correcting 10300 to 103 leaves 110, which can be corrected in turn. So can `right`.
+- A fragment that's loaded after a correction counts as usual, even if it has the same mistyped end.
+- A recovery that was saved before the service knew of corrections has only the highest of the ends that it was given by then.
+- A correction neither ends nor narrows a confirmation. If numbers that the supervisor had in doubt go missing again, it still covers them.
 - The essential set is declared once, for all departments. It never gives a permission to someone who lacks it.
-- Only a limited department can be confirmed, and only if no fragment was loaded since the supervisor's review.
+- Only a limited department can be confirmed, and only if no fragment was loaded, and no end corrected, since the supervisor's review.
 - A confirmation ends if a later fragment has a new grant in the department: an entry that's newer than the snapshot, and than any known entry that makes the same grant. That's so even if it changes nobody's access, or the order of fragments would matter. It also ends if a number after the snapshot becomes disputed, unless that was ruled out for the department, or past the journal's end, when it was confirmed. And it doesn't count while there's a missing stretch that it didn't cover. So the order of fragments doesn't matter, but whether one came before or after a confirmation does.
 - A department's *lost changes* are the missing numbers, disputed ones included, that any entry, link or checkpoint gives as its changes. A confirmation doesn't count while there's one that the department didn't have when it was confirmed, whether or not the journal's end was known then. The supervisor can confirm again. If the entry turns up instead, the confirmation counts again, unless it has ended.
 - A confirmation that was saved before the service knew of lost changes allows for those that were known before the upgrade. It still doesn't count while there's a missing stretch that it didn't cover, so the upgrade lifts no limit.
