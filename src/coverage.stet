@@ -1,4 +1,5 @@
 // Which numbers of the journal have been found, and which stretches are missing.
+import server/store
 import ./grants { max_number, Grant, Name, Position }
 import ./journal { Action }
 import ./stretches { Stretches }
@@ -35,13 +36,34 @@ pub proof fn accounts_combine_in_any_order(a: Account, b: Account, c: Account) {
 
 const every_number = stretches.between(0, max_number)
 
-// Both sets start full and only shrink.
+// `unseen` and `undisputed` start full and only shrink.
 pub data Coverage {
   unseen: Stretches = every_number,
   undisputed: Stretches = every_number,
-  highest: Position = 0,           // The journal is known to have reached this number.
-  declared_end: Position? = none,  // The highest that an operator has given as its last.
+  highest: Position = 0,  // The journal is known to have reached this number.
+  // What operators have given as its last number. Only the highest counts, but it may be mistyped,
+  // so each of the others is kept until something is past it.
+  ends: Set<Position> = Set(),
 }
+
+pub Coverage is store.Row {
+  version = 2
+  fn upgrade(take old: CoverageV1) -> Coverage {
+    CoverageV1 { unseen, undisputed, highest, declared_end } = take old
+    var coverage = Coverage { unseen, undisputed, highest }
+    if declared_end is some(end) { coverage.ends.add(end) }
+    coverage
+  }
+}
+
+data CoverageV1 {
+  unseen: Stretches = every_number,
+  undisputed: Stretches = every_number,
+  highest: Position = 0,
+  declared_end: Position? = none,
+}
+
+pub CoverageV1 is store.Row
 
 // What one fragment adds to a Coverage.
 pub data Findings {
@@ -66,12 +88,15 @@ pub fn Coverage.add(edit self, findings: Findings) {
   }
 
   claim @highest == max(old @highest, findings.highest)
-  claim (@declared_end else -1) == max(old @declared_end else -1, findings.declared_end else -1)
+  claim every end: Position {
+    @ends.has(end) == (((old @ends).has(end) or findings.declared_end == end) and end >= @highest)
+  }
 
   @unseen = @unseen.minus(stretches.of_numbers(findings.seen))
   @undisputed = @undisputed.minus(stretches.of_numbers(findings.disputed))
   @highest = max(@highest, findings.highest)
-  if findings.declared_end is some(end) { @declared_end = max(end, @declared_end else end) }
+  if findings.declared_end is some(end) { @ends.add(end) }
+  @ends = @ends.filter(end => end >= @highest)
 }
 
 // Whether a fragment has this entry, and none disagrees with it.
@@ -81,16 +106,19 @@ pub spec fn Coverage.is_found(self, number: Int) -> Bool {
 
 // The journal's last number, unless nobody has declared it or something later has turned up.
 pub fn Coverage.end(self) -> Position? {
-  end = try @declared_end
+  claim if result is some(end) { @ends.has(end) and end >= @highest }
+  claim every end: Position {
+    if @ends.has(end) and end >= @highest { result is some(last) and end <= last }
+  }
+
+  end = try @ends.keys().max()
   if end >= @highest { end } else { none }
 }
 
 // Whether this number is after the snapshot and hasn't been found. If the journal's end isn't
 // known, that includes all that could have followed the last fragment.
 pub spec fn Coverage.is_missing(self, snapshot_at: Position, number: Position) -> Bool {
-  number > snapshot_at
-    and not @is_found(number)
-    and not (@declared_end is some(end) and @highest <= end < number)
+  number > snapshot_at and not @is_found(number) and not (@end() is some(end) and end < number)
 }
 
 // Every number that the journal has after the snapshot, or may have.

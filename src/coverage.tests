@@ -40,3 +40,23 @@ test "fragments may overlap, but a number that they disagree on counts as missin
     expect recovery("missing") == `[{"first":11,"last":11},{"first":13,"last":null}]`
   })
 }
+
+test "each declared end is kept once, until something is past it" {
+  var coverage = Coverage {}
+  for declared_end in [12, 30, 11, 20, 30] {
+    coverage.add(Findings { seen: [], disputed: [], highest: 0, declared_end })
+  }
+
+  expect coverage.ends.keys().sorted() == [11, 12, 20, 30] and coverage.end() == 30
+  coverage.add(Findings { seen: [20], disputed: [], highest: 20, declared_end: none })
+  expect coverage.ends.keys().sorted() == [20, 30] and coverage.end() == 30
+}
+
+test "a recovery from before the upgrade has the same end, gaps and disputes" {
+  (declared_end, end): (Position?, Position?) = each((none, none), (11, none), (12, 12), (90, 90))
+  unseen = every_number.minus(stretches.of_numbers([11, 12]))
+  undisputed = every_number.minus(stretches.of_numbers([11]))
+  coverage = Coverage.upgrade(CoverageV1 { unseen, undisputed, highest: 12, declared_end })
+  expect coverage.end() == end and coverage.highest == 12
+  expect coverage.unseen == unseen and coverage.undisputed == undisputed
+}

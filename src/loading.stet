@@ -14,7 +14,7 @@ pub type Lesson =
   | seen(Position)              // Some fragment has the entry with this number.
   | exceeds(Position, Account)  // More was said about this number than that account allows for.
   | reaches(Number)             // The journal got at least this far.
-  | ends_from(Position)         // Its end was declared to be this number or later.
+  | ends_from(Position)         // This number was declared to be its end, or it got further.
 
 pub spec fn knows(state: State, id: Str, lesson: Lesson) -> Bool {
   coverage = stored.recovery(state, id).coverage
@@ -26,7 +26,7 @@ pub spec fn knows(state: State, id: Str, lesson: Lesson) -> Bool {
     :seen(number) => not coverage.unseen.has(number)
     :exceeds(number, account) => accounts.exceeds(state.accounts, id, number, account)
     :reaches(number) => coverage.highest >= number
-    :ends_from(number) => coverage.declared_end is some(end) and end >= number
+    :ends_from(number) => coverage.ends.has(number) or coverage.highest > number
   }
 }
 
@@ -44,10 +44,14 @@ pub spec fn teaches(fragment: Fragment, lesson: Lesson) -> Bool {
     :exceeds(number, account) => any given: Account {
       accounts.gives(fragment, number, given) and not given.fits(account)
     }
-    :reaches(number) => (any entry in fragment.entries { entry.number >= number })
-      or (fragment.checkpoint is some(checkpoint) and checkpoint.at >= number)
-    :ends_from(number) => fragment.journal_end is some(end) and end >= number
+    :reaches(number) => reaches(fragment, number)
+    :ends_from(number) => fragment.journal_end == number or reaches(fragment, number + 1)
   }
+}
+
+spec fn reaches(fragment: Fragment, number: Int) -> Bool {
+  (any entry in fragment.entries { entry.number >= number })
+    or (fragment.checkpoint is some(checkpoint) and checkpoint.at >= number)
 }
 
 pub spec fn mentions(fragment: Fragment, number: Position) -> Bool {

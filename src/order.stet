@@ -225,7 +225,7 @@ proof fn ends_agree(one: State, other: State, id: Str) {
   spec a = stored.recovery(one, id).coverage
   spec b = stored.recovery(other, id).coverage
 
-  claim a.highest == b.highest and a.declared_end == b.declared_end
+  claim a.highest == b.highest and a.end() == b.end()
 
   prove every number: Number {
     knows(one, id, :reaches(number)) == knows(other, id, :reaches(number))

@@ -40,7 +40,8 @@ pub fn return_to_main(
 
   claim succeeds
     == (stored.is_ongoing(old state, id)
-      and directory_at >= max(known.highest, known.declared_end else 0))
+      and directory_at >= known.highest
+      and every end in known.ends { directory_at >= end })
   claim if succeeds { stored.is_open(state, id) and stored.has_returned(state, id) }
 
   // The store's rules let no main directory be saved before the return.
