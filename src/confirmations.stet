@@ -75,7 +75,7 @@ pub fn confirm_department(edit state: State, id: Str, name: Str, revision: Int, 
   recovery = lookup.ongoing_recovery(state, id)
   var department = error.found(state.departments.get((id, name)))
   if revision != recovery.revision {
-    fail error.conflict("a fragment was loaded since that review", code: "stale_review")
+    fail error.conflict("a fragment or a correction came after that review", code: "stale_review")
   }
 
   missing = recovery.missing()

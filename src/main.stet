@@ -10,6 +10,7 @@ import server/saved_state
 import ./bars
 import ./callers
 import ./confirmations
+import ./corrections
 import ./departments
 import ./directory
 import ./emergencies
@@ -24,6 +25,7 @@ import ./state { database }
 fn add_routes(edit router: http.Router<Text>) {
   recoveries.add_routes(edit router)
   fragments.add_routes(edit router)
+  corrections.add_routes(edit router)
   directory.add_routes(edit router)
   departments.add_routes(edit router)
   confirmations.add_routes(edit router)

@@ -6,8 +6,8 @@ import server/request_search
 import server/scenarios { Reply, power_loss, start }
 import ./journal { Fragment }
 import ./scenes {
-  access, bar, confirm, entry, give, keep, load, open, operator, reader, recovery, return_with,
-  supervisor, take_away, with_server,
+  access, bar, confirm, correct, entry, give, keep, load, open, operator, reader, recovery,
+  return_with, supervisor, take_away, with_server,
 }
 import ./stretches
 
@@ -81,6 +81,8 @@ test "what supervisors did outlasts a power failure" {
 fn set_up(_name: Str) -> Customer {
   if reader().get("/recoveries/r").status() == 404 {
     open(["icu/ann/order", "lab/bo/chart"])
+    load([], journal_end: 110)
+    _ = correct(110, 11)
     load([entry(12, "-icu/ann/order")])
     _ = (
       confirm("icu"),

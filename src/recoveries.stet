@@ -7,7 +7,7 @@ import ./callers { Operator, Signature }
 import ./coverage { Coverage }
 import ./grants { Grant, Grants, Name, Position, Roster }
 import ./lookup
-import ./state { database, save_rosters, Recovery, Return, State }
+import ./state { database, save_rosters, Correction, Recovery, Return, State }
 import ./stored
 import ./stretches { StretchView }
 
@@ -33,6 +33,7 @@ data RecoveryView {
   snapshot_at: Int,
   essential: List<Name>,
   journal_end: Position?,
+  correction: Correction?,
   missing: List<StretchView>,
   disputed: List<StretchView>,
   returned: Return?,
@@ -47,6 +48,7 @@ fn view(id: Str, recovery: Recovery) -> RecoveryView {
     snapshot_at: recovery.snapshot_at,
     essential: recovery.essential.keys().sorted(),
     journal_end: recovery.coverage.end(),
+    correction: recovery.correction,
     missing: recovery.missing().view(),
     disputed: recovery.coverage.disputed().view(),
     returned: recovery.returned,

@@ -79,6 +79,11 @@ pub fn load(entries: [Entry], journal_end: Position? = none) {
   load_json(json.encode(Fragment { entries: copy entries, journal_end }))
 }
 
+pub fn correct(wrong: Int, right: Int) -> Reply {
+  body = json.object().put("wrong", wrong).put("right", right).put("reason", "a typo")
+  operator().post("/recoveries/r/correct", body.finish())
+}
+
 // One field of the recovery, as JSON.
 pub fn recovery(field: Str) -> Text { reader().get("/recoveries/r").json_at(field) }
 

@@ -6,7 +6,7 @@ import ./bar { Bar }
 import ./callers { Signature }
 import ./coverage { Account, Coverage }
 import ./doubts { Department }
-import ./emergency { Emergency, EmergencyGrant }
+import ./emergency { Emergency, EmergencyGrant, Reason }
 import ./grants { Grant, Name, Position, Roster }
 import ./journal { Standing }
 import ./stored
@@ -14,12 +14,16 @@ import ./stretches { Stretches }
 
 pub data Return is Json { signed: Signature, directory_at: Position }
 
+// An operator's word that the journal's end was typed as `wrong`, and should have been `right`.
+pub data Correction is Json { wrong: Position, right: Position, reason: Reason, signed: Signature }
+
 // One failover, from loading the snapshot to returning to the main site.
 pub data Recovery {
   snapshot_at: Position,  // The snapshot includes every entry up to this one.
   essential: Set<Name>,   // The permissions that still work in a limited department.
   coverage: Coverage,
-  revision: Int = 0,  // How many fragments have been loaded.
+  revision: Int = 0,               // How many fragments have been loaded, and corrections made.
+  correction: Correction? = none,  // the latest
   returned: Return? = none,
   closed: Signature? = none,
 }
@@ -120,7 +124,7 @@ pub State is saved_state.Stored {
           (now?.sightings else []) == (was?.sightings else [])
         }))
 
-    tx.guard_rule("only an operator opens, loads a fragment, returns or closes", operators_load)
+    tx.guard_rule("only an operator opens, loads, corrects, returns or closes", operators_load)
 
     is_supervisor = tx.role == callers.supervisor_role
     supervisors_confirm = departments.all_changes(before.departments, (_, was, now) => {

@@ -14,6 +14,7 @@ const withdrawal = EmergencyWithdrawal { signed, reason: "a lost badge" }
 const given_key: GrantKey = ("r", "icu", "cy", "chart")
 const withdrawn_key: GrantKey = ("r", "icu", "dee", "chart")
 const barred = Bar { signed, reason: "has left" }
+const correction = Correction { wrong: 200, right: 20, reason: "a typo", signed }
 
 fn with_disputes(disputed: List<Position>) -> Recovery {
   var recovery = fresh
@@ -61,9 +62,9 @@ test "an operator opens a recovery, and its terms and snapshot never change" {
   expect not is_allowed(operator_role, state => state.recoveries.remove("r"))
 }
 
-type OperatorsEdit = count_fragment | replay | account | sighting | return_to_main | close
+type OperatorsEdit = count_fragment | replay | account | sighting | correct | return_to_main | close
 
-test "only an operator loads a fragment, returns or closes" {
+test "only an operator loads a fragment, corrects, returns or closes" {
   role = each(0, operator_role, supervisor_role)
   kind = each(OperatorsEdit.all)
   is_made = is_allowed(role, state => match kind {
@@ -71,6 +72,7 @@ test "only an operator loads a fragment, returns or closes" {
     :replay => state.standings.put(given_key, Standing { granted_at: 13 })
     :account => state.accounts.put(("r", 13), :mentioned("icu"))
     :sighting => state.departments.put(("r", "icu"), sighted([(0, 20)]))
+    :correct => state.recoveries.put("r", Recovery { ..fresh, correction })
     :return_to_main => state.recoveries.put("r", returned)
     :close => state.recoveries.put("r", Recovery { ..fresh, closed: signed })
   })
