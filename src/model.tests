@@ -5,6 +5,7 @@ import random
 import ./bars
 import ./callers { Signature }
 import ./confirmations
+import ./corrections
 import ./emergencies
 import ./flags { Flag }
 import ./fragments
@@ -15,7 +16,7 @@ import ./lookup
 import ./recoveries
 import ./report
 import ./returning
-import ./state { State }
+import ./state { Correction, State }
 
 // Few values of each, so that steps often meet.
 type Ward = icu | lab
@@ -133,10 +134,13 @@ fn Model.is_withdrawn(self, target: Target) -> Bool {
 
 fn Model.vouchers(self) -> List<(Ward, Int, Int)> { @pieces.flat_map(piece => piece.vouchers()) }
 
+fn Model.highest(self) -> Int {
+  max(snapshot_at, @vouchers().map(voucher => voucher.2).max() else 0)
+}
+
 fn Model.end(self) -> Int {
-  highest = max(snapshot_at, @vouchers().map(voucher => voucher.2).max() else 0)
   declared = @pieces.filter_map(piece => piece.end).max()
-  if declared is some(number) and number >= highest { number } else { past_everything }
+  if declared is some(number) and number >= @highest() { number } else { past_everything }
 }
 
 // The numbers after the snapshot that no link or checkpoint rules out for the ward.
@@ -233,8 +237,11 @@ fn lost_in(state: State, ward: Ward) -> List<Int> {
   lookup.department(state, "r", ward.name).lost(missing).map(number => Int(number))
 }
 
+data Slip { wrong: Small, right: Small } where right < wrong
+
 type Step =
   | load(Piece)
+  | correct(Slip)
   | confirm(Ward)
   | give(Target, Bool)
   | take_away(Target)
@@ -248,6 +255,8 @@ fn accepts(edit state: State, step: Step) -> Bool {
   {
     match step {
       :load(piece) => fragments.apply(edit state, "r", piece.fragment())
+      :correct(Slip { wrong, right }) =>
+        corrections.correct_end(edit state, "r", Correction { wrong, right, reason: "why", signed })
       :confirm(ward) =>
         confirmations.confirm_department(edit state, "r", ward.name, revision, signed)
       :give(target, overrides) =>
@@ -281,6 +290,12 @@ fn Model.accepts(edit self, step: Step) -> Bool {
         if review.possible.any(number => @is_disputed(number) and not before.is_disputed(number)) {
           _ = @confirmed.swap_remove(ward)
         }
+      }
+    }
+    :correct(Slip { wrong, right }) => {
+      if @end() != wrong or @highest() > right { return false }
+      for edit piece in @pieces {
+        if piece.end == wrong { piece.end = right }
       }
     }
     :confirm(ward) => {
@@ -338,6 +353,7 @@ fn expect_agreement(snapshot: List<Target>, steps: [Step], main: [Target]) {
   var state = opened(snapshot), model = Model { snapshot }
   for step in steps {
     expect accepts(edit state, step) == model.accepts(step)
+    expect (lookup.recovery(state, "r").coverage.end() else past_everything) == model.end()
     for ward in Ward.all {
       expect doubts_in(state, ward) == model.doubts(ward)
       expect lost_in(state, ward) == model.lost(ward)
@@ -406,6 +422,22 @@ test "a recovery whose gaps fill one by one agrees with the model" (
   }
 
   rng.shuffle(edit steps)
+  expect_agreement(snapshot, steps, main)
+}
+
+// A drawn correction seldom names the end, so this tries each number in turn, from the top.
+test "a recovery whose ends are corrected agrees with the model" (
+  snapshot: List<Target>,
+  ends: [Small; 4],
+  rounds: [(Small, Step); 8],
+  main: List<Target>,
+) {
+  var steps = ends.map(end => Step.load(Piece { drawn: [], checkpoint: none, end }))
+  for below, (right, other) in reverse rounds {
+    steps.push(:correct(Slip { wrong: below + 1, right: min(right, below) }))
+    steps.push(other)
+  }
+
   expect_agreement(snapshot, steps, main)
 }
 
