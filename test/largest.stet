@@ -148,6 +148,12 @@ fn main() {
   // Together these take about a tenth of that.
   if Clock.monotonic() - started > 2s { panic("a person's routes are slow") }
 
+  post(api, "/recoveries/r/fragments", `{"entries":[],"journal_end":40000000}`, 204)
+  correction =
+    json.object().put("wrong", 40_000_000).put("right", 2 * grant_count).put("reason", "a typo")
+  post(api, "/recoveries/r/correct", correction.finish(), 204)
+  if count(api, "/recoveries/r", "missing") != grant_count { panic("the wrong gaps are left") }
+
   // The main site comes back with every grant that was withdrawn.
   main_directory = json.object().put("directory_at", 2 * grant_count).put("grants", grants)
   post(api, "/recoveries/r/return", main_directory.finish(), 204)
