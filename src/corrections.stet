@@ -4,10 +4,12 @@ import json { Json }
 import server/http { Request, Response }
 import server/verbs { Verbs }
 import ./callers { Operator }
+import ./coverage { Coverage }
 import ./emergency { Reason }
-import ./grants { Position }
+import ./grants { Grant, Name, Position }
 import ./lookup
-import ./state { database, Correction, State }
+import ./state { database, Correction, Recovery, State }
+import ./stored
 
 pub fn add_routes(edit router: http.Router<Text>) {
   router.write("POST /recoveries/:id/correct", add_correction)
@@ -26,6 +28,52 @@ fn add_correction(operator: Operator, request: Request, id: Str, new: NewCorrect
 }
 
 pub fn correct_end(edit state: State, id: Str, correction: Correction) {
+  require correction.right < correction.wrong
+
+  spec was = stored.recovery(old state, id)
+
+  claim succeeds
+    == (stored.is_ongoing(old state, id)
+      and was.coverage.end() == correction.wrong
+      and was.coverage.highest <= correction.right)
+
+  // Rule 14: a refusal changes nothing.
+  claim if fails { identical(state, old state) }
+
+  // Rule 13: only this recovery's ends, revision and correction change.
+  claim identical(state, State { ..old state, recoveries: state.recoveries })
+  claim state.recoveries.differs_only_at((old state).recoveries, id)
+  claim if succeeds {
+    now = stored.recovery(state, id)
+    coverage = Coverage { ..was.coverage, ends: now.coverage.ends }
+    identical(now, Recovery { ..was, coverage, correction, revision: was.revision + 1 })
+  }
+
+  // `right` takes the place of `wrong`, and every other end stays.
+  claim every end: Position {
+    if succeeds {
+      stored.recovery(state, id).coverage.ends.has(end)
+        == (end == correction.right or (was.coverage.ends.has(end) and end != correction.wrong))
+    }
+  }
+
+  // A gap stays just if `right` or another end reaches it.
+  claim every number: Position {
+    is_reached = number <= correction.right
+      or any end in was.coverage.ends { end != correction.wrong and number <= end }
+    if succeeds {
+      stored.recovery(state, id).coverage.is_missing(was.snapshot_at, number)
+        == (was.coverage.is_missing(was.snapshot_at, number) and is_reached)
+    }
+  }
+
+  // Nobody loses access, and nothing that was withdrawn or barred comes back.
+  claim every grant: Grant {
+    before = lookup.agreed_status(old state, id, grant)
+    after = lookup.agreed_status(state, id, grant)
+    after == before or (before is :limited and after is :held)
+  }
+
   Correction { wrong, right, .. } = correction
   var recovery = lookup.ongoing_recovery(state, id)
   if recovery.coverage.end() != wrong {
