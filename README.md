@@ -47,14 +47,26 @@ It listens on `HOST` and `PORT` (127.0.0.1:8080), and keeps its data in `DATA` (
     as door /jan/merge    # Bo's grant is a conflict, and Dee's has ended
     as olga /jan/close -X POST
 
+## Correcting a journal's end
+A `journal_end` that's too high limits departments for entries that never existed, and makes the return fail with `main_is_behind`. If you typed 10300 for 103, correct it before the return:
+
+    as olga /jan    # "journal_end":10300
+    as olga /jan/correct --json '{"wrong": 10300, "right": 103, "reason": "two zeros too many"}'
+    as olga /jan    # "journal_end":103, and the correction
+
+Entries, confirmations, emergency changes and bars all stay, and the revision goes up by one. It's refused as `not_the_end` unless the page shows `wrong`, and as `journal_goes_further` if the snapshot, an entry or a checkpoint is past `right`. If an end is too low, load a fragment with the true one instead.
+
+Look at the page afterward. If another fragment gave an end above `right`, that one now counts, and can be corrected in turn. Mend the mistyped fragment before you load it again, or its end comes back. Builds from before corrections saved only the highest end, so send again any lower one that they were given and that should count.
+
 ## Routes
 A *grant* is a `department`, a `person` and a `permission`. Each name is 1 to 64 of `a-z`, `0-9` and `._@:-`. Every path but the first is under `/recoveries/:id`. A path can't hold `.` or `..`, so an `id` can't be either, and a department or a person with such a name is written there as `~.` or `~..`.
 
 | Route | Who | What |
 |-|-|-|
 | `POST /recoveries` | operator | Opens one, from `id`, `snapshot_at`, `essential` permissions and `grants` |
-| `GET` | any | Its `missing` and `disputed` stretches. A `last` of null means that the end isn't known |
+| `GET` | any | Its `journal_end`, its latest `correction`, and its `missing` and `disputed` stretches. A `last` of null means that the end isn't known |
 | `POST /fragments` | operator | Loads `entries`, with an optional `checkpoint` and `journal_end` |
+| `POST /correct` | operator | Replaces the `wrong` journal end with a lower, `right` one, given a `reason` |
 | `GET /access` | any | Whether the grant in the query is `allowed`, and its `status` |
 | `GET /departments` | any | Each one's `trust`: `complete`, `limited` or `confirmed` |
 | `GET /departments/:name` | any | Its `doubts`, its `lost` changes, its `grants` and the `revision` |
@@ -86,7 +98,7 @@ The three lists come in pages: pass a reply's `next` as `from`. A refusal is `{"
 ## Limits
 - **Sizes.** A snapshot or a main directory may have 200,000 grants in 2,000 departments, a fragment 2,000 entries, and the essential set 1,000 permissions. A recovery's fragments may touch 200,000 grants and name 400,000 changes, and may bring it to 4,000 departments. Emergency changes and bars count toward none of these. A recovery at those limits takes about 600 MB of memory.
 - **A fragment that doesn't fit is refused whole,** withdrawals included. If it's the recovery that's full, the error is `journal_too_large`. A supervisor can still withdraw by hand.
-- **No fragment can be removed.** To get rid of a wrong one, open a new recovery, and load the fragments, confirm and make the emergency changes and bars again. That goes for a `journal_end` that's too high as well, which makes the return fail with `main_is_behind`.
+- **No fragment can be removed.** To get rid of a wrong entry or checkpoint, open a new recovery, and load the fragments, confirm and make the emergency changes and bars again. Only its `journal_end` can be corrected.
 - **No recovery can be deleted.** A closed one still takes memory, so run large drills with another `DATA`.
 - **An entry is one grant.** Someone who leaves takes an entry for each of theirs. Without links or checkpoints, a gap limits every department.
 - **A checkpoint that's wrong about one department still clears the others.**
@@ -110,9 +122,11 @@ The proofs take the store's word for reading and writing rows. They're about cal
 
 **Proved of the function behind each change,** along with exactly when that function refuses:
 - Opening and returning save just the grants that they're given. The return keeps no emergency grant.
-- Loading a fragment records all of its entries, links, checkpoint and end, and makes none up. A number is disputed once fragments disagree about it, and one at which a department is said to have changed is never ruled out for it. A confirmation ends exactly when its department gets a new grant, or a number that it covers becomes disputed.
+- Loading a fragment records all of its entries, links and checkpoint, keeps each end until something is past it, and makes none up. A number is disputed once fragments disagree about it, and one at which a department is said to have changed is never ruled out for it. A confirmation ends exactly when its department gets a new grant, or a number that it covers becomes disputed.
 - The same fragments, in any order and with any repeats, give every grant the same status, whatever came before them. This leaves out the size limits: if the fragments don't all fit, their order decides which is refused.
-- Of the missing numbers, a confirmation covers just those that are in doubt, and never one that goes missing later. It allows for just the lost changes that are known then. It changes nothing else, and what it saves grows only with its own department's changes.
+- A correction puts `right` in place of `wrong`, is saved as the latest and adds one to the revision. It changes nothing else, so it loses no entry, confirmation, emergency change or bar, and a refused one changes nothing at all.
+- After a correction, a number is missing exactly when it was before, and `right` or another end reaches it. The only change to a grant's status is from `limited` to `held`.
+- Of the missing numbers, a confirmation covers just those that are in doubt, and never an entry that was found and goes missing later. It allows for just the lost changes that are known then. It changes nothing else, and what it saves grows only with its own department's changes.
 - Whatever fragments follow a confirmation, the department is limited while it has a lost change that it didn't have when it was confirmed.
 - An emergency change touches one grant. A new emergency grant isn't kept, and overrides only a withdrawal that's known, and only on purpose.
 - Barring and lifting change just that person's bar, and no status of anyone else's. After a lifting, a withdrawn grant works only by an emergency grant that had already overridden the withdrawal.
@@ -129,8 +143,8 @@ For `holder_left`, these proofs take the word of a cache, which is filled on the
 - A bar stands until it's lifted.
 - A recovery's terms and snapshot never change, a main directory is only saved by the return, and a recovery that's over can only be closed.
 
-**Checked by the store on every change, and not proved:** only an operator opens, loads a fragment, returns or closes, and only a supervisor confirms, makes an emergency change, bars someone or lifts a bar.
+**Checked by the store on every change, and not proved:** only an operator opens, loads a fragment, corrects an end, returns or closes, and only a supervisor confirms, makes an emergency change, bars someone or lifts a bar.
 
-**Only tested:** sign-in; reading requests and writing replies; that each route gives its function the saved tables and what was sent, though the second is proved for `GET /access`; the pages of a recovery, its departments and its emergency changes, though the function that lists `lost` is proved; who has a flag, and the list of them; the count that a bar `stopped`; the upgrade of an older confirmation; the order of the merge report; the size limits; that recoveries are independent of each other; and surviving crashes and races. So is the end result of rule 3, that a complete department has just what the main site had, by an honest journal that loses entries at random. The tests also include a slow model of a whole recovery.
+**Only tested:** sign-in; reading requests and writing replies; that each route gives its function the saved tables and what was sent, though the second is proved for `GET /access`; the pages of a recovery, its departments and its emergency changes, though the function that lists `lost` is proved; who has a flag, and the list of them; the count that a bar `stopped`; the 400 for a `right` that isn't below `wrong`; the upgrade of an older confirmation or journal end; the order of the merge report; the size limits; that recoveries are independent of each other; and surviving crashes and races. So is the end result of rule 3, that a complete department has just what the main site had, by an honest journal that loses entries at random. The tests also include a slow model of a whole recovery.
 
-Nothing can check that a link, a checkpoint or a `journal_end` is true. One that no other fragment contradicts is believed.
+Nothing can check that a link, a checkpoint, a `journal_end` or a correction is true. One that no other fragment contradicts is believed.
