@@ -118,7 +118,10 @@ pub fn Coverage.end(self) -> Position? {
 // Whether this number is after the snapshot and hasn't been found. If the journal's end isn't
 // known, that includes all that could have followed the last fragment.
 pub spec fn Coverage.is_missing(self, snapshot_at: Position, number: Position) -> Bool {
-  number > snapshot_at and not @is_found(number) and not (@end() is some(end) and end < number)
+  is_end_known = any end in @ends { end >= @highest }
+  number > snapshot_at
+    and not @is_found(number)
+    and not (is_end_known and every end in @ends { end < number })
 }
 
 // Every number that the journal has after the snapshot, or may have.
