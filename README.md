@@ -114,21 +114,21 @@ The proofs take the store's word for reading and writing rows. They're about cal
 
 **Proved of `GET /access`,** from the stored tables, whatever they hold:
 - No grant of a barred person works, before the return or after it.
-- A grant that a fragment withdrew works only if the newest entry that grants it is later and undisputed, or the snapshot has it and a number after the withdrawal, up to the snapshot's own, has no entry, or a supervisor overrode that withdrawal or a later one.
-- Before the return, for someone who isn't barred, an emergency grant works unless a withdrawal stands that its supervisor didn't override. Any other grant works exactly when it's restored, no supervisor withdrew it, and it's essential or its department isn't limited.
+- A grant that a fragment withdrew works only if the withdrawal is undone, or a supervisor overrode it or a later one. An entry undoes it only if it's the newest to make that grant, and is later and undisputed. The snapshot undoes it only if it has the grant, and some number after the withdrawal, up to the snapshot's own, has no entry. A withdrawal that isn't undone *stands*.
+- Before the return, for someone who isn't barred, an emergency grant works unless a withdrawal stands that its supervisor didn't override. Any other grant works exactly when the snapshot or a later entry has it, no withdrawal stands, no supervisor withdrew it, and it's essential or its department isn't limited.
 - A department is limited exactly when some missing number is neither ruled out for it nor covered by its confirmation, or it has a lost change that its confirmation doesn't allow for.
 - After the return, a grant works exactly when the main directory has it or it's a kept emergency grant that no withdrawal has stopped, and it's not in conflict. What nobody kept works only if the main directory has it and no withdrawal stands. What a supervisor kept either works or is in conflict.
-- A closed recovery lets nobody in.
+- A closed recovery lets nobody in. That `POST /close` closes it is only tested.
 
-**Proved of the function behind each change,** along with exactly when that function refuses:
-- Opening and returning save just the grants that they're given. The return keeps no emergency grant.
-- Loading a fragment records all of its entries, links and checkpoint, keeps each end until something is past it, and makes none up. A number is disputed once fragments disagree about it, and one at which a department is said to have changed is never ruled out for it. A confirmation ends exactly when its department gets a new grant, or a number that it covers becomes disputed.
-- The same fragments, in any order and with any repeats, give every grant the same status, whatever came before them. This leaves out the size limits: if the fragments don't all fit, their order decides which is refused.
-- A correction puts `right` in place of `wrong`, is saved as the latest and adds one to the revision. It changes nothing else, so it loses no entry, confirmation, emergency change or bar, and a refused one changes nothing at all.
-- After a correction, a number is missing exactly when it was before, and `right` or another end reaches it. The only change to a grant's status is from `limited` to `held`.
-- Of the missing numbers, a confirmation covers just those that are in doubt, and never an entry that was found and goes missing later. It allows for just the lost changes that are known then. It changes nothing else, and what it saves grows only with its own department's changes.
+**Proved of the function behind each change but the close,** along with exactly when that function refuses:
+- Opening and returning save just the grants that they're given. The return marks no emergency grant as kept.
+- Loading a fragment records all of its entries, links and checkpoint, and makes nothing up. It keeps each `journal_end` until the snapshot, an entry or a checkpoint is past it. A number is disputed once fragments disagree about it, and one at which a department is said to have changed is never ruled out for it. A confirmation ends exactly when its department gets a new grant, or a number that it covers becomes disputed.
+- The same fragments, in any order and with any repeats, give every grant the same status before the return. That's for fragments that are loaded one after another, whatever came before them. Order and repeats can matter if another change comes in between, such as a confirmation or a correction, or if the fragments don't all fit the size limits.
+- A correction puts `right` in place of `wrong` among the ends that were given, is saved as the latest and adds one to the revision. It changes nothing else, so it loses no entry, confirmation, emergency change or bar, and a refused one changes nothing at all.
+- After a correction, the same numbers are missing as before, up to the highest end that's left, and none past it. The only change to a grant's status is from `limited` to `held`.
+- A confirmation covers the missing numbers that are in doubt for its department when it's made, including all that might follow if the journal's end isn't known. It covers no other missing number, even one that was found then and is disputed later. It allows for just the lost changes that are known then. It changes nothing else, and what it saves grows only with its own department's changes.
 - Whatever fragments follow a confirmation, the department is limited while it has a lost change that it didn't have when it was confirmed.
-- An emergency change touches one grant. A new emergency grant isn't kept, and overrides only a withdrawal that's known, and only on purpose.
+- An emergency change touches one grant. A new emergency grant isn't kept, and overrides a withdrawal only if the service already has it and the supervisor sent `overrides_withdrawal`.
 - Barring and lifting change just that person's bar, and no status of anyone else's. After a lifting, a withdrawn grant works only by an emergency grant that had already overridden the withdrawal.
 
 **Proved of the functions behind a person's page and a department's:** each grant that they show has the status that `GET /access` gives it. That they show every grant, and in order, is only tested.
@@ -141,10 +141,20 @@ For `holder_left`, these proofs take the word of a cache, which is filled on the
 - No change forgets a withdrawal, an emergency withdrawal, a dispute, or what a fragment said about when a department changed.
 - An emergency withdrawal ends the emergency grant before it, so a grant that's beside one is the later. A grant is only kept by a change of its own.
 - A bar stands until it's lifted.
-- A recovery's terms and snapshot never change, a main directory is only saved by the return, and a recovery that's over can only be closed.
+- A recovery's snapshot, its `snapshot_at` and its essential set never change, a main directory is only saved by the return, and a recovery that's over can only be closed.
 
 **Checked by the store on every change, and not proved:** only an operator opens, loads a fragment, corrects an end, returns or closes, and only a supervisor confirms, makes an emergency change, bars someone or lifts a bar.
 
-**Only tested:** sign-in; reading requests and writing replies; that each route gives its function the saved tables and what was sent, though the second is proved for `GET /access`; the pages of a recovery, its departments and its emergency changes, though the function that lists `lost` is proved; who has a flag, and the list of them; the count that a bar `stopped`; the 400 for a `right` that isn't below `wrong`; the upgrade of an older confirmation or journal end; the order of the merge report; the size limits; that recoveries are independent of each other; and surviving crashes and races. So is the end result of rule 3, that a complete department has just what the main site had, by an honest journal that loses entries at random. The tests also include a slow model of a whole recovery.
+**Only tested:**
+- That a `complete` department has just what the main site had. The test uses an honest journal that loses entries at random.
+- Sign-in, reading requests and writing replies, including the 400 for a `right` that isn't below `wrong`.
+- That each route gives its function the saved tables, the caller's name and what was sent. The last is proved for `GET /access`.
+- Which error a refusal gives, and which comes first when several apply.
+- The rest of what the pages show, such as the `journal_end`, a department's `trust`, who has a flag and the count that a bar `stopped`. The function that lists `lost` is proved.
+- The order of the merge report, and the size limits.
+- The upgrade of an older confirmation or journal end.
+- That recoveries are independent of each other, and survive crashes and races.
+
+The tests also include a slow model of a whole recovery.
 
 Nothing can check that a link, a checkpoint, a `journal_end` or a correction is true. One that no other fragment contradicts is believed.
