@@ -35,3 +35,29 @@ These were seen too, but an earlier ticket settled them:
 - A disputed grant of an essential permission works, and a checkpoint that's wrong about icu still clears lab.
 - An override that's sent again undoes another supervisor's withdrawal made in between.
 - A full recovery refuses a fragment's withdrawals, nothing can be withdrawn after the return, and a withdrawal wins a conflict with a much newer main directory.
+
+## 2027-01-08, at 8d90c80
+No new bug. This review looked where the one above didn't. The code is the same, so that one's bug and gaps are still open.
+
+### What was tried, on the built server
+- Full memory, by `STET_MEMORY`, and failing writes, by a limit on file size. Not a disk that's really full, nor a clock set back.
+- 1,000 random recoveries, begun on three older builds (0ea3ae1, d2db867 and 0fc1511), and finished on this one. With an honest journal, each `complete` department had just what the main site had. No confirmation answered for a lost change that came to light after both it and the upgrade.
+- 80 kills, 21 of them during an opening, a fragment or a return. Nothing that was acknowledged was lost.
+- All three lists, in pages of 1, 7 and 200, over 488 odd names, and with restarts between pages.
+- Up to 200 callers at once on large recoveries, entries sent one at a time, and journal numbers of 16 digits. No request failed. With all 200,000 grants in one department, 16 readers of its page held up `GET /access` for as much as 3 s.
+- Repeated keys in a query or a checkpoint, and hashed tokens, comments and CRLF in the tokens file.
+- The data replaced by a copy while in use. Writes then get 503. A bar sent at once after the whole folder was swapped got 200, and wasn't in the copy. Two seconds later it's refused.
+
+### For the owner to decide
+Each of these was seen, breaks no written rule, and could hurt a user. The snapshot is the same as above, and the numbers go on from there.
+
+10. **With memory full, even a withdrawal, a bar or a close can be refused.** With `STET_MEMORY=1G`, open the snapshot. Then open and close drills of 20,000 grants, with 40-character people in 200 departments, until one is refused, at about the 250th. Emergency withdrawals and bars still work. After a restart both get 507. In a recovery with 200,000 gaps the close got 507 too, and its grants stayed `held`. With 400,000, `GET /access` got 503, while `/healthz` said `ok`. Raising `STET_MEMORY` cured it. README.md warns about drills, but doesn't name that setting. Should a closed recovery give back its memory?
+11. **Ending an emergency grant takes the person's own grant with it.** Cy's order is `limited`, so give it to him in an emergency, and withdraw it when his shift is over. Load `journal_end` 102, so that nothing is missing. His order is `withdrawn`. On the return it's `withdrawn_in_emergency`, so README.md says to remove it from the main site. Should there be a way to end just the emergency grant?
+12. **A lifting that's sent again lifts someone else's later bar.** Sam bars Ann and lifts it. Tom bars her, as dismissed. Sam's lifting is repeated, with no idempotency key, and gets 204. Her chart is `held`. Should a lifting name its bar?
+13. **A leaver's emergency grant goes on working, with no flag.** Give Ann an emergency `order` in er, and keep it. Load 103 and 104, withdrawing both of her grants, with the end 104. Her order is `emergency`, and her flag is null. Return with a directory that still has her chart. The chart is a conflict, but it stops `holder_left`, so her order is `kept`, and README.md says to add it to the main site.
+14. **The old snapshot is accepted as the main directory.** With no fragment loaded, return at 102 with the snapshot's grants. Cy's order goes from `limited` to `held`, with no supervisor and no conflict, and can no longer be withdrawn. Should a return need a known `journal_end`?
+15. **A snapshot that missed a grant loses it, even with the whole journal.** Entry 101 withdraws Bo's chart in icu, 102 grants it again, and the end is 102. The backup read his row between the two. Icu is `complete`, and his essential chart is `withdrawn`. The true main directory gets the conflict `withdrawn_in_journal`, though the journal's last word is a grant.
+16. **A misspelled department in a checkpoint withdraws a grant.** Entry 103 withdraws Ann's chart, and 104 grants it again. Load a checkpoint that gives 104 as the latest of `icy`. It gets 204, and her chart goes from `held` to `withdrawn`, and is a conflict on the return.
+17. **A close before the return is accepted, and is final.** Everyone is locked out, the return is refused, and there's no merge report for what was kept.
+18. **A review doesn't go stale when a bar is lifted.** Sam reviews icu while Ann is `barred`. Tom lifts the bar. Sam's confirmation is accepted, and her prescribe is `held`.
+19. **`GET /emergency` can mislead.** An entry from long before the snapshot, such as a withdrawal at 5, stops a kept emergency grant, and the list still shows it as kept. And an emergency withdrawal erases the reason for the override before it, which the log doesn't have either.
