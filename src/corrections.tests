@@ -1,23 +1,15 @@
 import tasks
 import server/scenarios { anonymous, power_loss, start }
 import ./scenes {
-  access, bar, confirm, conflicts, correct, entry, give, keep, load, load_json, open, operator,
-  reader, recovery, return_with, supervisor, take_away, trust, with_server,
+  access, bar, confirm, conflicts, correct, entry, give, keep, load, load_json, open_at_102,
+  operator, reader, recovery, return_with, revision, supervisor, take_away, trust, with_server,
 }
 
 with scenarios
 
 const path = "/recoveries/r/correct"
 
-fn open_at_102() {
-  open(["icu/ann/chart", "icu/ann/prescribe", "lab/cy/order"], 102)
-}
-
 fn load_slip() { load([entry(103, "-icu/ann/prescribe")], journal_end: 10300) }
-
-fn revision() -> Int {
-  reader().get("/recoveries/r/departments/lab").int_at("revision")
-}
 
 fn flag(person: Str) -> Text {
   reader().get("/recoveries/r/people/{person}").json_at("flag")

@@ -2,7 +2,8 @@ import json
 import server/scenarios { kill, start }
 import ./journal { Checkpoint }
 import ./scenes {
-  access, entry, load, load_json, open, operator, reader, supervisor, take_away, with_server,
+  access, ann_leaves, entry, load, load_json, open, open_at_102, operator, reader, return_with,
+  revision, supervisor, take_away, try_load, with_server,
 }
 
 with scenarios
@@ -93,5 +94,40 @@ test "a department that only a supervisor named leaves a withdrawal room to load
     expect take_away("mistyped/bo/chart").status() == 200
     load([entry(11, "-a0/ann/chart")])
     expect access("a0/ann/chart") == "no withdrawn"
+  })
+}
+
+test "a journal's end reveals a snapshot's number that was typed too high" {
+  with_server(() => {
+    open(scenes.ann_and_cy, 10200)
+    before = reader().get("/recoveries/r").body
+    reply = try_load(ann_leaves(), journal_end: 104)
+    expect reply.status() == 409 and reply.text_at("error") == "end_before_snapshot"
+    expect reply.text_at("message") == "journal_end 104 is below snapshot_at 10200"
+    expect revision() == 0 and reader().get("/recoveries/r").body == before
+  })
+}
+
+test "a fragment that ends before the snapshot is refused whole, and loads without its end" {
+  with_server(() => {
+    open_at_102()
+    entries = [entry(102, "-icu/ann/chart")]
+    expect try_load(entries, journal_end: each(0, 101)).text_at("error") == "end_before_snapshot"
+    expect access("icu/ann/chart") == "yes held"
+    load(entries)
+    expect access("icu/ann/chart") == "no withdrawn"
+    load(entries, journal_end: 102)
+  })
+}
+
+test "end_before_snapshot comes after recovery_is_over, and before journal_too_large" {
+  with_server(() => {
+    open([])
+    for prefix in ["a", "b"] { load_json(json.encode(naming_departments(prefix))) }
+    too_many = [entry(11, "+icu/cy/chart")]
+    expect try_load(too_many, journal_end: 10).text_at("error") == "journal_too_large"
+    expect try_load(too_many, journal_end: 9).text_at("error") == "end_before_snapshot"
+    expect return_with(20, []).status() == 204
+    expect try_load(too_many, journal_end: 9).text_at("error") == "recovery_is_over"
   })
 }

@@ -50,6 +50,15 @@ pub const ann_and_bo = ["icu/ann/chart", "icu/ann/prescribe", "lab/ann/chart", "
 
 pub fn open_with_ann_and_bo() { open(ann_and_bo, 100) }
 
+pub const ann_and_cy = ["icu/ann/chart", "icu/ann/prescribe", "lab/cy/order"]
+
+pub fn open_at_102() { open(ann_and_cy, 102) }
+
+// The entries that withdraw all that Ann has in that snapshot.
+pub fn ann_leaves() -> List<Entry> {
+  [entry(103, "-icu/ann/chart"), entry(104, "-icu/ann/prescribe")]
+}
+
 // Asks whether a grant works, and returns the answer as in "yes held" or "no withdrawn".
 pub fn access(path: Str) -> Text {
   Grant { department, person, permission } = grant(path)
@@ -75,8 +84,13 @@ pub fn load_json(fragment: Str) {
   expect operator().post("/recoveries/r/fragments", fragment).status() == 204
 }
 
+pub fn try_load(entries: [Entry], journal_end: Position? = none) -> Reply {
+  fragment = Fragment { entries: copy entries, journal_end }
+  operator().post("/recoveries/r/fragments", json.encode(fragment))
+}
+
 pub fn load(entries: [Entry], journal_end: Position? = none) {
-  load_json(json.encode(Fragment { entries: copy entries, journal_end }))
+  expect try_load(entries, journal_end).status() == 204
 }
 
 pub fn correct(wrong: Int, right: Int) -> Reply {
@@ -86,6 +100,10 @@ pub fn correct(wrong: Int, right: Int) -> Reply {
 
 // One field of the recovery, as JSON.
 pub fn recovery(field: Str) -> Text { reader().get("/recoveries/r").json_at(field) }
+
+pub fn revision() -> Int {
+  reader().get("/recoveries/r/departments/lab").int_at("revision")
+}
 
 pub fn trust(department: Str) -> Text {
   reader().get("/recoveries/r/departments/{department}").text_at("trust")
