@@ -277,6 +277,7 @@ fn accepts(edit state: State, step: Step) -> Bool {
 fn Model.accepts(edit self, step: Step) -> Bool {
   match step {
     :load(piece) => {
+      if piece.end is some(end) and end < snapshot_at { return false }
       known = @lines().filter(line => line.action is :grant)
       for line in piece.lines() {
         is_new = line.number > snapshot_at
@@ -568,6 +569,37 @@ test "whatever the snapshot has, nothing works that a whole journal leaves withd
     Grant { department, person, permission } = target.grant()
     entry = Entry { number: index + 1, action, department, person, permission }
     fragments.apply(edit state, "r", Fragment { entries: [entry], journal_end: events.size })
+    last_actions[target] = action
+  }
+
+  for target, action in last_actions {
+    if action is :withdraw {
+      expect lookup.status(state, "r", target.grant()) is :withdrawn
+    }
+  }
+}
+
+// Nor this. The journal is whole from the snapshot's true number on, but any may have been typed.
+test "whatever number the snapshot is given, a journal is refused or its withdrawals all count" (
+  typed: Position,
+  events: List<(Action, Target)>,
+) {
+  var state = State {}, last_actions = Map<Target, Action>()
+  rosters = grants.rosters(targets.map(target => target.grant()))
+  recoveries.open_recovery(edit state, "r", typed, ["chart"], rosters)
+  journal_end = snapshot_at + events.size
+  for index, (action, target) in events {
+    Grant { department, person, permission } = target.grant()
+    entry = Entry { number: snapshot_at + index + 1, action, department, person, permission }
+    before = picture(state, "r")
+    fragments.apply(edit state, "r", Fragment {
+      entries: [entry],
+      journal_end,
+    }) catch error.Error { status: 409, .. } {
+      expect typed > journal_end and picture(state, "r") == before
+      continue
+    }
+
     last_actions[target] = action
   }
 
