@@ -18,6 +18,7 @@ None.
 12. A person's page, the department pages and `GET /access` always agree.
 13. A correction of the journal's end loses no entry, emergency change or bar.
 14. A refused correction changes nothing.
+15. A refused fragment or return changes nothing.
 
 ## Other rules
 - The journal is one sequence of numbered entries, each of which grants or withdraws one permission of one person in one department. Someone who leaves takes one entry for each grant.
@@ -29,6 +30,7 @@ None.
 - A link or a checkpoint clears nothing for a department if another fragment shows a change where it says that there was none. A checkpoint that's wrong about one department still clears the others.
 - Links and checkpoints that name the same change of a department stand or fall together. Say that the lab has an entry at 13, and checkpoints at 12 and at 13 both give its latest as 3. The second is contradicted, so neither clears anything, and the lab is limited for a missing 11 and 12.
 - The highest `journal_end` counts, and only while no entry, checkpoint or snapshot is past it.
+- A fragment whose `journal_end` is below `snapshot_at` is refused as `end_before_snapshot`. That comes after `recovery_is_over`, and before `journal_too_large`.
 - Only an operator corrects a `journal_end`, and only downward, from the one that the recovery's page shows to one that no entry, checkpoint or snapshot is past. The revision goes up by one.
 - A correction puts `right` in place of just the mistyped number, however many fragments gave it. Any other `journal_end` still counts, so with ends of 110 and 10300, correcting 10300 to 103 leaves 110, which can be corrected in turn. So can `right`.
 - A fragment that's loaded after a correction counts as usual, even if it has the same mistyped end.
@@ -56,5 +58,5 @@ None.
 - The withdrawal wins a conflict, even where the main site may have granted it again in a missing stretch.
 - A main directory that's behind the snapshot or the known journal is refused.
 - After the return, no more fragments or changes are accepted, not even a withdrawal. Access is answered from the merged directory until the recovery is closed, so close it once its callers have moved back.
-- A fragment that doesn't fit is refused whole, so the rules above hold for those that were accepted. No fragment is removed.
+- A fragment that doesn't fit, or that ends before the snapshot, is refused whole, so the rules above hold for those that were accepted. No fragment is removed.
 - Recoveries are independent of each other, and none is ever deleted. To replace a wrong snapshot, close the recovery, open another, and load the fragments and make the emergency changes and bars again.

@@ -58,6 +58,11 @@ Entries, confirmations, emergency changes and bars all stay, and the revision go
 
 Look at the page afterward. If another fragment gave an end above `right`, that one now counts, and can be corrected in turn. Mend the mistyped fragment before you load it again, or its end comes back. Builds from before corrections saved only the highest end, so send again any lower one that they were given and that should count.
 
+## A mistyped snapshot number
+A `snapshot_at` that's too high hides withdrawals, since they look older than the snapshot. Only a `journal_end` reveals this slip, so give one as soon as you know it. A fragment whose end is below `snapshot_at` is refused as `end_before_snapshot`, with both numbers in the message. It's refused whole, withdrawals included.
+
+If `snapshot_at` is the wrong one, the cure is a new recovery: open another with the right number, and close this one. If it's the end, send the fragment again without it, or with the true one.
+
 ## Routes
 A *grant* is a `department`, a `person` and a `permission`. Each name is 1 to 64 of `a-z`, `0-9` and `._@:-`. Every path but the first is under `/recoveries/:id`. A path can't hold `.` or `..`, so an `id` can't be either, and a department or a person with such a name is written there as `~.` or `~..`.
 

@@ -1,5 +1,5 @@
 import server/scenarios
-import ./scenes { entry, load, load_json, open, recovery, with_server }
+import ./scenes { entry, load, load_json, open, recovery, try_load, with_server }
 
 with scenarios
 
@@ -17,7 +17,7 @@ test "all that follows the last fragment is missing, until the journal's end is 
 test "a declared end isn't believed if the snapshot or an entry is past it" {
   with_server(() => {
     open([])
-    load_json(`{"entries":[],"journal_end":9}`)
+    expect try_load([], journal_end: 9).text_at("error") == "end_before_snapshot"
     expect recovery("journal_end") == "null"
     load_json(`{"entries":[],"journal_end":10}`)
     expect recovery("missing") == "[]"

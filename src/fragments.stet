@@ -62,7 +62,11 @@ pub fn usage(state: State, id: Str) -> Usage {
 }
 
 pub fn apply(edit state: State, id: Str, fragment: Fragment) {
-  claim succeeds == stored.is_ongoing(old state, id)
+  claim succeeds == loading.accepts(old state, id, fragment)
+
+  // Rule 15: a refusal changes nothing.
+  claim if fails { identical(state, old state) }
+
   claim loading.has_same_terms(old state, state, id)
 
   // The recovery learns all that's in the fragment, forgets nothing and makes nothing up.
@@ -112,6 +116,15 @@ pub fn apply(edit state: State, id: Str, fragment: Fragment) {
   }
 
   var recovery = lookup.ongoing_recovery(state, id)
+
+  // One of the two is mistyped. If it's the snapshot's, the snapshot would outweigh withdrawals.
+  if fragment.journal_end is some(end) and end < recovery.snapshot_at {
+    fail error.conflict(
+      "journal_end {end} is below snapshot_at {recovery.snapshot_at}",
+      code: "end_before_snapshot",
+    )
+  }
+
   end_confirmations(edit state, id, recovery.snapshot_at, fragment.entries)
   replay.replay(edit state.standings, id, fragment.entries)
   disputed = accounts.record(edit state.accounts, id, accounts.given_by(fragment))

@@ -7,6 +7,12 @@ import ./journal { Action, Entry, Fragment, Number }
 import ./state { Recovery, State }
 import ./stored
 
+// Whether the recovery takes this fragment, if it has room.
+pub spec fn accepts(state: State, id: Str, fragment: Fragment) -> Bool {
+  stored.is_ongoing(state, id)
+    and if fragment.journal_end is some(end) { end >= stored.recovery(state, id).snapshot_at }
+}
+
 // One thing that a recovery can learn from a fragment, and then knows for good.
 pub type Lesson =
   | changed(Grant, Action, Number)  // An entry does that to the grant, at this number or later.

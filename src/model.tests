@@ -48,6 +48,8 @@ data DrawnLine { before: Small, action: Action, target: Target, back: Small? }
 type DrawnLines = List<DrawnLine> where it.size <= 3
 data Piece { drawn: DrawnLines, checkpoint: (Ward, Small, Small)?, end: Small? }
 
+fn Piece.ends_too_soon(self) -> Bool { @end is some(end) and end < snapshot_at }
+
 fn Piece.lines(self) -> List<Line> {
   @drawn.map(line => Line {
     number: line.before + 1,
@@ -277,7 +279,7 @@ fn accepts(edit state: State, step: Step) -> Bool {
 fn Model.accepts(edit self, step: Step) -> Bool {
   match step {
     :load(piece) => {
-      if piece.end is some(end) and end < snapshot_at { return false }
+      if piece.ends_too_soon() { return false }
       known = @lines().filter(line => line.action is :grant)
       for line in piece.lines() {
         is_new = line.number > snapshot_at
@@ -453,8 +455,14 @@ test "fragments in any order, and loaded twice, give the same directory" (
   var one = opened(snapshot)
   for step in earlier { _ = accepts(edit one, step) }
   var other = copy one
-  for piece in pieces { fragments.apply(edit one, "r", piece.fragment()) }
-  for piece in shuffled { fragments.apply(edit other, "r", piece.fragment()) }
+  for piece in pieces {
+    expect accepts(edit one, :load(piece)) == not piece.ends_too_soon()
+  }
+
+  for piece in shuffled {
+    expect accepts(edit other, :load(piece)) == not piece.ends_too_soon()
+  }
+
   expect lookup.recovery(one, "r").coverage == lookup.recovery(other, "r").coverage
   for ward in Ward.all { expect doubts_in(one, ward) == doubts_in(other, ward) }
   for target in targets {
@@ -505,8 +513,8 @@ test "what happens in one recovery changes nothing in another" (
   recoveries.open_recovery(edit beside, "r2", snapshot_at, ["chart"], rosters)
   for step in steps { _ = accepts(edit beside, step) }
   returning.return_to_main(edit beside, "r", past_everything, rosters, signed)
-  fragments.apply(edit alone, "r2", piece.fragment())
-  fragments.apply(edit beside, "r2", piece.fragment())
+  fragments.apply(edit alone, "r2", piece.fragment()) catch _ { expect piece.ends_too_soon() }
+  fragments.apply(edit beside, "r2", piece.fragment()) catch _ { expect piece.ends_too_soon() }
   expect picture(beside, "r2") == picture(alone, "r2")
 }
 

@@ -17,8 +17,8 @@ spec fn are_among(these: [Fragment], those: [Fragment]) -> Bool {
   }
 }
 
-// The two lists may be in any order, and may repeat a fragment. `start` may hold anything, such as
-// earlier fragments, confirmations and emergency changes.
+// The two lists may be in any order, may repeat a fragment, and may have some that are refused.
+// `start` may hold anything, such as earlier fragments, confirmations and emergency changes.
 pub fn order_is_irrelevant(
   start: State,
   id: Str,
@@ -51,16 +51,24 @@ spec fn has_loaded(start: State, now: State, id: Str, all: [Fragment]) -> Bool {
     and has_ended_confirmations(start, now, id, all)
 }
 
+spec fn is_taught(start: State, id: Str, all: [Fragment], lesson: Lesson) -> Bool {
+  any one in all {
+    loading.accepts(start, id, one) and loading.teaches(one, lesson)
+  }
+}
+
 spec fn has_learned(start: State, now: State, id: Str, all: [Fragment]) -> Bool {
   every lesson: Lesson {
-    knows(now, id, lesson)
-      == (knows(start, id, lesson) or any one in all { loading.teaches(one, lesson) })
+    knows(now, id, lesson) == (knows(start, id, lesson) or is_taught(start, id, all, lesson))
   }
 }
 
 spec fn has_disputed(start: State, now: State, id: Str, all: [Fragment]) -> Bool {
   every number: Position {
-    is_mentioned = any one in all { loading.mentions(one, number) }
+    is_mentioned = any one in all {
+      loading.accepts(start, id, one) and loading.mentions(one, number)
+    }
+
     stored.recovery(now, id).coverage.undisputed.has(number)
       == (stored.recovery(start, id).coverage.undisputed.has(number)
         and not (is_mentioned and accounts.is_disputed(now.accounts, id, number)))
@@ -69,7 +77,8 @@ spec fn has_disputed(start: State, now: State, id: Str, all: [Fragment]) -> Bool
 
 spec fn has_new_grant(start: State, id: Str, name: Name, all: [Fragment]) -> Bool {
   any one in all {
-    any entry in one.entries { loading.is_new_grant(start, id, name, entry) }
+    loading.accepts(start, id, one)
+      and any entry in one.entries { loading.is_new_grant(start, id, name, entry) }
   }
 }
 
@@ -85,8 +94,7 @@ spec fn has_ended_confirmations(start: State, now: State, id: Str, all: [Fragmen
 }
 
 pub fn loaded(start: State, id: Str, all: [Fragment]) -> State {
-  claim if stored.is_ongoing(start, id) { succeeds }
-  claim if succeeds { has_loaded(start, result, id, all) }
+  claim has_loaded(start, result, id, all)
 
   var state = copy start
   for done, fragment in all {
@@ -100,7 +108,8 @@ pub fn loaded(start: State, id: Str, all: [Fragment]) -> State {
     prove every name: Name {
       has_new_grant(start, id, name, all[..done + 1])
         == (has_new_grant(start, id, name, all[..done])
-          or any entry in fragment.entries { loading.is_new_grant(state, id, name, entry) })
+          or (loading.accepts(start, id, fragment)
+            and any entry in fragment.entries { loading.is_new_grant(state, id, name, entry) }))
     } by {
       prove every entry in fragment.entries {
         has_new_grant(start, id, name, all[..done])
@@ -112,7 +121,7 @@ pub fn loaded(start: State, id: Str, all: [Fragment]) -> State {
     }
 
     spec before = state
-    fragments.apply(edit state, id, fragment)
+    fragments.apply(edit state, id, fragment) catch _ { continue }
     prove every number: Position { keeps_dispute(before, state, id, fragment, number) } by {
       disputes_follow(before, state, id, fragment, number)
     }
@@ -161,8 +170,7 @@ proof fn stays_new(start: State, now: State, id: Str, name: Name, all: [Fragment
     or loading.is_new_grant(now, id, name, entry) == loading.is_new_grant(start, id, name, entry)
 
   lesson = Lesson.changed(entry.grant(), :grant, entry.number)
-  prove knows(now, id, lesson)
-    == (knows(start, id, lesson) or any one in all { loading.teaches(one, lesson) })
+  prove knows(now, id, lesson) == (knows(start, id, lesson) or is_taught(start, id, all, lesson))
 }
 
 spec fn know_the_same(one: State, other: State, id: Str) -> Bool {
