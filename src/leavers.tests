@@ -1,13 +1,21 @@
 import server/scenarios { kill, start }
 import ./scenes {
-  access, bar, conflicts, entry, give, keep, load, open_with_ann_and_bo, reader, return_with,
-  take_away, with_server,
+  access, ann_leaves, bar, conflicts, entry, give, keep, load, open_at_102, open_with_ann_and_bo,
+  reader, return_with, take_away, with_server,
 }
 
 with scenarios
 
-fn give_and_keep(path: Str) {
-  expect give(path).status() == 204 and keep(path).status() == 204
+fn give_and_keep(path: Str, overrides: Bool = false) {
+  expect give(path, overrides).status() == 204 and keep(path).status() == 204
+}
+
+// Expects the list and Ann's page to agree on whether she may have left, and nobody else to.
+fn expect_ann_flagged(is_flagged: Bool) {
+  expect reader().get("/recoveries/r/people").json_at("people")
+    == if is_flagged { `[{"name":"ann","flag":"maybe_left"}]` } else { "[]" }
+  expect reader().get("/recoveries/r/people/ann").json_at("flag")
+    == if is_flagged { `"maybe_left"` } else { "null" }
 }
 
 test "a kept grant is a conflict if its holder has left, and a locum's isn't" {
@@ -46,5 +54,58 @@ test "holder_left is the last kind of conflict, and is only for what was kept" {
     _ = (give("er/ann/order"), bar("bo"), return_with(110, []))
     expect conflicts() == ["er/bo/order holder_barred", "icu/ann/chart withdrawn_at_main"]
     expect access("er/ann/order") == "no ended"
+  })
+}
+
+test "a leaver's emergency grant is flagged, and a withdrawn grant at the main site doesn't save it" {
+  with_server(() => {
+    open_at_102()
+    for person in ["ann", "dee"] { give_and_keep("er/{person}/order") }
+    load([entry(103, "-icu/ann/chart")], journal_end: 103)
+    expect_ann_flagged(false)
+    load(ann_leaves(), journal_end: 104)
+    expect_ann_flagged(true)
+    expect access("er/ann/order") == "yes emergency"
+    expect return_with(104, ["icu/ann/chart", "lab/cy/order"]).status() == 204
+    if each(false, true) {
+      kill()
+      start([])
+    }
+
+    expect conflicts() == ["er/ann/order holder_left", "icu/ann/chart withdrawn_in_journal"]
+    expect access("er/ann/order") == "no conflict" and access("er/dee/order") == "yes kept"
+    expect_ann_flagged(false)
+  })
+}
+
+test "an override that's kept shows that its holder stays, and an emergency withdrawal makes no leaver" {
+  with_server(() => {
+    open_at_102()
+    load(ann_leaves(), journal_end: 104)
+    give_and_keep("er/ann/order")
+    give_and_keep("icu/ann/chart", overrides: true)
+    _ = take_away("lab/cy/order")
+    give_and_keep("er/cy/order")
+    expect_ann_flagged(true)
+    expect return_with(104, ["icu/ann/chart", "lab/cy/order"]).status() == 204
+    expect conflicts() == ["lab/cy/order withdrawn_in_emergency"]
+    expect access("icu/ann/chart") == "yes held"
+    expect access("er/ann/order") == "yes kept" and access("er/cy/order") == "yes kept"
+  })
+}
+
+test "an override that isn't kept, or that a newer withdrawal has stopped, doesn't hide a leaver" {
+  with_server(() => {
+    open_at_102()
+    load(ann_leaves(), journal_end: 104)
+    give_and_keep("er/ann/order")
+    expect give("icu/ann/chart", overrides: true).status() == 204
+    if each(false, true) {
+      expect keep("icu/ann/chart").status() == 204
+      load([entry(105, "-icu/ann/chart")])
+    }
+
+    expect return_with(110, ["icu/ann/chart"]).status() == 204
+    expect conflicts() == ["er/ann/order holder_left", "icu/ann/chart withdrawn_in_journal"]
   })
 }
