@@ -208,12 +208,18 @@ fn Model.flag(self, person: Person) -> Flag? {
 
   has_more =
     person.targets().any(target => @is_given(target) or (@holds(target) and not @taken.has(target)))
-  if is_cut and has_more { :maybe_left } else { none }
+  has_only_cover = person.targets().any(target => @is_given(target))
+    and person.targets().any(target => @is_withdrawn(target))
+    and not person.targets().any(target => @holds(target))
+  if (is_cut and has_more) or has_only_cover { :maybe_left } else { none }
 }
 
 fn Model.has_left(self, person: Person, main: [Target]) -> Bool {
   named = @snapshot + @lines().map(line => line.target)
-  named.any(target => target.person() == person) and main.all(target => target.person() != person)
+  counted =
+    main.filter(target => not @is_withdrawn(target) or (@is_given(target) and @kept.has(target)))
+  named.any(target => target.person() == person)
+    and counted.all(target => target.person() != person)
 }
 
 fn opened(snapshot: [Target]) -> State {
@@ -444,6 +450,25 @@ test "a recovery whose ends are corrected agrees with the model" (
   expect_agreement(snapshot, steps, main)
 }
 
+// Drawn steps seldom keep a grant or close every gap, so this does both around a whole journal.
+test "a recovery with kept grants and no gaps agrees with the model" (
+  snapshot: List<Target>,
+  rounds: [(Action, Target, Target, Bool); 5],
+  others: [Step; 3],
+  main: List<Target>,
+) {
+  var steps = List<Step>()
+  for index, (action, changed, given, is_kept) in rounds {
+    line = DrawnLine { before: snapshot_at + index, action, target: changed, back: none }
+    steps.push(:load(Piece { drawn: [line], checkpoint: none, end: line.before + 1 }))
+    steps.push(:give(given, true))
+    if is_kept { steps.push(:keep(given)) }
+  }
+
+  steps.extend(others)
+  expect_agreement(snapshot, steps, main)
+}
+
 test "fragments in any order, and loaded twice, give the same directory" (
   snapshot: List<Target>,
   earlier: List<Step>,
@@ -616,4 +641,29 @@ test "whatever number the snapshot is given, a journal is refused or its withdra
       expect lookup.status(state, "r", target.grant()) is :withdrawn
     }
   }
+}
+
+// Nor this. Ann is given one grant in an emergency, and the journal withdraws all of her others.
+test "a leaver is flagged, and keeps nothing, whatever the main directory failed to remove" (
+  snapshot: List<Target>,
+  main: List<Target>,
+  seed: u32,
+) {
+  var own = Person.ann.targets(), rng = random.new(seed)
+  rng.shuffle(edit own)
+  cover = own.pop() else panic("Ann has three")
+  var state = opened(snapshot.filter(target => target != cover))
+  var steps: List<Step> = [:give(cover, false)]
+  for index, target in own {
+    line = DrawnLine { before: snapshot_at + index, action: :withdraw, target, back: none }
+    steps.push(:load(Piece { drawn: [line], checkpoint: none, end: line.before + 1 }))
+  }
+
+  rng.shuffle(edit steps)
+  for step in steps + [:keep(cover)] { expect accepts(edit state, step) }
+  expect_person(state, :ann, :maybe_left)
+  stale = main.filter(target => target != cover).map(target => target.grant())
+  returning.return_to_main(edit state, "r", past_everything, grants.rosters(stale), signed)
+  expect holdings.of_person(state, "r", "ann").all(holding => not holding.allowed)
+  expect report.merge_report(state, "r").kept.is_empty()
 }

@@ -72,10 +72,22 @@ pub spec fn is_in_journal(state: State, id: Str, person: Name) -> Bool {
   any key: GrantKey { key.0 == id and key.2 == person and state.standings.has(key) }
 }
 
-// Whether the snapshot or an entry names them, and the main directory doesn't.
+// Whether the main directory has this grant, and no journal withdrawal of it stands, unless a
+// supervisor overrode that and kept the grant.
+pub spec fn counts_at_main(state: State, id: Str, grant: Grant) -> Bool {
+  known = facts(state, id, grant)
+  is_at_main(state, id, grant)
+    and (not known.stays_withdrawn() or (known.is_overridden() and is_marked_kept(state, id, grant)))
+}
+
+pub spec fn is_still_at_main(state: State, id: Str, person: Name) -> Bool {
+  any grant: Grant { grant.person == person and counts_at_main(state, id, grant) }
+}
+
+// Whether the snapshot or an entry names them, and no grant of theirs counts at the main site.
 pub spec fn has_left(state: State, id: Str, person: Name) -> Bool {
   (names(state.snapshots, id, person) or is_in_journal(state, id, person))
-    and not names(state.main_directories, id, person)
+    and not is_still_at_main(state, id, person)
 }
 
 // The same, but taking the cache's word for it if there is one.
