@@ -52,8 +52,9 @@ None.
 - A bar erases nothing. Once it's lifted, each grant has the status that the other rules give it, emergency and kept grants included. Barring the person again replaces the lifted bar.
 - Barring and lifting change no revision, confirmation or list of departments, and bars count toward no size limit.
 - Someone who isn't barred is `maybe_left` if a journal withdrawal of theirs stands next to a missing number, and they still have a grant that's `held`, `limited` or `emergency`. Only each grant's newest withdrawal counts. One that an emergency grant overrides still stands. A number is missing just when the recovery's page lists it so. The flag changes no access.
+- They're also `maybe_left` if they have a grant that's `emergency`, a journal withdrawal of theirs stands, and the snapshot and journal alone leave them no grant. So one that only a supervisor withdrew still counts as left to them.
 - On the return, a barred person's grant that the main directory has, or that a supervisor kept, is the conflict `holder_barred`. Their other grants have the usual statuses, and their flag stays, even after the close.
-- A kept grant is the conflict `holder_left` if the snapshot or any entry names its holder, and the main directory has no grant of theirs. Any entry will do, even one that withdraws, is disputed or is older than the snapshot.
+- A kept grant is the conflict `holder_left` if the snapshot or any entry names its holder, and the main directory has no grant of theirs that counts. Any entry will do, even one that withdraws, is disputed or is older than the snapshot. A grant doesn't count if a journal withdrawal of it stands, unless a supervisor overrode that withdrawal and kept the grant. This also applies to a recovery that returned under an older build.
 - A grant has one kind of conflict. A withdrawal's comes first, then `holder_barred`, and then `holder_left`.
 - The withdrawal wins a conflict, even where the main site may have granted it again in a missing stretch.
 - A main directory that's behind the snapshot or the known journal is refused.

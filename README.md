@@ -94,11 +94,11 @@ The three lists come in pages: pass a reply's `next` as `from`. A refusal is `{"
 
 **Lost changes.** A department's `lost` is the missing numbers, disputed ones included, that any entry, link or checkpoint gives as its changes, in rising order. After the return there are none. One that comes to light after a confirmation limits the department again, until that entry turns up or a supervisor confirms again.
 
-**Leavers.** Someone is `maybe_left` if a journal withdrawal of theirs stands next to a missing number, and they still have a grant that's `held`, `limited` or `emergency`. It's a hint, and changes no access. It misses anyone whose withdrawals were all lost. A bar stops every grant of theirs, known or not, and no emergency grant can be made or kept for them until it's lifted.
+**Leavers.** Someone is `maybe_left` if a journal withdrawal of theirs stands next to a missing number, and they still have a grant that's `held`, `limited` or `emergency`. So is someone with an `emergency` grant, if a journal withdrawal of theirs stands, and the snapshot and journal alone leave them no grant. It's a hint, and changes no access. It misses anyone whose withdrawals were all lost. A bar stops every grant of theirs, known or not, and no emergency grant can be made or kept for them until it's lifted.
 
 **Statuses.** `held`, `emergency` and `kept` are allowed. `limited`, `withdrawn`, `no_grant`, `barred`, `ended`, `conflict` and `closed` aren't.
 
-**Conflicts.** The main directory has a grant that was `withdrawn_in_journal` or `withdrawn_in_emergency`, or a supervisor kept one that was `withdrawn_at_main`. Failing those, it's `holder_barred` if the main directory has it or a supervisor kept it, and its holder is barred. Last, it's `holder_left` if a supervisor kept it, the snapshot or an entry names its holder, and the main directory has no grant of theirs. To bring the main site into line, remove the conflicts from it and add what was kept.
+**Conflicts.** The main directory has a grant that was `withdrawn_in_journal` or `withdrawn_in_emergency`, or a supervisor kept one that was `withdrawn_at_main`. Failing those, it's `holder_barred` if the main directory has it or a supervisor kept it, and its holder is barred. Last, it's `holder_left` if a supervisor kept it, the snapshot or an entry names its holder, and the main directory has no grant of theirs. For that, a grant doesn't count if a journal withdrawal of it stands, unless a supervisor overrode that and kept the grant. To bring the main site into line, remove the conflicts from it and add what was kept.
 
 ## Limits
 - **Sizes.** A snapshot or a main directory may have 200,000 grants in 2,000 departments, a fragment 2,000 entries, and the essential set 1,000 permissions. A recovery's fragments may touch 200,000 grants and name 400,000 changes, and may bring it to 4,000 departments. Emergency changes and bars count toward none of these. A recovery at those limits takes about 600 MB of memory.

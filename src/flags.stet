@@ -5,7 +5,6 @@ import ./grants { Grant, Name, Position }
 import ./holdings { Holding }
 import ./journal { Standing }
 import ./lookup
-import ./replay
 import ./state { Recovery, State }
 import ./stretches { Stretches }
 
@@ -27,15 +26,18 @@ pub fn of_person(state: State, id: Str, person: Name, holdings: [Holding]) -> Fl
   if not holdings.any(holding => remains(holding.status)) { return none }
   recovery = lookup.recovery(state, id)
   missing = recovery.missing()
+  var has_withdrawn = false, has_restored = false
   for Holding { department, permission, .. } in holdings {
-    grant = Grant { department, person, permission }
-    if is_beside_gap(replay.standing(state.standings, id, grant), missing)
-        and lookup.facts(state, id, recovery, grant).is_withdrawn() {
-      return :maybe_left
+    facts = lookup.facts(state, id, recovery, Grant { department, person, permission })
+    if facts.is_restored() { has_restored = true }
+    if facts.is_withdrawn() {
+      if is_beside_gap(facts.standing, missing) { return :maybe_left }
+      has_withdrawn = true
     }
   }
 
-  none
+  has_emergency = holdings.any(holding => holding.status is :emergency)
+  if has_emergency and has_withdrawn and not has_restored { :maybe_left } else { none }
 }
 
 // Everyone who has a flag, as `of_person` would give it. Asking that of each person would search
@@ -47,7 +49,10 @@ pub fn of_everyone(state: State, id: Str) -> Map<Text, Flag> {
     if lookup.is_barred(state, id, person) { flagged[person] = :barred }
   }
 
-  suspects = withdrawn_beside_gaps(state, id, recovery)
+  for person in left_with_emergency_grants(state, id, recovery) { flagged[person] = :maybe_left }
+
+  missing = recovery.missing()
+  suspects = withdrawn_from(state, id, recovery, (_, standing) => is_beside_gap(standing, missing))
   if suspects.is_empty() { return flagged }
   visit_granted(state, id, (department, person, permission) => {
     if not suspects.has(person) or flagged.has(person) { return }
@@ -62,14 +67,41 @@ pub fn of_everyone(state: State, id: Str) -> Map<Text, Flag> {
   flagged
 }
 
-// Everyone who has a withdrawal that stands next to a missing number.
-fn withdrawn_beside_gaps(state: State, id: Str, recovery: Recovery) -> Set<Text> {
-  missing = recovery.missing()
+// Everyone who has an emergency grant that works, and whom the journal's withdrawals leave no
+// other.
+fn left_with_emergency_grants(state: State, id: Str, recovery: Recovery) -> Set<Text> {
+  var holders = Set<Text>()
+  for (_, department, person, permission) in state.emergencies.all().under(id).keys() {
+    grant = Grant { department, person, permission }
+    if lookup.status_in(state, id, recovery, :limited, grant) is :emergency { holders.add(person) }
+  }
+
+  if holders.is_empty() { return holders }
+  var found = withdrawn_from(state, id, recovery, (person, _) => holders.has(person))
+  if found.is_empty() { return found }
+  visit_granted(state, id, (department, person, permission) => {
+    if not found.has(person) { return }
+    grant = Grant { department, person, permission }
+    if lookup.facts(state, id, recovery, grant).is_restored() { found.swap_remove(person) }
+  })
+
+  found
+}
+
+// Everyone who has a withdrawal that stands, among those that `is_wanted` picks by their holder and
+// their numbers.
+fn withdrawn_from(
+  state: State,
+  id: Str,
+  recovery: Recovery,
+  is_wanted: fn(Str, Standing) -> Bool,
+) -> Set<Text> {
   var found = Set<Text>()
   for row in state.standings.all().under(id) {
-    if not is_beside_gap(row.value(), missing) { continue }
+    standing = row.value()
+    if standing.withdrawn_at == 0 { continue }
     (_, department, person, permission) = row.key()
-    if found.has(person) { continue }
+    if not is_wanted(person, standing) or found.has(person) { continue }
     grant = Grant { department, person, permission }
     if lookup.facts(state, id, recovery, grant).is_withdrawn() { found.add(grant.person) }
   }

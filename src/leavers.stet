@@ -2,7 +2,9 @@
 // it's done on the return and at each start, and not for each question.
 import server/rules
 import ./grants { Grant, Name, Roster }
-import ./state { database, Rosters, State }
+import ./lookup
+import ./merge
+import ./state { database, Recovery, Rosters, State }
 import ./stored
 
 // Whether the holder of this kept grant has left. It's only for a recovery that has returned.
@@ -46,7 +48,7 @@ fn find(state: State, id: Str) -> Set<Text> {
   }
 
   holders = holders_of_kept(state, id)
-  absent = holders.difference(listed_among(state.main_directories, id, holders))
+  absent = holders.difference(still_at_main_among(state, id, holders))
   listed_among(state.snapshots, id, absent).union(entered_among(state, id, absent))
 }
 
@@ -120,4 +122,47 @@ fn add_holders(edit found: Set<Text>, roster: Roster, people: Set<Text>) {
 
     if people.has(holder) { found.add(holder) }
   }
+}
+
+// Those of these people who have a grant in the main directory that counts.
+fn still_at_main_among(state: State, id: Str, people: Set<Text>) -> Set<Text> {
+  claim every person: Name {
+    result.has(person) == (people.has(person) and stored.is_still_at_main(state, id, person))
+  }
+
+  var found = Set<Text>()
+  if people.is_empty() { return found }
+  recovery = state.recoveries.get(id) else panic("only a recovery that exists has leavers")
+  keys = state.main_directories.all().under(id).keys()
+  for done, (_, department) in keys {
+    invariant every person: Name {
+      found.has(person)
+        == (people.has(person) and any grant: Grant {
+          grant.person == person
+            and keys[..done].has((id, grant.department))
+            and stored.counts_at_main(state, id, grant)
+        })
+    }
+
+    roster = state.main_directories.get((id, department)) else continue
+    spec earlier = found
+    for (holder, permission) in roster {
+      invariant every person: Name {
+        is_passed = any grant: Grant {
+          grant.person == person
+            and grant.department == department
+            and not _rest.has((person, grant.permission))
+            and stored.counts_at_main(state, id, grant)
+        }
+
+        found.has(person) == (earlier.has(person) or (people.has(person) and is_passed))
+      }
+
+      if not people.has(holder) or found.has(holder) { continue }
+      facts = lookup.facts(state, id, recovery, Grant { department, person: holder, permission })
+      if merge.shows_holder_stayed(facts) { found.add(holder) }
+    }
+  }
+
+  found
 }

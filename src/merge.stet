@@ -8,15 +8,15 @@ pub type Conflict =
   | withdrawn_in_emergency  // The main directory has what a supervisor withdrew.
   | withdrawn_at_main  // A supervisor kept what the main site has taken away.
   | holder_barred  // The main directory has it or a supervisor kept it, and its holder is barred.
-  | holder_left  // A supervisor kept it, and its holder is gone from the main directory.
+  | holder_left  // A supervisor kept it, and its holder is gone from the main site.
 
 pub Conflict is Json
 
 // What the main directory shows of one grant.
 pub data AtMain {
   has_grant: Bool,
-  // The snapshot or an entry names its holder, and the main directory doesn't. This is only looked
-  // up for a grant that was kept.
+  // The snapshot or an entry names its holder, and no grant in the main directory shows that they
+  // stayed. This is only looked up for a grant that was kept.
   has_holder_left: Bool,
 }
 
@@ -68,6 +68,10 @@ pub spec fn is_in_conflict(facts: Facts, main: AtMain) -> Bool {
 fn is_kept(facts: Facts) -> Bool {
   facts.has_emergency_grant() and facts.emergency.grant?.kept is not none
 }
+
+// Whether a grant that the main directory has counts against `holder_left`. One that the journal
+// withdrew may just have been overlooked when they left.
+pub fn shows_holder_stayed(facts: Facts) -> Bool { not facts.is_withdrawn() or is_kept(facts) }
 
 pub fn conflict(facts: Facts, main: AtMain) -> Conflict? {
   claim every kind: Conflict { (result == kind) == kind.describes(facts, main) }

@@ -77,7 +77,8 @@ pub spec fn is_in_journal(state: State, id: Str, person: Name) -> Bool {
 pub spec fn counts_at_main(state: State, id: Str, grant: Grant) -> Bool {
   known = facts(state, id, grant)
   is_at_main(state, id, grant)
-    and (not known.stays_withdrawn() or (known.is_overridden() and is_marked_kept(state, id, grant)))
+    and (not known.stays_withdrawn()
+      or (known.is_overridden() and is_marked_kept(state, id, grant)))
 }
 
 pub spec fn is_still_at_main(state: State, id: Str, person: Name) -> Bool {
