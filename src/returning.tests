@@ -1,8 +1,8 @@
 import tasks
 import server/scenarios
 import ./scenes {
-  access, confirm, emergency_body, entry, give, keep, load, load_json, open, operator, recovery,
-  return_with, supervisor, take_away, with_server,
+  access, ann_and_cy, confirm, emergency_body, entry, give, keep, load, load_json, open,
+  open_at_102, operator, recovery, return_with, supervisor, take_away, with_server,
 }
 
 with scenarios
@@ -99,5 +99,37 @@ test "when keeping races with the return, the grant lasts only if keeping succee
     expect returned.status() == 204
     outcome = (kept.status(), access("icu/ann/order"))
     expect outcome == (204, "yes kept") or outcome == (409, "no ended")
+  })
+}
+
+test "the snapshot only passes as the main directory once the journal is known to end there" {
+  with_server(() => {
+    open_at_102()
+
+    // Neither of these says that nothing followed.
+    if each(false, true) {
+      load([entry(102, "+lab/cy/order")])
+      load_json(`{"entries":[],"checkpoint":{"at":102,"latest":{"lab":102}}}`)
+    }
+
+    expect return_with(101, ann_and_cy).text_at("error") == "main_is_behind"
+    refused = return_with(102, ann_and_cy)
+    expect refused.status() == 409 and refused.text_at("error") == "end_not_known"
+    expect access("lab/cy/order") == "no limited" and recovery("returned") == "null"
+    load([], journal_end: 102)
+    expect return_with(102, ann_and_cy).status() == 204 and access("lab/cy/order") == "yes held"
+  })
+}
+
+test "a later directory needs no end, and the other refusals come before end_not_known" {
+  with_server(() => {
+    open_at_102()
+    if each(false, true) {
+      load([entry(103, "-icu/ann/chart")])
+      expect return_with(102, ann_and_cy).text_at("error") == "main_is_behind"
+    }
+
+    expect return_with(each(103, 110), ann_and_cy).status() == 204
+    expect return_with(102, ann_and_cy).text_at("error") == "recovery_is_over"
   })
 }
