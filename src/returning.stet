@@ -37,12 +37,18 @@ pub fn return_to_main(
   signed: Signature,
 ) {
   spec known = stored.recovery(old state, id).coverage
+  spec snapshot_at = stored.recovery(old state, id).snapshot_at
 
   claim succeeds
     == (stored.is_ongoing(old state, id)
       and directory_at >= known.highest
       and every end in known.ends { directory_at >= end })
   claim if succeeds { stored.is_open(state, id) and stored.has_returned(state, id) }
+
+  // Rule 3: only a directory that's newer than the snapshot can lift a limit.
+  claim every name: Name {
+    if succeeds and stored.is_limited(old state, id, name) { directory_at > snapshot_at }
+  }
 
   // The store's rules let no main directory be saved before the return.
   claim every grant: Grant {
