@@ -57,7 +57,7 @@ None.
 - A kept grant is the conflict `holder_left` if the snapshot or any entry names its holder, and the main directory has no grant of theirs that counts. Any entry will do, even one that withdraws, is disputed or is older than the snapshot. A grant doesn't count if a journal withdrawal of it stands, unless a supervisor overrode that withdrawal and kept the grant. This also applies to a recovery that returned under an older build.
 - A grant has one kind of conflict. A withdrawal's comes first, then `holder_barred`, and then `holder_left`.
 - The withdrawal wins a conflict, even where the main site may have granted it again in a missing stretch.
-- A main directory that's behind the snapshot or the known journal is refused.
+- A main directory that's behind the snapshot or the known journal is refused. Failing that, one whose `directory_at` equals `snapshot_at` is refused as `end_not_known` while the page's `journal_end` is null. A later one needs no end.
 - After the return, no more fragments or changes are accepted, not even a withdrawal. Access is answered from the merged directory until the recovery is closed, so close it once its callers have moved back.
 - A fragment that doesn't fit, or that ends before the snapshot, is refused whole, so the rules above hold for those that were accepted. No fragment is removed.
 - Recoveries are independent of each other, and none is ever deleted. To replace a wrong snapshot, close the recovery, open another, and load the fragments and make the emergency changes and bars again.

@@ -98,6 +98,8 @@ The three lists come in pages: pass a reply's `next` as `from`. A refusal is `{"
 
 **Statuses.** `held`, `emergency` and `kept` are allowed. `limited`, `withdrawn`, `no_grant`, `barred`, `ended`, `conflict` and `closed` aren't.
 
+**The return** is final, and nothing checks the directory's grants, so make sure that they're the main site's, and all there. Only `directory_at` is checked. It's `main_is_behind` if the snapshot or the known journal is past it, and otherwise `end_not_known` if it equals `snapshot_at` while the page's `journal_end` is null. If the journal really ended there, load that end first. A later directory needs no end.
+
 **Conflicts.** The main directory has a grant that was `withdrawn_in_journal` or `withdrawn_in_emergency`, or a supervisor kept one that was `withdrawn_at_main`. Failing those, it's `holder_barred` if the main directory has it or a supervisor kept it, and its holder is barred. Last, it's `holder_left` if a supervisor kept it, the snapshot or an entry names its holder, and the main directory has no grant of theirs. For that, a grant doesn't count if a journal withdrawal of it stands, unless a supervisor overrode that and kept the grant. To bring the main site into line, remove the conflicts from it and add what was kept.
 
 ## Limits

@@ -42,8 +42,12 @@ pub fn return_to_main(
   claim succeeds
     == (stored.is_ongoing(old state, id)
       and directory_at >= known.highest
-      and every end in known.ends { directory_at >= end })
+      and every end in known.ends { directory_at >= end }
+      and (directory_at > snapshot_at or known.end() is not none))
   claim if succeeds { stored.is_open(state, id) and stored.has_returned(state, id) }
+
+  // Rule 15: a refusal changes nothing.
+  claim if fails { identical(state, old state) }
 
   // Rule 3: only a directory that's newer than the snapshot can lift a limit.
   claim every name: Name {
@@ -73,6 +77,14 @@ pub fn return_to_main(
   // A directory that's behind would bring back whatever the missing entries after it withdrew.
   if directory_at < (recovery.coverage.end() else recovery.coverage.highest) {
     fail error.conflict("the journal is known to go past directory_at", code: "main_is_behind")
+  }
+
+  // This may be the snapshot itself, which would lift every limit and settle nothing.
+  if directory_at <= recovery.snapshot_at and recovery.coverage.end() is none {
+    fail error.conflict(
+      "a directory that's no newer than the snapshot needs a journal_end",
+      code: "end_not_known",
+    )
   }
 
   recovery.returned = Return { signed, directory_at }
