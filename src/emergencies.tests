@@ -1,9 +1,9 @@
 import json
 import tasks
-import server/scenarios
+import server/scenarios { anonymous, power_loss, start }
 import ./scenes {
-  access, confirm, emergency_body, entry, give, load, open, operator, reader, supervisor, take_away,
-  with_server,
+  access, ann_and_cy, bar, cancel, confirm, conflicts, emergency_body, entry, give, keep, lift,
+  load, open, open_at_102, operator, reader, return_with, supervisor, take_away, with_server,
 }
 
 with scenarios
@@ -121,5 +121,119 @@ test "the pages list each of a recovery's changes once, in order, and none of an
     expect pages(200).join([]) == all
     expect pages(2).map(page => page.size) == [2, 2, 1]
     for limit in 1..=5 { expect pages(limit).join([]) == all }
+  })
+}
+
+test "cancelling an emergency grant leaves the person's own, and shows both reasons" {
+  with_server(() => {
+    open_at_102()
+    path = "lab/cy/order"
+    expect give(path).status() == 204 and keep(path).status() == 204
+    expect cancel(path).status() == 204 and access(path) == "no limited"
+    load([], journal_end: 102)
+    if each(false, true) {
+      power_loss()
+      start([])
+    }
+
+    expect access(path) == "yes held"
+    for refused in [keep(path), cancel(path)] {
+      expect refused.status() == 409 and refused.text_at("error") == "no_emergency_grant"
+    }
+
+    listed = reader().get("/recoveries/r/emergency")
+    expect listed.text_at("changes.0.grant.reason") == "covering a shift"
+    expect listed.text_at("changes.0.grant.kept.by") == "sam"
+    expect listed.text_at("changes.0.grant.cancelled.reason") == "the shift is over"
+    expect listed.text_at("changes.0.grant.cancelled.signed.by") == "sam"
+    expect return_with(102, ann_and_cy).status() == 204 and access(path) == "yes held"
+    expect reader().get("/recoveries/r/merge").body == `{"conflicts":[],"kept":[],"ended":[]}`
+    expect cancel(path).text_at("error") == "recovery_is_over"
+  })
+}
+
+test "a barred or stopped emergency grant can be cancelled, and a withdrawal then applies again" {
+  with_server(() => {
+    open_at_102()
+    (anns, dees) = ("icu/ann/prescribe", "er/dee/order")
+    _ = (take_away(anns), give(anns, overrides: true), bar("ann"))
+    expect cancel(anns).status() == 204 and cancel(anns).text_at("error") == "no_emergency_grant"
+    expect lift("ann").status() == 204 and access(anns) == "no withdrawn"
+
+    expect give(dees).status() == 204 and cancel(dees).status() == 204
+    expect access(dees) == "no no_grant"
+    for page in ["departments/er", "people/dee"] {
+      expect reader().get("/recoveries/r/{page}").text_at("grants.0.status") == "no_grant"
+    }
+
+    expect give(dees).status() == 204 and access(dees) == "yes emergency"
+    expect keep(dees).status() == 204
+    load([entry(103, "-{dees}")])
+    expect cancel(dees).status() == 204
+    expect return_with(110, ann_and_cy).status() == 204 and access(dees) == "no withdrawn"
+    expect conflicts() == ["{anns} withdrawn_in_emergency"]
+    expect reader().get("/recoveries/r/merge").body.ends_with(`"kept":[],"ended":[]}`)
+  })
+}
+
+test "a cancellation is shown until a later change replaces it" {
+  with_server(() => {
+    open([])
+    path = "er/dee/order"
+    _ = (give(path), cancel(path))
+    expect reader().get("/recoveries/r/emergency").contains("the shift is over")
+    is_given_again = each(true, false)
+    _ = if is_given_again { give(path) } else { take_away(path) }
+    expect not reader().get("/recoveries/r/emergency").contains("the shift is over")
+    expect pages(200) == [[if is_given_again { "+{path}" } else { "-{path}" }]]
+  })
+}
+
+test "a cancelled grant neither flags a leaver nor hides one" {
+  with_server(() => {
+    open_at_102()
+    load(scenes.ann_leaves(), journal_end: 104)
+    _ = (give("icu/ann/chart", overrides: true), keep("icu/ann/chart"), cancel("icu/ann/chart"))
+    expect reader().get("/recoveries/r/people").json_at("people") == "[]"
+    expect give("icu/ann/chart").text_at("error") == "withdrawn"
+    _ = (give("er/ann/order"), keep("er/ann/order"), return_with(104, ["icu/ann/chart"]))
+    expect conflicts() == ["er/ann/order holder_left", "icu/ann/chart withdrawn_in_journal"]
+  })
+}
+
+test "only a supervisor cancels, with a reason, and only an emergency grant" {
+  with_server(() => {
+    (route, path) = ("/recoveries/r/emergency/cancel", "er/dee/order")
+    expect cancel(path).status() == 404
+    open_at_102()
+    _ = (give(path), take_away("lab/cy/order"))
+    body = emergency_body(path).put("reason", "why not").finish()
+    expect anonymous().post(route, body).status() == 401
+    for other in [reader(), operator()] { expect other.post(route, body).status() == 403 }
+    for bad in [emergency_body(path).finish(), body.replace("why not", " ")] {
+      expect supervisor().post(route, bad).status() == 400
+    }
+
+    for other in ["icu/ann/chart", "lab/cy/order", "xray/eve/order"] {
+      expect cancel(other).text_at("error") == "no_emergency_grant"
+    }
+
+    expect access(path) == "yes emergency" and pages(200) == [["+{path}", "-lab/cy/order"]]
+    expect operator().post("/recoveries/r/close", "").status() == 204
+    expect cancel(path).text_at("error") == "recovery_is_over"
+  })
+}
+
+test "when two cancellations race with keeping, one is made, and the grant doesn't last" {
+  with_server(() => {
+    open([])
+    path = "er/dee/order"
+    _ = give(path)
+    (statuses, _) = simulate(only: [], () => {
+      tasks.all(() => tasks.map_index(2, _ => cancel(path).status()), () => keep(path))
+    })
+
+    expect statuses.sorted() == [204, 409]
+    expect return_with(20, []).status() == 204 and access(path) == "no no_grant"
   })
 }

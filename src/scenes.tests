@@ -142,6 +142,11 @@ pub fn keep(path: Str) -> Reply {
   supervisor().post("/recoveries/r/emergency/keep", emergency_body(path).finish())
 }
 
+pub fn cancel(path: Str) -> Reply {
+  body = emergency_body(path).put("reason", "the shift is over")
+  supervisor().post("/recoveries/r/emergency/cancel", body.finish())
+}
+
 pub fn bar(person: Str) -> Reply {
   supervisor().post("/recoveries/r/people/{person}/bar", `{"reason":"has left"}`)
 }
