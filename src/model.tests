@@ -254,6 +254,7 @@ type Step =
   | give(Target, Bool)
   | take_away(Target)
   | keep(Target)
+  | cancel(Target)
   | bar(Person)
   | lift(Person)
 
@@ -269,7 +270,7 @@ fn accepts(edit state: State, step: Step) -> Bool {
         confirmations.confirm_department(edit state, "r", ward.name, revision, signed)
       :give(target, overrides) =>
         emergencies.grant_access(edit state, "r", target.grant(), "why", overrides, signed)
-      :take_away(target) =>
+      :take_away(target) | :cancel(target) =>
         emergencies.withdraw_access(edit state, "r", target.grant(), "why", signed)
       :keep(target) => emergencies.keep_grant(edit state, "r", target.grant(), signed)
       :bar(person) => bars.bar_person(edit state, "r", person.name, "why", signed)
@@ -329,6 +330,10 @@ fn Model.accepts(edit self, step: Step) -> Bool {
     :keep(target) => {
       if @barred.has(target.person()) or not @is_given(target) { return false }
       @kept.add(target)
+    }
+    :cancel(target) => {
+      if @given.swap_remove(target) is none { return false }
+      _ = @kept.swap_remove(target)
     }
     :bar(person) => {
       if @barred.has(person) { return false }
@@ -541,6 +546,48 @@ test "what happens in one recovery changes nothing in another" (
   fragments.apply(edit alone, "r2", piece.fragment()) catch _ { expect piece.ends_too_soon() }
   fragments.apply(edit beside, "r2", piece.fragment()) catch _ { expect piece.ends_too_soon() }
   expect picture(beside, "r2") == picture(alone, "r2")
+}
+
+// All that a recovery decides, before the return or after it.
+fn outcome(state: State) -> Text {
+  statuses = targets.map(target => lookup.status(state, "r", target.grant()))
+  flagged = flags.of_everyone(state, "r")
+  for person in Person.all { expect_person(state, person, flagged.get(person.name)) }
+  merge = if state.has_returned("r") { report.merge_report(state, "r") } else { report.Report {} }
+  "{statuses} {flagged.map((name, flag) => "{name} {flag}").sorted()} {merge}"
+}
+
+test "once an emergency grant is cancelled, all goes on as if it had never been made" (
+  snapshot: List<Target>,
+  cover: Target,
+  is_kept: Bool,
+  before: [Step; 4],
+  during: [Step; 4],
+  after: List<Step>,
+  main: List<Target>,
+) {
+  var steps = before[..] + [:give(cover, true)]
+  if is_kept { steps.push(:keep(cover)) }
+  steps.extend(during)
+  steps.push(:cancel(cover))
+
+  var made = opened(snapshot), unmade = opened(snapshot)
+  for step in steps {
+    _ = accepts(edit made, step)
+    if step is :give(target, _) | :keep(target) | :cancel(target) and target == cover { continue }
+    _ = accepts(edit unmade, step)
+  }
+
+  expect outcome(made) == outcome(unmade)
+  for step in after {
+    expect accepts(edit made, step) == accepts(edit unmade, step)
+    expect outcome(made) == outcome(unmade)
+  }
+
+  rosters = grants.rosters(main.map(target => target.grant()))
+  returning.return_to_main(edit made, "r", past_everything, rosters, signed)
+  returning.return_to_main(edit unmade, "r", past_everything, rosters, signed)
+  expect outcome(made) == outcome(unmade)
 }
 
 data Event { action: Action, target: Target, survives: Bool, is_linked: Bool, has_checkpoint: Bool }
