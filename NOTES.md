@@ -9,7 +9,7 @@ None.
 3. If a missing stretch could have changed a department, only its essential grants work until a supervisor confirms it, or grants more in an emergency.
 4. Emergency grants end on the return to the main site, unless someone explicitly keeps them.
 5. The return never quietly gives back access that either site is known to have withdrawn. It's listed as a conflict.
-6. Only a supervisor confirms a department, makes or keeps an emergency change, or bars someone or lifts a bar.
+6. Only a supervisor confirms a department, makes an emergency change, keeps or cancels an emergency grant, or bars someone or lifts a bar.
 7. What the service has acknowledged survives a crash.
 8. A withdrawal is never undone by a disputed entry, or by a snapshot that the journal shows to be older than it.
 9. A department is never `confirmed` while it has a lost change that came to light after its confirmation.
@@ -19,6 +19,7 @@ None.
 13. A correction of the journal's end loses no entry, emergency change or bar.
 14. A refused correction changes nothing.
 15. A refused fragment or return changes nothing.
+16. Cancelling an emergency grant gives nobody access, and takes away only what that grant gave.
 
 ## Other rules
 - The journal is one sequence of numbered entries, each of which grants or withdraws one permission of one person in one department. Someone who leaves takes one entry for each grant.
@@ -45,6 +46,9 @@ None.
 - An override needn't name its withdrawal. It overrides whichever one stands when it's made.
 - An emergency grant stops while a withdrawal stands that's newer than any its supervisor overrode. One that was undone when the grant was made wasn't overridden, even with `overrides_withdrawal`. The grant works again if a still newer entry undoes the withdrawal.
 - An emergency withdrawal outweighs every grant in the journal, and applies again when an emergency grant over it ends.
+- Once an emergency grant is cancelled, access, flags, refusals and the merge report are as if there were none, kept or not. Any earlier withdrawal applies again, and no earlier emergency grant does.
+- Cancelling works even if the holder is barred, or a journal withdrawal has stopped the grant. It's refused as `recovery_is_over`, or else as `no_emergency_grant` if none was made, or it was already cancelled, or an emergency withdrawal ended it.
+- The pages still list a cancelled grant. `GET /emergency` shows it as it was, even its `kept`, and with `cancelled`, until a new emergency grant or withdrawal replaces it.
 - Keeping has to come before the return. It applies to one emergency grant, and not to a later one in its place.
 - A kept grant that a fragment's withdrawal has stopped is listed as a conflict on the return, and doesn't work.
 - Any valid name can be barred. A name in a path that isn't valid is `not_found`.

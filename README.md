@@ -79,7 +79,8 @@ A *grant* is a `department`, a `person` and a `permission`. Each name is 1 to 64
 | `POST /emergency/grant` | supervisor | A grant and a `reason`. One that was withdrawn needs `"overrides_withdrawal": true` |
 | `POST /emergency/withdraw` | supervisor | A grant and a `reason`. The reply says what its status `was` |
 | `POST /emergency/keep` | supervisor | Makes an emergency grant outlast the return |
-| `GET /emergency` | any | Each grant's latest emergency changes, with who made them and why |
+| `POST /emergency/cancel` | supervisor | A grant and a `reason`. Ends just its emergency grant, kept or not |
+| `GET /emergency` | any | Each grant's latest emergency changes, with who made them and why. A `grant` that has `cancelled` no longer counts |
 | `GET /people` | any | Everyone who has a `flag`, by name: `barred` or `maybe_left` |
 | `GET /people/:name` | any | Their `flag`, their `grants` in every department, and their latest `bar` |
 | `POST /people/:name/bar` | supervisor | Stops all of their grants, given a `reason`. The reply says how many it `stopped` |
@@ -93,6 +94,8 @@ The three lists come in pages: pass a reply's `next` as `from`. A refusal is `{"
 **What clears a department.** A missing number could have been any department's, unless a fragment rules that out. An entry's optional `previous` is the number of its department's previous entry, or 0. A checkpoint's `latest` is each listed department's latest entry as of `at`. Until `journal_end` is given, all that might follow the last fragment is missing too, so every department is limited.
 
 **Lost changes.** A department's `lost` is the missing numbers, disputed ones included, that any entry, link or checkpoint gives as its changes, in rising order. After the return there are none. One that comes to light after a confirmation limits the department again, until that entry turns up or a supervisor confirms again.
+
+**Ending cover.** Cancel the emergency grant. Access, flags and the merge report are then as if it had none, so the person still has any grant of their own, and any earlier withdrawal applies again. Withdrawing it takes their own too, and makes that a conflict on the return.
 
 **Leavers.** Someone is `maybe_left` if a journal withdrawal of theirs stands next to a missing number, and they still have a grant that's `held`, `limited` or `emergency`. So is someone with an `emergency` grant, if a journal withdrawal of theirs stands, and the snapshot and journal alone leave them no grant. It's a hint, and changes no access. It misses anyone whose withdrawals were all lost. A bar stops every grant of theirs, known or not, and no emergency grant can be made or kept for them until it's lifted.
 

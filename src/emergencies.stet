@@ -5,8 +5,10 @@ import server/http { Request, Response, SignedIn }
 import server/verbs { Verbs }
 import ./callers { Signature, Supervisor }
 import ./decision { Facts, Status }
-import ./emergency { Emergency, EmergencyGrant, EmergencyWithdrawal, Reason }
-import ./grants { Grant, Name }
+import ./emergency {
+  Cancellation, CancelledGrant, Emergency, EmergencyGrant, EmergencyWithdrawal, Reason,
+}
+import ./grants { Grant, Name, Position }
 import ./lookup
 import ./state { database, key_of, State }
 import ./stored
@@ -15,6 +17,7 @@ pub fn add_routes(edit router: http.Router<Text>) {
   router.write("POST /recoveries/:id/emergency/grant", add_grant)
   router.write("POST /recoveries/:id/emergency/withdraw", add_withdrawal)
   router.write("POST /recoveries/:id/emergency/keep", add_keep)
+  router.write("POST /recoveries/:id/emergency/cancel", add_cancellation)
   router.read("GET /recoveries/:id/emergency", list)
 }
 
@@ -78,7 +81,7 @@ pub fn grant_access(
 
   overrides = if facts.is_withdrawn() { facts.standing.withdrawn_at } else { 0 }
   given = EmergencyGrant { signed, reason, overrides }
-  save(edit state, id, target, Emergency { ..facts.emergency, grant: given })
+  save(edit state, id, target, Emergency { ..facts.emergency, grant: given, cancelled: none })
 }
 
 data NewWithdrawal is Json { department: Name, person: Name, permission: Name, reason: Reason }
@@ -115,7 +118,8 @@ pub fn withdraw_access(
 
   // It ends any emergency grant, even one that was kept.
   claim if succeeds {
-    stored.emergency(state, id, target) is Emergency { withdrawal: some(made), grant: none }
+    stored.emergency(state, id, target)
+        is Emergency { withdrawal: some(made), grant: none, cancelled: none }
       and (made.signed, made.reason) == (signed, reason)
   }
 
@@ -157,6 +161,62 @@ pub fn keep_grant(edit state: State, id: Str, target: Grant, signed: Signature) 
   fail error.conflict("it has no emergency grant in force", code: "no_emergency_grant")
 }
 
+data NewCancellation is Json { department: Name, person: Name, permission: Name, reason: Reason }
+
+fn add_cancellation(
+  supervisor: Supervisor,
+  request: Request,
+  id: Str,
+  new: NewCancellation,
+) -> Response {
+  NewCancellation { department, person, permission, reason } = new
+  target = Grant { department, person, permission }
+  database.write(request, supervisor.caller, (state, tx) => {
+    cancel_grant(edit state, id, target, reason, callers.signature(tx))
+    tx.allow_when_full()
+    tx.log_after_commit("{tx.user_id} cancelled {permission} in {department} for {person}")
+    http.empty(204)
+  })
+}
+
+pub fn cancel_grant(edit state: State, id: Str, target: Grant, reason: Reason, signed: Signature) {
+  spec was = stored.facts(old state, id, target)
+
+  claim succeeds == (stored.is_ongoing(old state, id) and was.emergency.grant is not none)
+
+  // Any earlier withdrawal stays, and none is made.
+  claim if succeeds {
+    stored.emergency(state, id, target)
+        is Emergency { withdrawal, grant: none, cancelled: some(made) }
+      and withdrawal == was.emergency.withdrawal
+      and was.emergency.grant == made.grant
+      and made.cancellation == Cancellation { signed, reason }
+  }
+
+  claim changes_only(old state, state, id, target)
+
+  // Rule 16: it gives nobody access, since it only changes a status that was allowed.
+  claim every grant: Grant {
+    before = lookup.agreed_status(old state, id, grant)
+    lookup.agreed_status(state, id, grant) == before or (grant == target and before is :emergency)
+  }
+
+  // And the holder still has what's theirs in their own right.
+  claim if succeeds
+      and was.outlasts_withdrawals()
+      and was.emergency.withdrawal is none
+      and not was.is_barred {
+    is_cleared = was.is_essential or not stored.is_limited(old state, id, target.department)
+    lookup.agreed_status(state, id, target) == if is_cleared { :held } else { :limited }
+  }
+
+  facts = lookup.facts(state, id, lookup.ongoing_recovery(state, id), target)
+  given = facts.emergency.grant
+    else fail error.conflict("it has no emergency grant to cancel", code: "no_emergency_grant")
+  cancelled = CancelledGrant { grant: given, cancellation: Cancellation { signed, reason } }
+  save(edit state, id, target, Emergency { ..facts.emergency, grant: none, cancelled })
+}
+
 // The facts of a grant that a supervisor wants to make or keep.
 fn unbarred_facts(state: State, id: Str, target: Grant) -> Facts {
   facts = lookup.facts(state, id, lookup.ongoing_recovery(state, id), target)
@@ -186,12 +246,25 @@ fn save(edit state: State, id: Str, target: Grant, take emergency: Emergency) {
 type PageSize = Int where 1 <= it <= 200
 data Wanted is http.Query { from: Text = "", limit: PageSize = 200 }
 
+data GrantView is Json {
+  signed: Signature,
+  reason: Reason,
+  overrides: Position,
+  kept: Signature?,
+  cancelled: Cancellation?,
+}
+
+fn grant_view(made: Emergency) -> GrantView? {
+  EmergencyGrant { signed, reason, overrides, kept } = try (made.grant else made.cancelled?.grant)
+  GrantView { signed, reason, overrides, kept, cancelled: made.cancelled?.cancellation }
+}
+
 data ChangeView {
   department: Text,
   person: Text,
   permission: Text,
   withdrawal: EmergencyWithdrawal?,
-  grant: EmergencyGrant?,
+  grant: GrantView?,
 }
 
 data Changes { changes: List<ChangeView>, next: Text? }
@@ -207,7 +280,7 @@ fn list(_: SignedIn<Text>, request: Request, id: Str, wanted: Wanted) -> Changes
         person,
         permission,
         withdrawal: made.withdrawal,
-        grant: made.grant,
+        grant: grant_view(made),
       })
     })
 

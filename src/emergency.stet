@@ -14,6 +14,14 @@ pub data EmergencyGrant is Json {
 
 pub data EmergencyWithdrawal is Json { signed: Signature, reason: Reason }
 
-// If there are both, `State.rules` sees to it that the grant is the later. The withdrawal stays, to
-// apply again when that ends.
-pub data Emergency { withdrawal: EmergencyWithdrawal? = none, grant: EmergencyGrant? = none }
+pub data Cancellation is Json { signed: Signature, reason: Reason }
+pub data CancelledGrant { grant: EmergencyGrant, cancellation: Cancellation }
+
+// If there's a withdrawal and a grant, `State.rules` sees to it that the grant is the later. The
+// withdrawal stays, to apply again when that ends.
+pub data Emergency {
+  withdrawal: EmergencyWithdrawal? = none,
+  grant: EmergencyGrant? = none,
+  // A grant moves here when it's cancelled, so that it can be shown, and decides nothing.
+  cancelled: CancelledGrant? = none,
+} where grant is none or cancelled is none

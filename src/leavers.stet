@@ -4,7 +4,7 @@ import server/rules
 import ./grants { Grant, Name, Roster }
 import ./lookup
 import ./merge
-import ./state { database, Recovery, Rosters, State }
+import ./state { database, key_of, Rosters, State }
 import ./stored
 
 // Whether the holder of this kept grant has left. It's only for a recovery that has returned.
@@ -59,6 +59,10 @@ fn holders_of_kept(state: State, id: Str) -> Set<Text> {
 
   keys = state.emergencies.all().under(id).keys()
   kept = keys.filter(key => state.emergencies.get(key)?.grant?.kept is not none)
+  prove every grant: Grant {
+    if stored.is_marked_kept(state, id, grant) { kept.has(key_of(id, grant)) }
+  }
+
   Set.of(kept.map(((_, _, person, _)) => person))
 }
 

@@ -6,7 +6,7 @@ import server/request_search
 import server/scenarios { Reply, power_loss, start }
 import ./journal { Fragment }
 import ./scenes {
-  access, bar, confirm, correct, entry, give, keep, load, open, operator, reader, recovery,
+  access, bar, cancel, confirm, correct, entry, give, keep, load, open, operator, reader, recovery,
   return_with, supervisor, take_away, with_server,
 }
 import ./stretches
@@ -88,6 +88,8 @@ fn set_up(_name: Str) -> Customer {
       confirm("icu"),
       give("icu/cy/order"),
       keep("icu/cy/order"),
+      give("er/dee/order"),
+      cancel("er/dee/order"),
       take_away("lab/bo/chart"),
       bar("bo"),
     )

@@ -1,6 +1,8 @@
 // How one grant comes out of merging a recovery with the returning main directory.
 import json { Json }
 import ./decision { Facts, Status }
+import ./doubts { Trust }
+import ./emergency { Emergency }
 
 // The two sites disagree about the grant or its holder. It doesn't work in the merged directory.
 pub type Conflict =
@@ -150,4 +152,13 @@ pub fn merged(facts: Facts, main: AtMain) -> Status {
   is_withdrawn =
     facts.is_restored() or facts.is_withdrawn() or facts.emergency.withdrawal is not none
   if is_withdrawn { :withdrawn } else { :no_grant }
+}
+
+pub proof fn cancelled_grant_decides_nothing(facts: Facts, trust: Trust, main: AtMain) {
+  spec without = Facts { ..facts, emergency: Emergency { ..facts.emergency, cancelled: none } }
+
+  claim decision.decide(facts, trust) == decision.decide(without, trust)
+  claim merged(facts, main) == merged(without, main)
+  claim conflict(facts, main) == conflict(without, main)
+  claim shows_holder_stayed(facts) == shows_holder_stayed(without)
 }

@@ -270,9 +270,10 @@ fn accepts(edit state: State, step: Step) -> Bool {
         confirmations.confirm_department(edit state, "r", ward.name, revision, signed)
       :give(target, overrides) =>
         emergencies.grant_access(edit state, "r", target.grant(), "why", overrides, signed)
-      :take_away(target) | :cancel(target) =>
+      :take_away(target) =>
         emergencies.withdraw_access(edit state, "r", target.grant(), "why", signed)
       :keep(target) => emergencies.keep_grant(edit state, "r", target.grant(), signed)
+      :cancel(target) => emergencies.cancel_grant(edit state, "r", target.grant(), "why", signed)
       :bar(person) => bars.bar_person(edit state, "r", person.name, "why", signed)
       :lift(person) => bars.lift_bar(edit state, "r", person.name, "why", signed)
     }
