@@ -513,8 +513,11 @@ test "only the snapshot and the fragments use up the room for fragments" (
 
     // A ward that nothing has named yet can't be confirmed.
     _ = accepts(edit state, step) catch error.Error { status: 404, .. } { false }
-    changes = model.pieces.flat_map(piece => piece.vouchers()).map(((ward, at, _)) => (ward, at))
-    wards = snapshot.map(target => target.ward) + changes.map(change => change.0)
+    wards = snapshot.map(target => target.ward) + model.vouchers().map(voucher => voucher.0)
+
+    // A change is an entry's number, and a ward that it's given to.
+    changes = model.vouchers()
+      .filter_map(((ward, at, _)) => journal.Number.of(at).map(number => (ward, number)))
     expect fragments.usage(state, "r") == fragments.Usage {
       grants: Set.of(model.lines().map(line => line.target)).size,
       departments: Set.of(wards).size,
