@@ -20,6 +20,7 @@ None.
 14. A refused correction changes nothing.
 15. A refused fragment or return changes nothing.
 16. Cancelling an emergency grant gives nobody access, and takes away only what that grant gave.
+17. A fragment that keeps a recovery within README.md's limits is never `journal_too_large`.
 
 ## Other rules
 - The journal is one sequence of numbered entries, each of which grants or withdraws one permission of one person in one department. Someone who leaves takes one entry for each grant.

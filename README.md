@@ -106,7 +106,7 @@ The three lists come in pages: pass a reply's `next` as `from`. A refusal is `{"
 **Conflicts.** The main directory has a grant that was `withdrawn_in_journal` or `withdrawn_in_emergency`, or a supervisor kept one that was `withdrawn_at_main`. Failing those, it's `holder_barred` if the main directory has it or a supervisor kept it, and its holder is barred. Last, it's `holder_left` if a supervisor kept it, the snapshot or an entry names its holder, and the main directory has no grant of theirs. For that, a grant doesn't count if a journal withdrawal of it stands, unless a supervisor overrode that and kept the grant. To bring the main site into line, remove the conflicts from it and add what was kept.
 
 ## Limits
-- **Sizes.** A snapshot or a main directory may have 200,000 grants in 2,000 departments, a fragment 2,000 entries, and the essential set 1,000 permissions. A recovery's fragments may touch 200,000 grants and name 400,000 changes, and may bring it to 4,000 departments. Emergency changes and bars count toward none of these. A recovery at those limits takes about 600 MB of memory.
+- **Sizes.** A snapshot or a main directory may have 200,000 grants in 2,000 departments, a fragment 2,000 entries, and the essential set 1,000 permissions. A recovery's fragments may touch 200,000 grants and name 400,000 changes, and may bring it to 4,000 departments. A `previous` or a `latest` of 0 names no change, though its department counts, and a number that's given to two departments is two changes. Emergency changes and bars count toward none of these. A recovery at those limits takes about 600 MB of memory.
 - **A fragment that doesn't fit is refused whole,** withdrawals included. If it's the recovery that's full, the error is `journal_too_large`. A supervisor can still withdraw by hand.
 - **No fragment can be removed.** To get rid of a wrong entry or checkpoint, open a new recovery, and load the fragments, confirm and make the emergency changes and bars again. Only its `journal_end` can be corrected.
 - **No recovery can be deleted.** A closed one still takes memory, so run large drills with another `DATA`.

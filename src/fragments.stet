@@ -16,7 +16,7 @@ import ./stored
 import ./stretches { Stretches }
 
 // Each entry names its own number, and may name a previous one.
-const max_sightings = 2 * grants.max_grants
+const max_changes = 2 * grants.max_grants
 
 // The snapshot's, and as many again.
 const max_departments = 2 * grants.max_departments
@@ -42,20 +42,22 @@ fn is_over_quota(state: State, id: Str) -> Bool {
   used = usage(state, id)
   used.grants > grants.max_grants
     or used.departments > max_departments
-    or used.sightings > max_sightings
+    or used.changes > max_changes
 }
 
 // How much of a recovery's room for fragments is taken.
-pub data Usage { grants: Int, departments: Int, sightings: Int }
+pub data Usage { grants: Int, departments: Int, changes: Int }
 
 pub fn usage(state: State, id: Str) -> Usage {
-  var used = Usage { grants: state.standings.count_under(id), departments: 0, sightings: 0 }
+  var used = Usage { grants: state.standings.count_under(id), departments: 0, changes: 0 }
   for row in state.departments.all().under(id) {
-    sightings = row.value().sightings.size
-    used.sightings += sightings
+    sightings = row.value().sightings
+
+    // A `previous` or a `latest` of 0 names a department, but no change.
+    used.changes += sightings.count(sighting => sighting.changed_at > 0)
 
     // Emergency changes have no quota, so a department that only they name doesn't count.
-    if sightings > 0 or state.snapshots.has(row.key()) { used.departments += 1 }
+    if sightings.size > 0 or state.snapshots.has(row.key()) { used.departments += 1 }
   }
 
   used

@@ -1,6 +1,7 @@
 import json
 import server/scenarios { kill, start }
 import ./journal { Checkpoint }
+import ./recoveries
 import ./scenes {
   access, ann_leaves, entry, load, load_json, open, open_at_102, operator, reader, return_with,
   revision, supervisor, take_away, try_load, with_server,
@@ -130,4 +131,12 @@ test "end_before_snapshot comes after recovery_is_over, and before journal_too_l
     expect return_with(20, []).status() == 204
     expect try_load(too_many, journal_end: 9).text_at("error") == "recovery_is_over"
   })
+}
+
+test "a 0 counts as a department but no change, and a number in two departments as two changes" {
+  var state = State {}
+  recoveries.open_recovery(edit state, "r", 0, [], Map())
+  checkpoint = Checkpoint { at: 5, latest: Map.of_pairs([("icu", 5), ("lab", 5), ("xray", 0)]) }
+  apply(edit state, "r", Fragment { entries: [scenes.linked(5, "+icu/ann/chart", 0)], checkpoint })
+  expect usage(state, "r") == Usage { grants: 1, departments: 3, changes: 2 }
 }

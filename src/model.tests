@@ -521,7 +521,7 @@ test "only the snapshot and the fragments use up the room for fragments" (
     expect fragments.usage(state, "r") == fragments.Usage {
       grants: Set.of(model.lines().map(line => line.target)).size,
       departments: Set.of(wards).size,
-      sightings: Set.of(changes).size,
+      changes: Set.of(changes).size,
     }
   }
 }
