@@ -48,6 +48,14 @@ fn withdrawal(index: Int) -> Entry {
   }
 }
 
+// A grant that this person only gets in an emergency.
+fn cover(person: Int) -> json.Writer {
+  json.object()
+    .put("department", name("d", 0))
+    .put("person", name("p", person))
+    .put("permission", "order")
+}
+
 fn fragment(entries: List<Entry>) -> Text { json.object().put("entries", entries).finish() }
 
 fn start() -> exec.Child {
@@ -129,11 +137,7 @@ fn main() {
   }
 
   // Everyone has a withdrawal beside a gap, but only the first person is given anything more.
-  given = json.object()
-    .put("department", name("d", 0))
-    .put("person", name("p", 0))
-    .put("permission", "order")
-    .put("reason", "a shift")
+  given = cover(0).put("reason", "a shift")
   post(supervisor, "/recoveries/r/emergency/grant", given.finish(), 204)
   if count(api, "/recoveries/r/people", "people") != 1 { panic("the wrong people are flagged") }
   started = Clock.monotonic()
@@ -154,10 +158,28 @@ fn main() {
   post(api, "/recoveries/r/correct", correction.finish(), 204)
   if count(api, "/recoveries/r", "missing") != grant_count { panic("the wrong gaps are left") }
 
-  // The main site comes back with every grant that was withdrawn.
+  // Two more leavers have kept emergency grants, and one of those is cancelled.
+  for index in [grant_count - 2, grant_count - 1] {
+    post(
+      supervisor,
+      "/recoveries/r/emergency/grant",
+      cover(index).put("reason", "a shift").finish(),
+      204,
+    )
+    post(supervisor, "/recoveries/r/emergency/keep", cover(index).finish(), 204)
+  }
+
+  cancelled = cover(grant_count - 1).put("reason", "it's over")
+  post(supervisor, "/recoveries/r/emergency/cancel", cancelled.finish(), 204)
+  if count(api, "/recoveries/r/people", "people") != 2 { panic("the wrong leavers are flagged") }
+
+  // The main site comes back with every grant that was withdrawn. Each is a conflict, and so is the
+  // one that's still kept.
   main_directory = json.object().put("directory_at", 2 * grant_count).put("grants", grants)
   post(api, "/recoveries/r/return", main_directory.finish(), 204)
-  if count(api, "/recoveries/r/merge", "conflicts") != grant_count { panic("a conflict is lost") }
+  if count(api, "/recoveries/r/merge", "conflicts") != grant_count + 1 {
+    panic("a conflict is lost")
+  }
 
   io.save("tokens", "omar 1 token-of-omar-0123456789\n")
   var seconds = 0
