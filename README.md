@@ -59,7 +59,7 @@ Entries, confirmations, emergency changes and bars all stay, and the revision go
 Look at the page afterward. If another fragment gave an end above `right`, that one now counts, and can be corrected in turn. Mend the mistyped fragment before you load it again, or its end comes back. Builds from before corrections saved only the highest end, so send again any lower one that they were given and that should count.
 
 ## A mistyped snapshot number
-A `snapshot_at` that's too high hides withdrawals, since they look older than the snapshot. Only a `journal_end` reveals this slip, so give one as soon as you know it. A fragment whose end is below `snapshot_at` is refused as `end_before_snapshot`, with both numbers in the message. It's refused whole, withdrawals included.
+A `snapshot_at` that's too high hides withdrawals, since they look older than the snapshot. Only a `journal_end` reveals this slip, and only if it's below the number that was typed, so give one as soon as you know it. A fragment whose end is below `snapshot_at` is refused as `end_before_snapshot`, with both numbers in the message. It's refused whole, withdrawals included.
 
 If `snapshot_at` is the wrong one, the cure is a new recovery: open another with the right number, and close this one. If it's the end, send the fragment again without it, or with the true one.
 
@@ -131,7 +131,8 @@ The proofs take the store's word for reading and writing rows. They're about cal
 - A closed recovery lets nobody in. That `POST /close` closes it is only tested.
 
 **Proved of the function behind each change but the close,** along with exactly when that function refuses:
-- Opening and returning save just the grants that they're given. The return marks no emergency grant as kept.
+- Opening and returning save just the grants that they're given. The return marks no emergency grant as kept, and isn't accepted at the snapshot's own number while any department is limited.
+- A fragment or a return that its function refuses changes nothing. For `journal_too_large`, which the route checks afterward, that's only tested.
 - Loading a fragment records all of its entries, links and checkpoint, and makes nothing up. It keeps each `journal_end` until the snapshot, an entry or a checkpoint is past it. A number is disputed once fragments disagree about it, and one at which a department is said to have changed is never ruled out for it. A confirmation ends exactly when its department gets a new grant, or a number that it covers becomes disputed.
 - The same fragments, in any order and with any repeats, give every grant the same status before the return. That's for fragments that are loaded one after another, whatever came before them. Order and repeats can matter if another change comes in between, such as a confirmation or a correction, or if the fragments don't all fit the size limits.
 - A correction puts `right` in place of `wrong` among the ends that were given, is saved as the latest and adds one to the revision. It changes nothing else, so it loses no entry, confirmation, emergency change or bar, and a refused one changes nothing at all.
@@ -139,6 +140,7 @@ The proofs take the store's word for reading and writing rows. They're about cal
 - A confirmation covers the missing numbers that are in doubt for its department when it's made, including all that might follow if the journal's end isn't known. It covers no other missing number, even one that was found then and is disputed later. It allows for just the lost changes that are known then. It changes nothing else, and what it saves grows only with its own department's changes.
 - Whatever fragments follow a confirmation, the department is limited while it has a lost change that it didn't have when it was confirmed.
 - An emergency change touches one grant. A new emergency grant isn't kept, and overrides a withdrawal only if the service already has it and the supervisor sent `overrides_withdrawal`.
+- Cancelling changes the status of just that grant, and only if it was `emergency`, so it gives nobody access. It makes no withdrawal and undoes none, and leaves the holder any grant of their own. What's cancelled then decides no status or conflict, and isn't an emergency grant in the rest of this section.
 - Barring and lifting change just that person's bar, and no status of anyone else's. After a lifting, a withdrawn grant works only by an emergency grant that had already overridden the withdrawal.
 
 **Proved of the functions behind a person's page and a department's:** each grant that they show has the status that `GET /access` gives it. That they show every grant, and in order, is only tested.
@@ -160,7 +162,7 @@ For `holder_left`, these proofs take the word of a cache, which is filled on the
 - Sign-in, reading requests and writing replies, including the 400 for a `right` that isn't below `wrong`.
 - That each route gives its function the saved tables, the caller's name and what was sent. The last is proved for `GET /access`.
 - Which error a refusal gives, and which comes first when several apply.
-- The rest of what the pages show, such as the `journal_end`, a department's `trust`, who has a flag and the count that a bar `stopped`. The function that lists `lost` is proved.
+- The rest of what the pages show, such as the `journal_end`, a department's `trust`, who has a flag, a grant's `cancelled` and the count that a bar `stopped`. The function that lists `lost` is proved.
 - The order of the merge report, and the size limits.
 - The upgrade of an older confirmation or journal end.
 - That recoveries are independent of each other, and survive crashes and races.

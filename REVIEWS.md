@@ -1,4 +1,5 @@
 # Reviews
+The first review's bug, and gaps 1, 11, 13 and 14, have since been dealt with. NOTES.md has their rules.
 
 ## 2027-01-08, at 3e70a83
 One small bug, at a size limit. None in correcting a journal's end.
