@@ -37,10 +37,10 @@ pub fn correct_end(edit state: State, id: Str, correction: Correction) {
       and was.coverage.end() == correction.wrong
       and was.coverage.highest <= correction.right)
 
-  // Rule 14: a refusal changes nothing.
+  // Rule 13: a refusal changes nothing.
   claim if fails { identical(state, old state) }
 
-  // Rule 13: only this recovery's ends, revision and correction change.
+  // Rule 12: only this recovery's ends, revision and correction change.
   claim identical(state, State { ..old state, recoveries: state.recoveries })
   claim state.recoveries.differs_only_at((old state).recoveries, id)
   claim if succeeds {

@@ -44,13 +44,13 @@ fn answer(state: State, id: Str, grant: Grant) -> Answer {
   claim succeeds == state.recoveries.has(id)
   claim if succeeds and result.allowed { stored.is_open(state, id) }
 
-  // Rule 12: it's the status that the pages show.
+  // Rule 11: it's the status that the pages show.
   claim if succeeds {
     result.status == lookup.agreed_status(state, id, grant)
       and result.allowed == result.status.is_allowed
   }
 
-  // Rule 10: nothing of a barred person's works, before the return or after it.
+  // Rule 9: nothing of a barred person's works, before the return or after it.
   claim if succeeds and stored.is_barred(state, id, grant.person) { not result.allowed }
 
   // Rule 1: a withdrawal is undone only by a newer grant, or by a supervisor who overrode it.

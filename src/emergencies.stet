@@ -195,7 +195,7 @@ pub fn cancel_grant(edit state: State, id: Str, target: Grant, reason: Reason, s
 
   claim changes_only(old state, state, id, target)
 
-  // Rule 16: it gives nobody access, since it only changes a status that was allowed.
+  // Rule 14: it gives nobody access, since it only changes a status that was allowed.
   claim every grant: Grant {
     before = lookup.agreed_status(old state, id, grant)
     lookup.agreed_status(state, id, grant) == before or (grant == target and before is :emergency)

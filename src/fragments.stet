@@ -66,7 +66,7 @@ pub fn usage(state: State, id: Str) -> Usage {
 pub fn apply(edit state: State, id: Str, fragment: Fragment) {
   claim succeeds == loading.accepts(old state, id, fragment)
 
-  // Rule 15: a refusal changes nothing.
+  // Rule 13: a refusal changes nothing.
   claim if fails { identical(state, old state) }
 
   claim loading.has_same_terms(old state, state, id)

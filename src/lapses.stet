@@ -1,5 +1,5 @@
-// The proof of rule 9: a confirmation never answers for a lost change that came to light after it.
-// The server runs none of this.
+// The proof of rule 3's second half: a confirmation never answers for a lost change that came to
+// light after it. The server runs none of this.
 import ./callers { Signature }
 import ./confirmations
 import ./grants { Name, Position }

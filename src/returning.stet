@@ -46,7 +46,7 @@ pub fn return_to_main(
       and (directory_at > snapshot_at or known.end() is not none))
   claim if succeeds { stored.is_open(state, id) and stored.has_returned(state, id) }
 
-  // Rule 15: a refusal changes nothing.
+  // Rule 13: a refusal changes nothing.
   claim if fails { identical(state, old state) }
 
   // Rule 3: only a directory that's newer than the snapshot can lift a limit.
