@@ -1,8 +1,8 @@
 import tasks
 import server/scenarios { power_loss, start }
 import ./scenes {
-  access, bar, confirm, entry, give, keep, lift, load, open, open_with_ann_and_bo, operator, reader,
-  return_with, supervisor, take_away, trust, with_server,
+  access, bar, confirm, entry, give, keep, lift, load, open, open_at_102, open_with_ann_and_bo,
+  operator, reader, return_with, supervisor, take_away, with_server,
 }
 
 with scenarios
@@ -132,5 +132,17 @@ test "when two bars race with a grant, one is made, and counts the grant if that
     expect made.int_at("stopped") == if given.status() == 204 { 1 } else { 0 }
     expect refused.text_at("error") == "already_barred"
     expect access("icu/ann/order") == "no barred"
+  })
+}
+
+test "a lifting that's sent again lifts a later bar, unless it repeats its idempotency key" {
+  with_server(() => {
+    open_at_102()
+    keyed = supervisor().with_header("idempotency-key", "the-first-lifting")
+    (path, body) = ("/recoveries/r/people/ann/lift", `{"reason":"only moved wards"}`)
+    expect bar("ann").status() == 200 and keyed.post(path, body).status() == 204
+    expect bar("ann").status() == 200
+    expect keyed.post(path, body).status() == 204 and access("icu/ann/chart") == "no barred"
+    expect supervisor().post(path, body).status() == 204 and access("icu/ann/chart") == "yes held"
   })
 }

@@ -1,7 +1,7 @@
 import server/scenarios
 import ./scenes {
-  access, entry, give, linked, load, load_json, lost, open_icu_at_100, reader, return_with, trust,
-  with_server,
+  access, ann_and_cy, conflicts, entry, give, linked, load, load_json, lost, open_at_102,
+  open_icu_at_100, reader, return_with, trust, with_server,
 }
 
 with scenarios
@@ -124,5 +124,37 @@ test "a disputed grant doesn't stop the snapshot from outweighing a withdrawal" 
       entry(number, "+lab/cy/order"),
     ])
     expect access("icu/ann/chart") == "yes held"
+  })
+}
+
+test "a grant that the backup missed stays missing until the return, even with the whole journal" {
+  with_server(() => {
+    open_at_102()
+    load([entry(102, "+icu/bo/chart")], journal_end: 102)
+    expect trust("icu") == "complete" and access("icu/bo/chart") == "no no_grant"
+    expect return_with(102, ann_and_cy[..] + ["icu/bo/chart"]).status() == 204
+    expect access("icu/bo/chart") == "yes held"
+    expect reader().get("/recoveries/r/merge").body == `{"conflicts":[],"kept":[],"ended":[]}`
+  })
+}
+
+test "a grant that the backup missed doesn't undo the withdrawal before it" {
+  with_server(() => {
+    open_at_102()
+    load([entry(102, "+icu/bo/chart")], journal_end: 102)
+    load([entry(101, "-icu/bo/chart")])
+    expect access("icu/bo/chart") == "no withdrawn"
+    expect return_with(102, ann_and_cy[..] + ["icu/bo/chart"]).status() == 204
+    expect conflicts() == ["icu/bo/chart withdrawn_in_journal"]
+  })
+}
+
+test "only entries show the snapshot to be older than a withdrawal, and a link to it doesn't" {
+  with_server(() => {
+    open_at_102()
+    load([entry(100, "-icu/ann/prescribe"), linked(102, "+icu/bo/chart", 100)], journal_end: 102)
+    expect access("icu/ann/prescribe") == "yes held"
+    load([entry(101, "+lab/cy/order")])
+    expect access("icu/ann/prescribe") == "no withdrawn"
   })
 }

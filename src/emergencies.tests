@@ -237,3 +237,37 @@ test "when two cancellations race with keeping, one is made, and the grant doesn
     expect return_with(20, []).status() == 204 and access(path) == "no no_grant"
   })
 }
+
+test "each kind of emergency change refuses the fields of the others" {
+  with_server(() => {
+    open_at_102()
+    path = "er/dee/order"
+    expect give(path).status() == 204
+    with_reason = emergency_body(path).put("reason", "why").finish()
+    overriding =
+      emergency_body(path).put("reason", "why").put("overrides_withdrawal", true).finish()
+    for action in ["keep", "withdraw", "cancel"] {
+      body = if action == "keep" { with_reason } else { overriding }
+      reply = supervisor().post("/recoveries/r/emergency/{action}", body)
+      expect reply.status() == 400 and reply.text_at("error") == "unknown_name"
+    }
+
+    expect access(path) == "yes emergency"
+  })
+}
+
+test "the list leaves out what wasn't done, bounds its limit, and starts over at an unknown cursor" {
+  with_server(() => {
+    open_at_102()
+    expect give("er/dee/order").status() == 204
+    route = "/recoveries/r/emergency"
+    listed = reader().get(route)
+    signed = json.object().put("by", "sam").put("at", listed.text_at("changes.0.grant.signed.at"))
+    given =
+      json.object().object("signed", signed).put("reason", "covering a shift").put("overrides", 0)
+    expect listed.json_at("changes.0")
+      == emergency_body("er/dee/order").object("grant", given).finish()
+    for limit in [0, 201] { expect reader().get("{route}?limit={limit}").status() == 400 }
+    expect reader().get("{route}?from=nonsense").body == listed.body
+  })
+}

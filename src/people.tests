@@ -1,6 +1,6 @@
 import server/scenarios { anonymous, kill, start }
 import ./scenes {
-  bar, confirm, entry, give, keep, lift, load, open, open_with_ann_and_bo, operator, reader,
+  bar, confirm, entry, give, lift, load, open, open_at_102, open_with_ann_and_bo, operator, reader,
   return_with, take_away, with_server,
 }
 
@@ -184,5 +184,18 @@ test "the pages list each flagged person once, by name" {
       expect reader().get("{path}?from=nonsense").body == reader().get(path).body
       for limit in [0, 201] { expect reader().get("{path}?limit={limit}").status() == 400 }
     }
+  })
+}
+
+test "someone with an emergency grant may have left just while the journal leaves them no other" {
+  with_server(() => {
+    open_at_102()
+    load([entry(103, "-icu/ann/chart")], journal_end: 103)
+    expect take_away("icu/ann/prescribe").status() == 200 and give("er/ann/order").status() == 204
+    expect page("ann").0 is none and pages(200) == [[]]
+    load([entry(104, "-icu/ann/prescribe")], journal_end: 104)
+    expect page("ann").0 == :maybe_left and pages(200) == [["ann maybe_left"]]
+    load([entry(105, "+lab/ann/chart")], journal_end: 105)
+    expect page("ann").0 is none and pages(200) == [[]]
   })
 }

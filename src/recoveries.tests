@@ -1,5 +1,5 @@
 import server/scenarios { anonymous, kill, start }
-import ./scenes { access, give, operator, return_with, reader, supervisor, with_server }
+import ./scenes { access, give, keep, operator, reader, return_with, supervisor, with_server }
 
 with scenarios
 
@@ -52,5 +52,19 @@ test "a recovery isn't opened under an id that no path could reach" {
   with_server(() => {
     reply = operator().post("/recoveries", drill.replace("drill", each(".", "..")))
     expect reply.status() == 400 and reply.text_at("field") == "id"
+  })
+}
+
+test "a close before the return is final, and leaves no merge report" {
+  with_server(() => {
+    scenes.open_at_102()
+    expect give("er/dee/order").status() == 204 and keep("er/dee/order").status() == 204
+    expect operator().post("/recoveries/r/close", "").status() == 204
+    expect access("er/dee/order") == "no closed"
+    expect return_with(110, scenes.ann_and_cy).text_at("error") == "recovery_is_over"
+    expect reader().get("/recoveries/r/merge").text_at("error") == "not_returned"
+    listed = reader().get("/recoveries/r/emergency")
+    expect listed.text_at("changes.0.person") == "dee"
+    expect listed.text_at("changes.0.grant.kept.by") == "sam"
   })
 }
