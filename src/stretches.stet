@@ -43,6 +43,7 @@ pub fn Stretches.is_empty(self) -> Bool {
 pub fn Stretches.has_any_between(self, start: Int, end: Position) -> Bool {
   claim result == any number: Position { start < number <= end and @has(number) }
 
+  if end <= start { return false }  // Most withdrawals follow the snapshot, and need no search.
   run = @runs.get(@runs.partition_point(earlier => earlier.last <= start)) else return false
   next = max(run.first, start + 1)
   next <= end
