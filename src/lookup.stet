@@ -4,7 +4,7 @@ import ./decision { Facts, Status }
 import ./doubts { Department, Trust }
 import ./emergency { Emergency }
 import ./grants { Grant, Name }
-import ./leavers
+import ./holder_left
 import ./merge { AtMain }
 import ./replay
 import ./state { key_of, Recovery, Rosters, State }
@@ -104,7 +104,8 @@ pub fn at_main(state: State, id: Str, grant: Grant, known: Facts) -> AtMain {
 
   AtMain {
     has_grant: is_listed(state.main_directories, id, grant),
-    has_holder_left: known.emergency.grant?.kept is not none and leavers.includes(state, id, grant),
+    has_holder_left: known.emergency.grant?.kept is not none
+      and holder_left.applies_to(state, id, grant),
   }
 }
 

@@ -15,7 +15,7 @@ import ./departments
 import ./directory
 import ./emergencies
 import ./fragments
-import ./leavers
+import ./holder_left
 import ./people
 import ./recoveries
 import ./report
@@ -48,7 +48,7 @@ fn main() {
   // Check the settings first, since opening the data may upgrade it, and that can't be undone.
   http_config.validate(host)
   with saved_state.Store = database.open(), config.LiveTokens = edit tokens {
-    leavers.record_all()
+    holder_left.record_all()
     cores.each(config.core_count(port), _ => {
       http.serve(host, port, http_config, callers.sign_in, http.coded_errors, (edit router) => {
         add_routes(edit router)

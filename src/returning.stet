@@ -5,7 +5,7 @@ import server/http { Request, Response }
 import server/verbs { Verbs }
 import ./callers { Operator, Signature }
 import ./grants { Grant, Grants, Name, Position, Roster }
-import ./leavers
+import ./holder_left
 import ./lookup
 import ./recoveries
 import ./state { database, save_rosters, Return, State }
@@ -91,5 +91,5 @@ pub fn return_to_main(
   state.recoveries.put(id, recovery)
   save_rosters(edit state.main_directories, id, rosters)
   for department, _ in rosters { state.list_department(id, department) }
-  leavers.record(edit state, id)
+  holder_left.record(edit state, id)
 }

@@ -75,7 +75,8 @@ pub type State {
   pub departments: store.Table<(Text, Text), Department> = store.Table(),
   pub emergencies: store.Table<GrantKey, Emergency> = store.Table(),
   pub bars: store.Table<(Text, Text), Bar> = store.Table(),  // each person's latest
-  pub leavers: store.Table<Text, Frozen<Set<Text>>, store.Unsaved> = store.Table(),  // a cache
+  // A cache of the people that holder_left.stet finds.
+  pub leavers: store.Table<Text, Frozen<Set<Text>>, store.Unsaved> = store.Table(),
 }
 
 pub State is store.Tables

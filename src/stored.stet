@@ -62,9 +62,9 @@ pub spec fn is_marked_kept(state: State, id: Str, grant: Grant) -> Bool {
   emergency(state, id, grant).grant is some(given) and given.kept is not none
 }
 
-pub spec fn names(rosters: Rosters, id: Str, person: Name) -> Bool {
+pub spec fn is_in_snapshot(state: State, id: Str, person: Name) -> Bool {
   any department: Text {
-    rosters.row((id, department)) is some(roster) and grants.has_holder(roster, person)
+    state.snapshots.row((id, department)) is some(roster) and grants.has_holder(roster, person)
   }
 }
 
@@ -87,7 +87,7 @@ pub spec fn is_still_at_main(state: State, id: Str, person: Name) -> Bool {
 
 // Whether the snapshot or an entry names them, and no grant of theirs counts at the main site.
 pub spec fn has_left(state: State, id: Str, person: Name) -> Bool {
-  (names(state.snapshots, id, person) or is_in_journal(state, id, person))
+  (is_in_snapshot(state, id, person) or is_in_journal(state, id, person))
     and not is_still_at_main(state, id, person)
 }
 

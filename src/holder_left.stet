@@ -1,14 +1,15 @@
-// Which holders of kept grants the main site no longer has. Finding them reads both directories, so
-// it's done on the return and at each start, and not for each question.
+// The people behind the conflict `holder_left`: holders of kept grants whom the main site no longer
+// has. Finding them reads both directories, so it's done on the return and at each start, and not
+// for each question. The hint `maybe_left`, which comes before the return, is in flags.stet.
 import server/rules
 import ./grants { Grant, Name, Roster }
 import ./lookup
 import ./merge
-import ./state { database, key_of, Rosters, State }
+import ./state { database, key_of, State }
 import ./stored
 
 // Whether the holder of this kept grant has left. It's only for a recovery that has returned.
-pub fn includes(state: State, id: Str, grant: Grant) -> Bool {
+pub fn applies_to(state: State, id: Str, grant: Grant) -> Bool {
   claim if stored.is_marked_kept(state, id, grant) {
     result == stored.counts_as_left(state, id, grant.person)
   }
@@ -27,7 +28,7 @@ pub fn record(edit state: State, id: Str) {
   state.leavers.put(id, Frozen.of(find(state, id)))
 }
 
-// The server can start without this, since `includes` is then only slower.
+// The server can start without this, since `applies_to` is then only slower.
 pub fn record_all() {
   for id in database.state().recoveries.all().keys() {
     if not database.state().has_returned(id) { continue }
@@ -49,7 +50,7 @@ fn find(state: State, id: Str) -> Set<Text> {
 
   holders = holders_of_kept(state, id)
   absent = holders.difference(still_at_main_among(state, id, holders))
-  listed_among(state.snapshots, id, absent).union(entered_among(state, id, absent))
+  in_snapshot_among(state, id, absent).union(in_journal_among(state, id, absent))
 }
 
 fn holders_of_kept(state: State, id: Str) -> Set<Text> {
@@ -67,7 +68,7 @@ fn holders_of_kept(state: State, id: Str) -> Set<Text> {
 }
 
 // Those of these people whom any entry names.
-fn entered_among(state: State, id: Str, people: Set<Text>) -> Set<Text> {
+fn in_journal_among(state: State, id: Str, people: Set<Text>) -> Set<Text> {
   claim every person: Name {
     result.has(person) == (people.has(person) and stored.is_in_journal(state, id, person))
   }
@@ -86,24 +87,24 @@ fn entered_among(state: State, id: Str, people: Set<Text>) -> Set<Text> {
   found
 }
 
-// Those of these people who have any grant in the directory.
-fn listed_among(rosters: Rosters, id: Str, people: Set<Text>) -> Set<Text> {
+// Those of these people who have any grant in the snapshot.
+fn in_snapshot_among(state: State, id: Str, people: Set<Text>) -> Set<Text> {
   claim every person: Name {
-    result.has(person) == (people.has(person) and stored.names(rosters, id, person))
+    result.has(person) == (people.has(person) and stored.is_in_snapshot(state, id, person))
   }
 
   var found = Set<Text>()
   if people.is_empty() { return found }
-  keys = rosters.all().under(id).keys()
+  keys = state.snapshots.all().under(id).keys()
   for done, key in keys {
     invariant every person: Name {
       found.has(person)
         == (people.has(person) and any earlier in keys[..done] {
-          rosters.row(earlier) is some(roster) and grants.has_holder(roster, person)
+          state.snapshots.row(earlier) is some(roster) and grants.has_holder(roster, person)
         })
     }
 
-    if rosters.get(key) is some(roster) { add_holders(edit found, roster, people) }
+    if state.snapshots.get(key) is some(roster) { add_holders(edit found, roster, people) }
   }
 
   found
