@@ -127,12 +127,13 @@ pub fn apply(edit state: State, id: Str, fragment: Fragment) {
     )
   }
 
-  end_confirmations(edit state, id, recovery.snapshot_at, fragment.entries)
+  end_confirmations_for_new_grants(edit state, id, recovery.snapshot_at, fragment.entries)
   replay.replay(edit state.standings, id, fragment.entries)
   disputed = accounts.record(edit state.accounts, id, accounts.given_by(fragment))
   was_undisputed = recovery.coverage.undisputed
   recovery.coverage.add(findings(fragment, disputed))
-  end_confirmations_of(edit state, id, was_undisputed.minus(recovery.coverage.undisputed))
+  newly_disputed = was_undisputed.minus(recovery.coverage.undisputed)
+  end_confirmations_for_disputes(edit state, id, newly_disputed)
   record_sightings(edit state, id, fragment)
   recovery.revision += 1
   state.recoveries.put(id, recovery)
@@ -141,7 +142,12 @@ pub fn apply(edit state: State, id: Str, fragment: Fragment) {
 // A new grant ends its department's confirmation, since the supervisor never saw that entry and its
 // withdrawal may be among the missing ones. That's so even if a withdrawal is known, or it would
 // matter which of the two was loaded first.
-fn end_confirmations(edit state: State, id: Str, snapshot_at: Position, entries: [Entry]) {
+fn end_confirmations_for_new_grants(
+  edit state: State,
+  id: Str,
+  snapshot_at: Position,
+  entries: [Entry],
+) {
   proved require snapshot_at == stored.recovery(state, id).snapshot_at
 
   claim identical(state, State { ..old state, departments: state.departments })
@@ -167,27 +173,27 @@ spec fn covers_any(department: Department, numbers: Stretches) -> Bool {
     and any number: Position { given.covered.has(number) and numbers.has(number) }
 }
 
-// Ends each confirmation that covers any of these numbers.
-fn end_confirmations_of(edit state: State, id: Str, numbers: Stretches) {
+// Ends each confirmation that covers any of these newly disputed numbers.
+fn end_confirmations_for_disputes(edit state: State, id: Str, disputed: Stretches) {
   claim identical(state, State { ..old state, departments: state.departments })
   claim every name: Name {
     was = stored.department(old state, id, name)
     stored.department(state, id, name)
-      == if covers_any(was, numbers) { Department { ..was, confirmation: none } } else { was }
+      == if covers_any(was, disputed) { Department { ..was, confirmation: none } } else { was }
   }
 
-  if numbers.is_empty() { return }
+  if disputed.is_empty() { return }
   keys = state.departments.all().under(id).keys()
   for done, (_, name) in keys {
     invariant every other: Name {
       was = stored.department(old state, id, other)
-      has_ended = keys[..done].has((id, other)) and covers_any(was, numbers)
+      has_ended = keys[..done].has((id, other)) and covers_any(was, disputed)
       stored.department(state, id, other)
         == if has_ended { Department { ..was, confirmation: none } } else { was }
     }
 
     if lookup.department(state, id, name).confirmation is some(given)
-        and given.covered.overlaps(numbers) {
+        and given.covered.overlaps(disputed) {
       _ = state.departments.update((id, name), department => { department.confirmation = none })
     }
   }

@@ -7,12 +7,12 @@ import system
 import server/config
 import server/http
 import server/saved_state
+import ./access
 import ./bars
 import ./callers
 import ./confirmations
 import ./corrections
 import ./departments
-import ./directory
 import ./emergencies
 import ./fragments
 import ./holder_left
@@ -26,7 +26,7 @@ fn add_routes(edit router: http.Router<Text>) {
   recoveries.add_routes(edit router)
   fragments.add_routes(edit router)
   corrections.add_routes(edit router)
-  directory.add_routes(edit router)
+  access.add_routes(edit router)
   departments.add_routes(edit router)
   confirmations.add_routes(edit router)
   emergencies.add_routes(edit router)
