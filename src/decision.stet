@@ -51,14 +51,23 @@ pub fn Facts.is_restored(self) -> Bool {
 }
 
 // Whether a fragment withdraws the grant, and nothing newer gives it back.
-pub fn Facts.is_withdrawn(self) -> Bool { @standing.withdrawn_at > 0 and not @is_restored() }
+pub fn Facts.is_withdrawn(self) -> Bool {
+  claim result == @stays_withdrawn()
+
+  @standing.withdrawn_at > 0 and not @is_restored()
+}
 
 // Whether an emergency grant is in force. One stops if a withdrawal turns up that its supervisor
 // didn't know of.
 pub fn Facts.has_emergency_grant(self) -> Bool {
+  claim result == @is_given()
+
   given = @emergency.grant else return false
   not @is_withdrawn() or given.overrides >= @standing.withdrawn_at
 }
+
+// ## The same rules, in terms for claims
+// These call none of the functions above, so that one slip can't change both.
 
 // Whether a supervisor granted it while knowing of the journal's latest withdrawal.
 pub spec fn Facts.is_overridden(self) -> Bool {
@@ -72,21 +81,24 @@ pub spec fn Facts.is_granted_again(self) -> Bool {
     or (@is_in_snapshot and @has_gap_to_snapshot)
 }
 
-// Whether the snapshot or a later entry has the grant, and any withdrawal is undone.
+// Checks `is_restored`: the snapshot or a later entry has the grant, and any withdrawal is undone.
 pub spec fn Facts.outlasts_withdrawals(self) -> Bool {
   (@is_in_snapshot or @standing.granted_at > @snapshot_at)
     and (@standing.withdrawn_at == 0 or @is_granted_again())
 }
 
-// Whether a fragment has a withdrawal that nothing newer makes up for.
+// Checks `is_withdrawn`: a fragment has a withdrawal that nothing newer makes up for.
 pub spec fn Facts.stays_withdrawn(self) -> Bool {
   @standing.withdrawn_at > 0 and not @outlasts_withdrawals()
 }
 
-// Whether there's an emergency grant, and no withdrawal stands that its supervisor didn't know of.
+// Checks `has_emergency_grant`: there's an emergency grant, and no withdrawal stands that its
+// supervisor didn't know of.
 pub spec fn Facts.is_given(self) -> Bool {
   @emergency.grant is not none and (@is_overridden() or not @stays_withdrawn())
 }
+
+// ## The decision
 
 // Decides until the return. After that, merge.stet does.
 pub fn decide(facts: Facts, trust: Trust) -> Status {
