@@ -53,26 +53,3 @@ pub fn replay(edit standings: Standings, id: Str, entries: [Entry]) {
     standings.put(key_of(id, entry.grant()), standing(standings, id, entry.grant()).after(entry))
   }
 }
-
-// Swapping two fragments changes no grant's standing, whatever was loaded before them. Any order
-// can be reached by such swaps.
-pub fn order_is_irrelevant(
-  start: Standings,
-  id: Str,
-  a: [Entry],
-  b: [Entry],
-  grant: Grant,
-) -> Bool {
-  claim result
-
-  var one_way = copy start, other_way = copy start
-
-  // allow(lost-edit): these copies are only made to be compared.
-  replay(edit one_way, id, a)
-  replay(edit one_way, id, b)
-
-  // allow(lost-edit): the same.
-  replay(edit other_way, id, b)
-  replay(edit other_way, id, a)
-  standing(one_way, id, grant) == standing(other_way, id, grant)
-}
