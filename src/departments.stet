@@ -8,6 +8,7 @@ import ./decision { Status }
 import ./doubts { Trust }
 import ./grants { Grant, name_in_path, Name, Position }
 import ./lookup
+import ./paging { WantedPage }
 import ./state { Recovery, State, database }
 import ./stretches { StretchView }
 
@@ -18,14 +19,11 @@ pub fn add_routes(edit router: http.Router<Text>) {
   })
 }
 
-type PageSize = Int where 1 <= it <= 200
-data Wanted is http.Query { from: Text = "", limit: PageSize = 200 }
-
 data Summary is Json { name: Text, trust: Trust }
 data Summaries { departments: List<Summary>, next: Text? }
 Summaries is Json { writes_null = true }
 
-fn list(_: SignedIn<Text>, request: Request, id: Str, wanted: Wanted) -> Summaries {
+fn list(_: SignedIn<Text>, request: Request, id: Str, wanted: WantedPage) -> Summaries {
   database.read(request, state => {
     missing = lookup.recovery(state, id).missing()
     rows = state.departments.all().under(id)

@@ -10,6 +10,7 @@ import ./emergency {
 }
 import ./grants { Grant, Name, Position }
 import ./lookup
+import ./paging { WantedPage }
 import ./state { database, key_of, State }
 import ./stored
 
@@ -243,9 +244,6 @@ fn save(edit state: State, id: Str, target: Grant, take emergency: Emergency) {
   state.list_department(id, target.department)
 }
 
-type PageSize = Int where 1 <= it <= 200
-data Wanted is http.Query { from: Text = "", limit: PageSize = 200 }
-
 data GrantView is Json {
   signed: Signature,
   reason: Reason,
@@ -270,7 +268,7 @@ data ChangeView {
 data Changes { changes: List<ChangeView>, next: Text? }
 Changes is Json { writes_null = true }
 
-fn list(_: SignedIn<Text>, request: Request, id: Str, wanted: Wanted) -> Changes {
+fn list(_: SignedIn<Text>, request: Request, id: Str, wanted: WantedPage) -> Changes {
   database.read(request, state => {
     _ = lookup.recovery(state, id)
     rows = state.emergencies.all().under(id)

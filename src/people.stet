@@ -7,6 +7,7 @@ import ./bar { Bar }
 import ./flags { Flag }
 import ./grants { person_in_path }
 import ./holdings { Holding }
+import ./paging { WantedPage }
 import ./state { database }
 
 pub fn add_routes(edit router: http.Router<Text>) {
@@ -16,16 +17,13 @@ pub fn add_routes(edit router: http.Router<Text>) {
   })
 }
 
-type PageSize = Int where 1 <= it <= 200
-data Wanted is http.Query { from: Text = "", limit: PageSize = 200 }
-
 data Summary { name: Text, flag: Flag }
 data Summaries { people: List<Summary>, next: Text? }
 Summaries is Json { writes_null = true }
 
 // This list isn't a table, so it has a cursor of its own: the recovery's id, and the page's last
 // name. As with the store's cursors, anything else gets the first page.
-fn list(_: SignedIn<Text>, request: Request, id: Str, wanted: Wanted) -> Summaries {
+fn list(_: SignedIn<Text>, request: Request, id: Str, wanted: WantedPage) -> Summaries {
   prefix = "{id}~"
   after = wanted.from.strip_prefix(prefix) else ""
   database.read(request, state => {
