@@ -1,9 +1,7 @@
 // A supervisor's order that none of a person's grants may work.
 import json { Json }
 import ./callers { Signature }
-import ./emergency { Reason }
+import ./reasons { Reason, SignedReason }
 
-pub data Lifting { signed: Signature, reason: Reason }
-
-pub data Bar { signed: Signature, reason: Reason, lifted: Lifting? = none }
+pub data Bar { signed: Signature, reason: Reason, lifted: SignedReason? = none }
 pub Bar is Json { writes_null = true }

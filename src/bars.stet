@@ -3,12 +3,12 @@ import error
 import json { Json }
 import server/http { Request, Response }
 import server/verbs { Verbs }
-import ./bar { Bar, Lifting }
+import ./bar { Bar }
 import ./callers { Signature, Supervisor }
-import ./emergency { Reason }
 import ./grants { Grant, person_in_path, Name }
 import ./holdings
 import ./lookup
+import ./reasons { Reason, SignedReason }
 import ./state { database, State }
 import ./stored
 
@@ -80,7 +80,7 @@ pub fn lift_bar(edit state: State, id: Str, person: Name, reason: Reason, signed
   claim succeeds == (stored.is_ongoing(old state, id) and stored.is_barred(old state, id, person))
   claim if succeeds {
     (old state).bars.row((id, person)) is some(was)
-      and state.bars.row((id, person)) == Bar { ..was, lifted: Lifting { signed, reason } }
+      and state.bars.row((id, person)) == Bar { ..was, lifted: SignedReason { signed, reason } }
   }
 
   claim changes_only(old state, state, id, person)
@@ -99,7 +99,9 @@ pub fn lift_bar(edit state: State, id: Str, person: Name, reason: Reason, signed
     fail error.conflict("they aren't barred", code: "not_barred")
   }
 
-  _ = state.bars.update((id, person), standing => { standing.lifted = Lifting { signed, reason } })
+  _ = state.bars.update((id, person), standing => {
+    standing.lifted = SignedReason { signed, reason }
+  })
 }
 
 // Whether nothing has changed, apart from this person's bar.

@@ -5,9 +5,9 @@ import server/http { Request, Response }
 import server/verbs { Verbs }
 import ./callers { Operator }
 import ./coverage { Coverage }
-import ./emergency { Reason }
 import ./grants { Grant, Name, Position }
 import ./lookup
+import ./reasons { Reason }
 import ./state { database, Correction, Recovery, State }
 import ./stored
 

@@ -5,12 +5,11 @@ import server/http { Request, Response, SignedIn }
 import server/verbs { Verbs }
 import ./callers { Signature, Supervisor }
 import ./decision { Facts, Status }
-import ./emergency {
-  Cancellation, CancelledGrant, Emergency, EmergencyGrant, EmergencyWithdrawal, Reason,
-}
+import ./emergency { CancelledGrant, Emergency, EmergencyGrant }
 import ./grants { Grant, Name, Position }
 import ./lookup
 import ./paging { WantedPage }
+import ./reasons { Reason, SignedReason }
 import ./state { database, key_of, State }
 import ./stored
 
@@ -127,7 +126,7 @@ pub fn withdraw_access(
   claim changes_only(old state, state, id, target)
 
   _ = lookup.ongoing_recovery(state, id)
-  save(edit state, id, target, Emergency { withdrawal: EmergencyWithdrawal { signed, reason } })
+  save(edit state, id, target, Emergency { withdrawal: SignedReason { signed, reason } })
 }
 
 data Keep is Json { department: Name, person: Name, permission: Name }
@@ -191,7 +190,7 @@ pub fn cancel_grant(edit state: State, id: Str, target: Grant, reason: Reason, s
         is Emergency { withdrawal, grant: none, cancelled: some(made) }
       and withdrawal == was.emergency.withdrawal
       and was.emergency.grant == made.grant
-      and made.cancellation == Cancellation { signed, reason }
+      and made.cancellation == SignedReason { signed, reason }
   }
 
   claim changes_only(old state, state, id, target)
@@ -214,7 +213,7 @@ pub fn cancel_grant(edit state: State, id: Str, target: Grant, reason: Reason, s
   facts = lookup.facts(state, id, lookup.ongoing_recovery(state, id), target)
   given = facts.emergency.grant
     else fail error.conflict("it has no emergency grant to cancel", code: "no_emergency_grant")
-  cancelled = CancelledGrant { grant: given, cancellation: Cancellation { signed, reason } }
+  cancelled = CancelledGrant { grant: given, cancellation: SignedReason { signed, reason } }
   save(edit state, id, target, Emergency { ..facts.emergency, grant: none, cancelled })
 }
 
@@ -249,7 +248,7 @@ data GrantView is Json {
   reason: Reason,
   overrides: Position,
   kept: Signature?,
-  cancelled: Cancellation?,
+  cancelled: SignedReason?,
 }
 
 fn grant_view(made: Emergency) -> GrantView? {
@@ -261,7 +260,7 @@ data ChangeView {
   department: Text,
   person: Text,
   permission: Text,
-  withdrawal: EmergencyWithdrawal?,
+  withdrawal: SignedReason?,
   grant: GrantView?,
 }
 

@@ -6,9 +6,10 @@ import ./bar { Bar }
 import ./callers { Signature }
 import ./coverage { Account, Coverage }
 import ./doubts { Department }
-import ./emergency { Emergency, EmergencyGrant, Reason }
+import ./emergency { Emergency, EmergencyGrant }
 import ./grants { Grant, Name, Position, Roster }
 import ./journal { Standing }
+import ./reasons { Reason }
 import ./stored
 import ./stretches { Stretches }
 

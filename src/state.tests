@@ -1,16 +1,15 @@
 // These break each rule in `State.rules` on purpose. The routes never do, so nothing else would
 // notice if a rule were weakened.
-import ./bar { Lifting }
 import ./callers { operator_role, supervisor_role }
 import ./coverage { Findings }
 import ./doubts { Confirmation, Sighting }
-import ./emergency { EmergencyWithdrawal }
+import ./reasons { SignedReason }
 
 const signed = Signature { by: "sam", at: Moment.epoch() }
 const fresh = Recovery { snapshot_at: 10, essential: Set(), coverage: Coverage {} }
 const returned = Recovery { ..fresh, returned: Return { signed, directory_at: 20 } }
 const given = EmergencyGrant { signed, reason: "a locum", overrides: 0 }
-const withdrawal = EmergencyWithdrawal { signed, reason: "a lost badge" }
+const withdrawal = SignedReason { signed, reason: "a lost badge" }
 const given_key: GrantKey = ("r", "icu", "cy", "chart")
 const withdrawn_key: GrantKey = ("r", "icu", "dee", "chart")
 const barred = Bar { signed, reason: "has left" }
@@ -160,7 +159,7 @@ test "only a supervisor confirms, or makes an emergency change" {
 
 test "only a supervisor bars someone or lifts a bar, and nothing else ends one" {
   role = each(0, operator_role, supervisor_role)
-  lifted = Bar { ..barred, lifted: Lifting { signed, reason: "a mistake" } }
+  lifted = Bar { ..barred, lifted: SignedReason { signed, reason: "a mistake" } }
   expect is_allowed(role, state => state.bars.put(("r", "bo"), barred)) == (role == supervisor_role)
   expect is_allowed(role, state => state.bars.put(("r", "eve"), lifted))
     == (role == supervisor_role)
