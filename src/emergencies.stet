@@ -2,6 +2,7 @@
 import error
 import json { Json }
 import server/http { Request, Response, SignedIn }
+import server/saved_state { Tx }
 import server/verbs { Verbs }
 import ./callers { Signature, Supervisor }
 import ./decision { Facts, Status }
@@ -16,11 +17,15 @@ import ./stored
 pub fn add_routes(edit router: http.Router<Text>) {
   router.write("POST /recoveries/:id/emergency/grant", add_grant)
   router.write("POST /recoveries/:id/emergency/withdraw", add_withdrawal)
+
+  // allow(mass-assignment): a Grant is just three names, all of which the supervisor supplies.
   router.write("POST /recoveries/:id/emergency/keep", add_keep)
   router.write("POST /recoveries/:id/emergency/cancel", add_cancellation)
   router.read("GET /recoveries/:id/emergency", list)
 }
 
+// This and `Ending` spell out the grant's fields. With a `format.Flat<Grant>`, a 400 would no
+// longer name the first bad field that was sent.
 data NewGrant is Json {
   department: Name,
   person: Name,
@@ -29,12 +34,16 @@ data NewGrant is Json {
   overrides_withdrawal: Bool = false,
 }
 
+fn NewGrant.target(self) -> Grant {
+  Grant { department: @department, person: @person, permission: @permission }
+}
+
 fn add_grant(supervisor: Supervisor, request: Request, id: Str, new: NewGrant) -> Response {
-  NewGrant { department, person, permission, reason, overrides_withdrawal } = new
-  target = Grant { department, person, permission }
+  target = new.target()
   database.write(request, supervisor.caller, (state, tx) => {
-    grant_access(edit state, id, target, reason, overrides_withdrawal, callers.signature(tx))
-    tx.log_after_commit("{tx.user_id} granted {permission} in {department} to {person}")
+    signed = callers.signature(tx)
+    grant_access(edit state, id, target, new.reason, new.overrides_withdrawal, signed)
+    log(edit tx, "granted", target, "to")
     http.empty(204)
   })
 }
@@ -84,25 +93,24 @@ pub fn grant_access(
   save(edit state, id, target, Emergency { ..facts.emergency, grant: given, cancelled: none })
 }
 
-data NewWithdrawal is Json { department: Name, person: Name, permission: Name, reason: Reason }
+// What a supervisor sends to withdraw a grant, or to cancel an emergency one.
+data Ending is Json { department: Name, person: Name, permission: Name, reason: Reason }
+
+fn Ending.target(self) -> Grant {
+  Grant { department: @department, person: @person, permission: @permission }
+}
 
 // A grant that isn't known can be withdrawn, since a missing entry may have it. Saying what was
 // there lets the supervisor notice a mistyped name.
 data Withdrawn is Json { was: Status }
 
-fn add_withdrawal(
-  supervisor: Supervisor,
-  request: Request,
-  id: Str,
-  new: NewWithdrawal,
-) -> Response {
-  NewWithdrawal { department, person, permission, reason } = new
-  target = Grant { department, person, permission }
+fn add_withdrawal(supervisor: Supervisor, request: Request, id: Str, new: Ending) -> Response {
+  target = new.target()
   database.write(request, supervisor.caller, (state, tx) => {
     was = lookup.status(state, id, target)
-    withdraw_access(edit state, id, target, reason, callers.signature(tx))
+    withdraw_access(edit state, id, target, new.reason, callers.signature(tx))
     tx.allow_when_full()
-    tx.log_after_commit("{tx.user_id} withdrew {permission} in {department} from {person}")
+    log(edit tx, "withdrew", target, "from")
     http.json_of(200, Withdrawn { was })
   })
 }
@@ -129,13 +137,10 @@ pub fn withdraw_access(
   save(edit state, id, target, Emergency { withdrawal: SignedReason { signed, reason } })
 }
 
-data Keep is Json { department: Name, person: Name, permission: Name }
-
-fn add_keep(supervisor: Supervisor, request: Request, id: Str, keep: Keep) -> Response {
-  Keep { department, person, permission } = keep
+fn add_keep(supervisor: Supervisor, request: Request, id: Str, target: Grant) -> Response {
   database.write(request, supervisor.caller, (state, tx) => {
-    keep_grant(edit state, id, Grant { department, person, permission }, callers.signature(tx))
-    tx.log_after_commit("{tx.user_id} kept {permission} in {department} for {person}")
+    keep_grant(edit state, id, target, callers.signature(tx))
+    log(edit tx, "kept", target, "for")
     http.empty(204)
   })
 }
@@ -161,20 +166,12 @@ pub fn keep_grant(edit state: State, id: Str, target: Grant, signed: Signature) 
   fail error.conflict("it has no emergency grant in force", code: "no_emergency_grant")
 }
 
-data NewCancellation is Json { department: Name, person: Name, permission: Name, reason: Reason }
-
-fn add_cancellation(
-  supervisor: Supervisor,
-  request: Request,
-  id: Str,
-  new: NewCancellation,
-) -> Response {
-  NewCancellation { department, person, permission, reason } = new
-  target = Grant { department, person, permission }
+fn add_cancellation(supervisor: Supervisor, request: Request, id: Str, new: Ending) -> Response {
+  target = new.target()
   database.write(request, supervisor.caller, (state, tx) => {
-    cancel_grant(edit state, id, target, reason, callers.signature(tx))
+    cancel_grant(edit state, id, target, new.reason, callers.signature(tx))
     tx.allow_when_full()
-    tx.log_after_commit("{tx.user_id} cancelled {permission} in {department} for {person}")
+    log(edit tx, "cancelled", target, "for")
     http.empty(204)
   })
 }
@@ -215,6 +212,12 @@ pub fn cancel_grant(edit state: State, id: Str, target: Grant, reason: Reason, s
     else fail error.conflict("it has no emergency grant to cancel", code: "no_emergency_grant")
   cancelled = CancelledGrant { grant: given, cancellation: SignedReason { signed, reason } }
   save(edit state, id, target, Emergency { ..facts.emergency, grant: none, cancelled })
+}
+
+// Logs a change once it's saved, as in "sam granted order in icu to ann".
+fn log(edit tx: Tx, verb: Literal, target: Grant, preposition: Literal) {
+  Grant { department, person, permission } = target
+  tx.log_after_commit("{tx.user_id} {verb} {permission} in {department} {preposition} {person}")
 }
 
 // The facts of a grant that a supervisor wants to make or keep.

@@ -256,6 +256,17 @@ test "each kind of emergency change refuses the fields of the others" {
   })
 }
 
+test "of several bad fields in an emergency change, the first that was sent is named" {
+  with_server(() => {
+    open([])
+    body = `{"department":"ICU","person":"ann","permission":"order","reason":" "}`
+    for action in ["grant", "withdraw", "keep", "cancel"] {
+      reply = supervisor().post("/recoveries/r/emergency/{action}", body)
+      expect reply.status() == 400 and reply.text_at("field") == "department"
+    }
+  })
+}
+
 test "the list leaves out what wasn't done, bounds its limit, and starts over at an unknown cursor" {
   with_server(() => {
     open_at_102()
