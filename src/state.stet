@@ -1,4 +1,6 @@
-// The stored data, and the rules that every change to it has to pass.
+// The stored data. Every change to it has to pass the rules in state_rules.stet.
+part state_rules
+
 import json { Json }
 import server/saved_state { Tx }
 import server/store
@@ -76,7 +78,7 @@ pub type State {
   pub departments: store.Table<(Text, Text), Department> = store.Table(),
   pub emergencies: store.Table<GrantKey, Emergency> = store.Table(),
   pub bars: store.Table<(Text, Text), Bar> = store.Table(),  // each person's latest
-  // A cache of the people that holder_left.stet finds.
+  // A cache of the people that holder_left.stet finds. saved/ records the table under this name.
   pub leavers: store.Table<Text, Frozen<Set<Text>>, store.Unsaved> = store.Table(),
 }
 
@@ -96,171 +98,4 @@ pub fn State.has_returned(self, id: Str) -> Bool {
 // Adds a department to the recovery's list, unless it's there already.
 pub fn State.list_department(edit self, id: Str, name: Str) {
   if not @departments.has((id, name)) { @departments.insert((id, name), Department {}) }
-}
-
-pub State is saved_state.Stored {
-  fn rules(before: State, after: State, edit tx: Tx) {
-    // A new table won't compile until it's listed here.
-    State {
-      recoveries,
-      snapshots,
-      main_directories,
-      standings,
-      accounts,
-      departments,
-      emergencies,
-      bars,
-      leavers,
-    } = after
-
-    // ## Who may make a change, which is checked as each one is made
-
-    // A supervisor may list a department, which has no sightings until a fragment gives it some.
-    operators_load = tx.role == callers.operator_role
-      or (recoveries.all_changes(before.recoveries, (_, _, _) => false)
-        and snapshots.all_changes(before.snapshots, (_, _, _) => false)
-        and main_directories.all_changes(before.main_directories, (_, _, _) => false)
-        and standings.all_changes(before.standings, (_, _, _) => false)
-        and accounts.all_changes(before.accounts, (_, _, _) => false)
-        and departments.all_changes(before.departments, (_, was, now) => {
-          (now?.sightings else []) == (was?.sightings else [])
-        }))
-
-    tx.guard_rule("only an operator opens, loads, corrects, returns or closes", operators_load)
-
-    is_supervisor = tx.role == callers.supervisor_role
-    supervisors_confirm = departments.all_changes(before.departments, (_, was, now) => {
-      is_supervisor or now?.confirmation is none or now?.confirmation == was?.confirmation
-    })
-
-    tx.guard_rule("only a supervisor confirms a department", supervisors_confirm)
-
-    supervisors_change = emergencies.all_changes(before.emergencies, (_, _, _) => is_supervisor)
-    tx.guard_rule("only a supervisor makes an emergency change", supervisors_change)
-
-    supervisors_bar = bars.all_changes(before.bars, (_, _, _) => is_supervisor)
-    tx.guard_rule("only a supervisor bars someone or lifts a bar", supervisors_bar)
-
-    // ## What a change may do, which is also proved for every route
-
-    terms_are_fixed = recoveries.all_changes(before.recoveries, (_, was, now) => {
-      earlier = was else return true
-      now is some(later)
-        and later.snapshot_at == earlier.snapshot_at
-        and later.essential == earlier.essential
-    })
-
-    kept_terms_are_fixed = tx.keeps_rule("a recovery's terms never change", terms_are_fixed)
-    proved require kept_terms_are_fixed
-
-    snapshot_is_fixed = snapshots.all_changes(before.snapshots, ((id, _), _, _) => {
-      not before.recoveries.has(id) and recoveries.has(id)
-    })
-
-    kept_snapshot_is_fixed =
-      tx.keeps_rule("a snapshot is only loaded as its recovery opens", snapshot_is_fixed)
-    proved require kept_snapshot_is_fixed
-
-    main_is_fixed = main_directories.all_changes(before.main_directories, ((id, _), _, _) => {
-      before.is_ongoing(id) and after.has_returned(id)
-    })
-
-    kept_main_is_fixed =
-      tx.keeps_rule("a main directory is only loaded on the return", main_is_fixed)
-    proved require kept_main_is_fixed
-
-    // By then, nothing that they're found from can change.
-    leavers_are_final = leavers.all_changes(before.leavers, (id, _, _) => after.has_returned(id))
-    kept_leavers_are_final =
-      tx.keeps_rule("no leavers are recorded before the return", leavers_are_final)
-    proved require kept_leavers_are_final
-
-    withdrawals_are_kept = standings.all_changes(before.standings, (_, was, now) => {
-      (now?.withdrawn_at else 0) >= (was?.withdrawn_at else 0)
-    })
-
-    kept_withdrawals_are_kept =
-      tx.keeps_rule("a withdrawal that was found is never forgotten", withdrawals_are_kept)
-    proved require kept_withdrawals_are_kept
-
-    accounts_stay_disputed = accounts.all_changes(before.accounts, (_, was, now) => {
-      was is not some(:disputed) or now is some(:disputed)
-    })
-
-    numbers_stay_disputed = recoveries.all_changes(before.recoveries, (_, was, now) => {
-      earlier = was else return true
-      now is some(later) and later.coverage.undisputed.minus(earlier.coverage.undisputed).is_empty()
-    })
-
-    disputes_are_kept = accounts_stay_disputed and numbers_stay_disputed
-    kept_disputes_are_kept = tx.keeps_rule("a disputed number stays disputed", disputes_are_kept)
-    proved require kept_disputes_are_kept
-
-    sightings_are_kept = departments.all_changes(before.departments, (_, was, now) => {
-      earlier = was else return true
-      now is some(later) and doubts.includes_all(later.sightings, earlier.sightings)
-    })
-
-    kept_sightings_are_kept =
-      tx.keeps_rule("a sighting of a department is never forgotten", sightings_are_kept)
-    proved require kept_sightings_are_kept
-
-    emergency_withdrawals_are_kept = emergencies.all_changes(before.emergencies, (_, was, now) => {
-      was?.withdrawal is none or now?.withdrawal is not none
-    })
-
-    kept_emergency_withdrawals_are_kept =
-      tx.keeps_rule("an emergency withdrawal is never forgotten", emergency_withdrawals_are_kept)
-    proved require kept_emergency_withdrawals_are_kept
-
-    // So a grant that's beside a withdrawal is the later of the two, whatever the clock said.
-    withdrawals_end_grants = emergencies.all_changes(before.emergencies, (_, was, now) => {
-      now?.withdrawal == was?.withdrawal or now?.grant is none
-    })
-
-    kept_withdrawals_end_grants =
-      tx.keeps_rule("an emergency withdrawal ends the grant before it", withdrawals_end_grants)
-    proved require kept_withdrawals_end_grants
-
-    keeping_is_explicit = emergencies.all_changes(before.emergencies, (_, was, now) => {
-      given = now?.grant else return true
-      given.kept is none
-        or (was?.grant is some(earlier) and given == EmergencyGrant { ..earlier, kept: given.kept })
-    })
-
-    kept_keeping_is_explicit =
-      tx.keeps_rule("an emergency grant is only kept by a change of its own", keeping_is_explicit)
-    proved require kept_keeping_is_explicit
-
-    bars_stand = bars.all_changes(before.bars, (_, was, now) => {
-      later = now else return false
-      earlier = was else return true
-      earlier.lifted is not none or later == Bar { ..earlier, lifted: later.lifted }
-    })
-
-    kept_bars_stand = tx.keeps_rule("a bar stands until it's lifted", bars_stand)
-    proved require kept_bars_stand
-
-    only_closes = recoveries.all_changes(before.recoveries, (_, was, now) => {
-      earlier = was else return true
-      earlier.is_ongoing()
-        or (earlier.closed is none and now == Recovery { ..earlier, closed: now?.closed })
-    })
-
-    merge_is_final = only_closes
-      and standings.all_changes(before.standings, ((id, _, _, _), _, _) => before.is_ongoing(id))
-      and accounts.all_changes(before.accounts, ((id, _), _, _) => before.is_ongoing(id))
-      and departments.all_changes(
-        before.departments,
-        ((id, _), _, _) => before.is_ongoing(id) or not before.recoveries.has(id),
-      )
-      and emergencies.all_changes(
-        before.emergencies,
-        ((id, _, _, _), _, _) => before.is_ongoing(id),
-      )
-      and bars.all_changes(before.bars, ((id, _), _, _) => before.is_ongoing(id))
-
-    kept_merge_is_final = tx.keeps_rule("a recovery that's over can only be closed", merge_is_final)
-    proved require kept_merge_is_final
-  }
 }

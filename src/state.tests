@@ -29,11 +29,12 @@ fn sighted(pairs: [(Position, Position)]) -> Department {
 }
 
 // Whether the rules let someone make this edit, in a State with the ongoing recoveries "r" and
-// "disputed", and the returned one "old".
+// "disputed", the returned one "old", and the closed one "shut".
 fn is_allowed(role: Int, make_edit: fn(edit State)) -> Bool {
   var before = State {}
   before.recoveries.put("r", fresh)
   before.recoveries.put("old", returned)
+  before.recoveries.put("shut", Recovery { ..fresh, closed: signed })
   before.standings.put(("r", "icu", "ann", "chart"), Standing { withdrawn_at: 12 })
   before.departments.put(("r", "lab"), sighted([(3, 12), (15, 15)]))
   before.emergencies.put(given_key, Emergency { grant: given })
@@ -188,4 +189,15 @@ test "a recovery that's over can only be closed" {
     operator_role,
     state => state.main_directories.put(("old", "icu"), Frozen.of(Set())),
   )
+}
+
+test "nothing changes in a recovery that was closed without returning" {
+  key: GrantKey = ("shut", "icu", "bo", "chart")
+  changed = each(fresh, Recovery { ..returned, closed: signed })
+  expect not is_allowed(operator_role, state => state.recoveries.put("shut", changed))
+  expect not is_allowed(operator_role, state => state.standings.put(key, Standing {}))
+  expect not is_allowed(operator_role, state => state.accounts.put(("shut", 11), :disputed))
+  expect not is_allowed(operator_role, state => state.list_department("shut", "icu"))
+  expect not is_allowed(supervisor_role, state => state.emergencies.put(key, Emergency {}))
+  expect not is_allowed(supervisor_role, state => state.bars.put(("shut", "bo"), barred))
 }
