@@ -1,15 +1,15 @@
 import tasks
 import server/scenarios { power_loss, start }
 import ./scenes {
-  access, bar, confirm, entry, give, keep, lift, load, open, open_at_102, open_with_ann_and_bo,
-  operator, reader, return_with, supervisor, take_away, with_server,
+  access, ann_and_bo, ann_and_cy, bar, confirm, entry, give, keep, lift, load, open, operator,
+  reader, return_with, supervisor, take_away, with_server,
 }
 
 with scenarios
 
 test "a bar stops every grant, known or not, whatever is loaded or confirmed" {
   with_server(() => {
-    open_with_ann_and_bo()
+    open(ann_and_bo, at: 100)
     load([entry(101, "-icu/ann/chart")], journal_end: 103)
     expect bar("ann").body == `{"stopped":1}`
     paths = ["icu/ann/chart", "icu/ann/prescribe", "lab/ann/chart", "er/ann/order", "er/ann/chart"]
@@ -31,7 +31,7 @@ test "a bar stops every grant, known or not, whatever is loaded or confirmed" {
 
 test "lifting a bar leaves each grant to the other rules" {
   with_server(() => {
-    open_with_ann_and_bo()
+    open(ann_and_bo, at: 100)
     load([], journal_end: 100)
     _ = (give("er/ann/order"), keep("er/ann/order"))
     expect bar("ann").int_at("stopped") == 4
@@ -44,14 +44,14 @@ test "lifting a bar leaves each grant to the other rules" {
     expect access("icu/ann/prescribe") == "no withdrawn"
     again = lift("ann")
     expect again.status() == 409 and again.text_at("error") == "not_barred"
-    expect return_with(100, scenes.ann_and_bo).status() == 204
+    expect return_with(100, ann_and_bo).status() == 204
     expect access("er/ann/order") == "yes kept"
   })
 }
 
 test "a withdrawal that's loaded during a bar stands once it's lifted" {
   with_server(() => {
-    open_with_ann_and_bo()
+    open(ann_and_bo, at: 100)
     _ = (give("er/ann/order"), bar("ann"))
     load([entry(101, "-lab/ann/chart"), entry(102, "-er/ann/order")])
     for refused in [give("lab/ann/chart"), keep("lab/ann/chart"), give("xray/ann/order")] {
@@ -80,7 +80,7 @@ test "only a supervisor bars or lifts, with a reason and a valid name" {
 
 test "any valid name can be barred before an entry has it" {
   with_server(() => {
-    open_with_ann_and_bo()
+    open(ann_and_bo, at: 100)
     (person, segment) =
       each(("cy", "cy"), ("cy", "~cy"), (".", "~."), ("..", "~.."), ("c@y:", "c@y:"))
     expect lift(segment).text_at("error") == "not_barred"
@@ -93,7 +93,7 @@ test "any valid name can be barred before an entry has it" {
 
 test "barring and lifting change no revision, confirmation or list of departments" {
   with_server(() => {
-    open_with_ann_and_bo()
+    open(ann_and_bo, at: 100)
     _ = confirm("icu")
     (list, page) = ("/recoveries/r/departments", "/recoveries/r/departments/icu")
     (old_list, old_page) = (reader().get(list).body, reader().get(page).body)
@@ -137,7 +137,7 @@ test "when two bars race with a grant, one is made, and counts the grant if that
 
 test "a lifting that's sent again lifts a later bar, unless it repeats its idempotency key" {
   with_server(() => {
-    open_at_102()
+    open(ann_and_cy, at: 102)
     keyed = supervisor().with_header("idempotency-key", "the-first-lifting")
     (path, body) = ("/recoveries/r/people/ann/lift", `{"reason":"only moved wards"}`)
     expect bar("ann").status() == 200 and keyed.post(path, body).status() == 204

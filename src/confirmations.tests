@@ -1,19 +1,17 @@
 import tasks
 import server/scenarios { kill, start }
 import ./scenes {
-  access, confirm, entry, linked, load, load_json, lost, open, open_icu_at_100, operator, reader,
-  supervisor, trust, with_server,
+  access, ann_and_bo, confirm, entry, linked, load, load_json, lost, open, operator, reader,
+  supervisor, three_wards, trust, with_server,
 }
 
 with scenarios
 
 const confirm_icu = "/recoveries/r/departments/icu/confirm"
 
-fn open_wards() { open(["icu/ann/order", "icu/cy/order", "lab/bo/order"]) }
-
 test "a confirmation lifts one department's limit, and revives nothing" {
   with_server(() => {
-    open_wards()
+    open(three_wards)
     load([entry(12, "-icu/cy/order")])
     expect confirm("icu").status() == 204
     expect access("icu/ann/order") == "yes held"
@@ -26,7 +24,7 @@ test "a confirmation lifts one department's limit, and revives nothing" {
 
 test "only a supervisor confirms, and only what they've seen" {
   with_server(() => {
-    open_wards()
+    open(three_wards)
     expect each(reader(), operator()).post(confirm_icu, `{"revision":0}`).status() == 403
     load([entry(12, "+icu/dee/order")])
     expect supervisor().post(confirm_icu, `{"revision":0}`).text_at("error") == "stale_review"
@@ -36,7 +34,7 @@ test "only a supervisor confirms, and only what they've seen" {
 
 test "a confirmation outlasts a late withdrawal, but not a late grant" {
   with_server(() => {
-    open_wards()
+    open(three_wards)
     expect confirm("icu").status() == 204
     load([entry(12, "-icu/cy/order"), entry(13, "+lab/dee/order")])
     load([entry(16, "-icu/dee/order")])
@@ -50,7 +48,7 @@ test "a confirmation outlasts a late withdrawal, but not a late grant" {
 
 test "a confirmation outlasts a grant that was known, or that's older than what was" {
   with_server(() => {
-    open_wards()
+    open(three_wards)
     load([entry(15, "+icu/dee/order")])
     expect confirm("icu").status() == 204
     load([entry(15, "+icu/dee/order"), entry(13, "+icu/dee/order"), entry(10, "+icu/eve/order")])
@@ -60,7 +58,7 @@ test "a confirmation outlasts a grant that was known, or that's older than what 
 
 test "whether a confirmation lapses doesn't depend on the order of later fragments" {
   with_server(() => {
-    open_wards()
+    open(three_wards)
     expect confirm("icu").status() == 204
     var late = each(
       [entry(15, "+icu/dee/order"), entry(16, "-icu/dee/order")],
@@ -75,7 +73,7 @@ test "whether a confirmation lapses doesn't depend on the order of later fragmen
 
 test "a confirmation doesn't cover a gap that's found later" {
   with_server(() => {
-    open_wards()
+    open(three_wards)
     load_json(`{"entries":[],"journal_end":12}`)
     expect confirm("icu").status() == 204
     load([entry(20, "+lab/dee/order")])
@@ -85,7 +83,7 @@ test "a confirmation doesn't cover a gap that's found later" {
 
 test "a new dispute ends a confirmation, unless its number was ruled out for the department" {
   with_server(() => {
-    open_wards()
+    open(three_wards)
     load([entry(11, "-xray/dee/order"), entry(13, "-xray/eve/order"), entry(13, "-xray/fay/order")])
     load_json(`{"entries":[],"checkpoint":{"at":12,"latest":{"lab":3}}}`)
     for name in ["icu", "lab"] { expect confirm(name).status() == 204 }
@@ -101,7 +99,7 @@ test "a new dispute ends a confirmation, unless its number was ruled out for the
 
 test "a confirmation that races with a fragment never covers its grant" {
   with_server(() => {
-    open_wards()
+    open(three_wards)
     (reply, _) = simulate(
       only: [],
       () => tasks.all(
@@ -128,7 +126,7 @@ const icu_changed_at_102 =
   `{"entries":[],"checkpoint":{"at":103,"latest":{"icu":102}},"journal_end":103}`
 
 fn open_and_confirm_icu() {
-  open_icu_at_100()
+  open(ann_and_bo, at: 100)
   expect supervisor().post(confirm_icu, `{"revision":0}`).status() == 204
 }
 
@@ -190,7 +188,7 @@ test "a gap leaves a confirmation standing, until a link shows a change in it" {
 
 test "news of a lost change limits a department that was confirmed with the journal's end known" {
   with_server(() => {
-    open_icu_at_100()
+    open(ann_and_bo, at: 100)
     load_json(icu_changed_at_102)
     expect confirm("icu").status() == 204
 
@@ -202,7 +200,7 @@ test "news of a lost change limits a department that was confirmed with the jour
 
 test "a confirmation that races with a fragment never covers its lost change" {
   with_server(() => {
-    open_icu_at_100()
+    open(ann_and_bo, at: 100)
     (reply, _) = simulate(
       only: [],
       () => tasks.all(

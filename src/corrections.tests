@@ -1,7 +1,7 @@
 import tasks
 import server/scenarios { anonymous, power_loss, start }
 import ./scenes {
-  access, bar, confirm, conflicts, correct, entry, give, keep, load, load_json, open_at_102,
+  access, ann_and_cy, bar, confirm, conflicts, correct, entry, give, keep, load, load_json, open,
   operator, reader, recovery, return_with, revision, supervisor, take_away, trust, with_server,
 }
 
@@ -24,7 +24,7 @@ fn expect_conflict(wrong: Int, right: Int, code: Str) {
 
 test "the gaps, trust, flags, access and return all follow a correction" {
   with_server(() => {
-    open_at_102()
+    open(ann_and_cy, at: 102)
     load_slip()
     expect access("lab/cy/order") == "no limited" and flag("ann") == `"maybe_left"`
     expect return_with(103, []).text_at("error") == "main_is_behind"
@@ -46,7 +46,7 @@ test "the gaps, trust, flags, access and return all follow a correction" {
 
 test "a correction makes a review stale, and can itself be corrected" {
   with_server(() => {
-    open_at_102()
+    open(ann_and_cy, at: 102)
     load_slip()
     expect correct(10300, 105).status() == 204
     expect recovery("missing") == `[{"first":104,"last":105}]`
@@ -63,7 +63,7 @@ test "a correction makes a review stale, and can itself be corrected" {
 
 test "only the end that the page shows is corrected, and a refusal changes nothing" {
   with_server(() => {
-    open_at_102()
+    open(ann_and_cy, at: 102)
     expect_conflict(10300, 103, "not_the_end")
     load_slip()
     expect correct(10300, 10300).status() == 400
@@ -82,7 +82,7 @@ test "only the end that the page shows is corrected, and a refusal changes nothi
 
 test "an end isn't corrected to before the snapshot or a checkpoint" {
   with_server(() => {
-    open_at_102()
+    open(ann_and_cy, at: 102)
     load([], journal_end: 10300)
     reached = each(102, 107)
     if reached == 107 {
@@ -98,7 +98,7 @@ test "only an operator corrects, with a reason and two valid numbers" {
   with_server(() => {
     body = `{"wrong":10300,"right":103,"reason":"a typo"}`
     expect operator().post(path, body).status() == 404
-    open_at_102()
+    open(ann_and_cy, at: 102)
     load_slip()
     expect anonymous().post(path, body).status() == 401
     for other in [reader(), supervisor()] { expect other.post(path, body).status() == 403 }
@@ -118,7 +118,7 @@ test "only an operator corrects, with a reason and two valid numbers" {
 
 test "a correction loses no emergency change or bar" {
   with_server(() => {
-    open_at_102()
+    open(ann_and_cy, at: 102)
     load_slip()
     _ = (give("er/dee/order"), keep("er/dee/order"), take_away("lab/cy/order"), bar("ann"))
     expect correct(10300, 103).status() == 204
@@ -133,7 +133,7 @@ test "a correction loses no emergency change or bar" {
 
 test "nothing is corrected after the close" {
   with_server(() => {
-    open_at_102()
+    open(ann_and_cy, at: 102)
     load_slip()
     expect operator().post("/recoveries/r/close", "").status() == 204
     expect correct(10300, 10300).status() == 400
@@ -143,7 +143,7 @@ test "nothing is corrected after the close" {
 
 test "fragments count as usual after a correction, even the mistyped one" {
   with_server(() => {
-    open_at_102()
+    open(ann_and_cy, at: 102)
     load_slip()
     expect correct(10300, 103).status() == 204
     load([entry(105, "+icu/bo/chart")])
@@ -159,7 +159,7 @@ test "fragments count as usual after a correction, even the mistyped one" {
 
 test "another fragment's end still counts once the mistyped one is corrected" {
   with_server(() => {
-    open_at_102()
+    open(ann_and_cy, at: 102)
     is_slip_first = each(true, false)
     if is_slip_first { load_slip() }
     load([], journal_end: 110)
@@ -177,7 +177,7 @@ test "another fragment's end still counts once the mistyped one is corrected" {
 
 test "a confirmation outlasts a correction, and covers what was in doubt when it was made" {
   with_server(() => {
-    open_at_102()
+    open(ann_and_cy, at: 102)
     load_slip()
     expect confirm("lab").status() == 204
     expect correct(10300, 105).status() == 204
@@ -189,7 +189,7 @@ test "a confirmation outlasts a correction, and covers what was in doubt when it
 
 test "when two corrections race with a fragment, one is made, and the fragment counts" {
   with_server(() => {
-    open_at_102()
+    open(ann_and_cy, at: 102)
     load_slip()
     (replies, _) = simulate(only: [], () => {
       tasks.all(
@@ -207,7 +207,7 @@ test "when two corrections race with a fragment, one is made, and the fragment c
 
 test "whatever fails, a correction is made whole or not at all" {
   with_server(() => {
-    open_at_102()
+    open(ann_and_cy, at: 102)
     load_slip()
     reply = simulate(() => correct(10300, 103))
     is_made = recovery("correction") != "null"

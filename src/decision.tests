@@ -1,7 +1,7 @@
 import server/scenarios
 import ./scenes {
-  access, ann_and_cy, conflicts, entry, give, linked, load, load_json, lost, open_at_102,
-  open_icu_at_100, reader, return_with, trust, with_server,
+  access, ann_and_bo, ann_and_cy, conflicts, entry, give, linked, load, load_json, lost, open,
+  reader, return_with, trust, with_server,
 }
 
 with scenarios
@@ -15,7 +15,7 @@ fn expect_conflict_on_return() {
 
 test "the snapshot outweighs a withdrawal only while an entry between the two is unseen" {
   with_server(() => {
-    open_icu_at_100()
+    open(ann_and_bo, at: 100)
     load([entry(98, "-icu/ann/chart"), entry(99, "+lab/cy/order")], journal_end: 100)
     expect access("icu/ann/chart") == "yes held"
     load([entry(100, "-lab/cy/order")])
@@ -27,7 +27,7 @@ test "the snapshot outweighs a withdrawal only while an entry between the two is
 
 test "a disputed entry fills a gap before the snapshot, and a link or a checkpoint doesn't" {
   with_server(() => {
-    open_icu_at_100()
+    open(ann_and_bo, at: 100)
     load([entry(98, "-icu/ann/chart"), linked(100, "-lab/cy/order", 99)])
     load_json(`{"entries":[],"checkpoint":{"at":99,"latest":{"icu":98,"lab":99}}}`)
     expect access("icu/ann/chart") == "yes held"
@@ -40,7 +40,7 @@ test "a disputed entry fills a gap before the snapshot, and a link or a checkpoi
 
 test "a withdrawal that the snapshot no longer outweighs stops an emergency grant" {
   with_server(() => {
-    open_icu_at_100()
+    open(ann_and_bo, at: 100)
     load([entry(99, "-icu/ann/chart")])
 
     // No withdrawal stands yet, so there's none to override.
@@ -55,7 +55,7 @@ test "a withdrawal that the snapshot no longer outweighs stops an emergency gran
 
 test "a grant before the snapshot undoes a withdrawal, until its number is disputed" {
   with_server(() => {
-    open_icu_at_100()
+    open(ann_and_bo, at: 100)
     load(
       [entry(98, "-icu/ann/chart"), entry(99, "+icu/ann/chart"), entry(100, "-lab/cy/order")],
       journal_end: 100,
@@ -73,7 +73,7 @@ fn withdraw_and_grant_again() {
 
 test "a disputed grant undoes no withdrawal, and a newer one that's undisputed does" {
   with_server(() => {
-    open_icu_at_100()
+    open(ann_and_bo, at: 100)
     withdraw_and_grant_again()
     expect access("icu/ann/chart") == "yes held"
     load([entry(102, "+lab/cy/order")])
@@ -86,7 +86,7 @@ test "a disputed grant undoes no withdrawal, and a newer one that's undisputed d
 
 test "a withdrawal that a disputed grant leaves standing is like any other" {
   with_server(() => {
-    open_icu_at_100()
+    open(ann_and_bo, at: 100)
     load([entry(102, "+lab/cy/order")])
     withdraw_and_grant_again()
     expect access("icu/ann/chart") == "no withdrawn"
@@ -99,7 +99,7 @@ test "a withdrawal that a disputed grant leaves standing is like any other" {
 
 test "only the newest grant counts, and a link can dispute it" {
   with_server(() => {
-    open_icu_at_100()
+    open(ann_and_bo, at: 100)
     withdraw_and_grant_again()
     load([entry(103, "+icu/ann/chart"), linked(104, "+lab/cy/order", 103)])
     expect access("icu/ann/chart") == "no withdrawn"
@@ -108,7 +108,7 @@ test "only the newest grant counts, and a link can dispute it" {
 
 test "a disputed withdrawal counts, and so does a disputed grant that nothing withdraws" {
   with_server(() => {
-    open_icu_at_100()
+    open(ann_and_bo, at: 100)
     load([entry(101, "-icu/ann/chart"), entry(101, "+icu/dee/chart")])
     expect access("icu/ann/chart") == "no withdrawn" and access("icu/dee/chart") == "yes held"
   })
@@ -116,7 +116,7 @@ test "a disputed withdrawal counts, and so does a disputed grant that nothing wi
 
 test "a disputed grant doesn't stop the snapshot from outweighing a withdrawal" {
   with_server(() => {
-    open_icu_at_100()
+    open(ann_and_bo, at: 100)
     number = each(99, 102)
     load([
       entry(98, "-icu/ann/chart"),
@@ -129,7 +129,7 @@ test "a disputed grant doesn't stop the snapshot from outweighing a withdrawal" 
 
 test "a grant that the backup missed stays missing until the return, even with the whole journal" {
   with_server(() => {
-    open_at_102()
+    open(ann_and_cy, at: 102)
     load([entry(102, "+icu/bo/chart")], journal_end: 102)
     expect trust("icu") == "complete" and access("icu/bo/chart") == "no no_grant"
     expect return_with(102, ann_and_cy[..] + ["icu/bo/chart"]).status() == 204
@@ -140,7 +140,7 @@ test "a grant that the backup missed stays missing until the return, even with t
 
 test "a grant that the backup missed doesn't undo the withdrawal before it" {
   with_server(() => {
-    open_at_102()
+    open(ann_and_cy, at: 102)
     load([entry(102, "+icu/bo/chart")], journal_end: 102)
     load([entry(101, "-icu/bo/chart")])
     expect access("icu/bo/chart") == "no withdrawn"
@@ -151,7 +151,7 @@ test "a grant that the backup missed doesn't undo the withdrawal before it" {
 
 test "only entries show the snapshot to be older than a withdrawal, and a link to it doesn't" {
   with_server(() => {
-    open_at_102()
+    open(ann_and_cy, at: 102)
     load([entry(100, "-icu/ann/prescribe"), linked(102, "+icu/bo/chart", 100)], journal_end: 102)
     expect access("icu/ann/prescribe") == "yes held"
     load([entry(101, "+lab/cy/order")])

@@ -1,17 +1,14 @@
 import server/scenarios
 import ./scenes {
-  access, entry, linked, load, load_json, open, operator, reader, recovery, with_server,
+  access, entry, linked, load, load_json, open, operator, reader, recovery, three_wards,
+  with_server,
 }
 
 with scenarios
 
-fn open_wards() {
-  open(["icu/ann/chart", "icu/ann/order", "lab/bo/order", "xray/cy/order"])
-}
-
 test "a gap limits a department to its essential grants, until the gap is filled" {
   with_server(() => {
-    open_wards()
+    open(three_wards)
     load([entry(12, "+icu/dee/order")])
     load_json(`{"entries":[],"journal_end":12}`)
     expect access("icu/ann/chart") == "yes held"
@@ -27,7 +24,7 @@ test "a gap limits a department to its essential grants, until the gap is filled
 
 test "a link across a gap clears just its own department" {
   with_server(() => {
-    open_wards()
+    open(three_wards)
     load([linked(13, "+icu/dee/chart", 4), linked(14, "+lab/dee/chart", 11)])
     load_json(`{"entries":[],"journal_end":14}`)
     expect access("icu/ann/order") == "yes held"
@@ -38,7 +35,7 @@ test "a link across a gap clears just its own department" {
 
 test "a checkpoint clears the departments that didn't change in the gap" {
   with_server(() => {
-    open_wards()
+    open(three_wards)
     load_json(`{"entries":[],"checkpoint":{"at":20,"latest":{"icu":0,"lab":15}}}`)
     expect access("icu/ann/order") == "no limited"  // Something may have followed the checkpoint.
     load_json(`{"entries":[],"journal_end":20}`)
@@ -51,7 +48,7 @@ test "a checkpoint clears the departments that didn't change in the gap" {
 
 test "a checkpoint that an entry contradicts clears nothing" {
   with_server(() => {
-    open_wards()
+    open(three_wards)
     load_json(`{"entries":[],"checkpoint":{"at":20,"latest":{"icu":0}},"journal_end":20}`)
     load([entry(20, "+icu/dee/chart")])
     expect access("icu/ann/order") == "no limited"
@@ -60,7 +57,7 @@ test "a checkpoint that an entry contradicts clears nothing" {
 
 test "a checkpoint that's wrong about one department still clears the others" {
   with_server(() => {
-    open_wards()
+    open(three_wards)
     load_json(`{"entries":[],"checkpoint":{"at":20,"latest":{"icu":0,"lab":0}},"journal_end":20}`)
     load([entry(15, "+icu/dee/chart")])
     expect access("icu/ann/order") == "no limited" and access("lab/bo/order") == "yes held"
@@ -69,7 +66,7 @@ test "a checkpoint that's wrong about one department still clears the others" {
 
 test "a contradicted checkpoint takes down an earlier one that names the same change" {
   with_server(() => {
-    open_wards()
+    open(three_wards)
     load([entry(13, "+lab/dee/chart")])
     sound = `{"entries":[],"checkpoint":{"at":12,"latest":{"lab":3}},"journal_end":13}`
     contradicted = `{"entries":[],"checkpoint":{"at":13,"latest":{"lab":3}}}`
@@ -88,7 +85,7 @@ test "a contradicted checkpoint takes down an earlier one that names the same ch
 
 test "a link to another department's entry disputes that number" {
   with_server(() => {
-    open_wards()
+    open(three_wards)
     load([entry(11, "+lab/dee/chart"), linked(12, "+icu/dee/chart", 11)])
     load_json(`{"entries":[],"checkpoint":{"at":12,"latest":{"xray":2}},"journal_end":12}`)
     expect recovery("disputed") == `[{"first":11,"last":11}]`
@@ -99,7 +96,7 @@ test "a link to another department's entry disputes that number" {
 
 test "a link or a checkpoint can't point ahead" {
   with_server(() => {
-    open_wards()
+    open(three_wards)
     fragment = each(
       `{"entries":[],"checkpoint":{"at":20,"latest":{"icu":21}}}`,
       `{"entries":[{"number":12,"previous":12,"action":"grant","department":"a","person":"b","permission":"c"}]}`,

@@ -2,8 +2,8 @@ import json
 import tasks
 import server/scenarios { anonymous, power_loss, start }
 import ./scenes {
-  access, ann_and_cy, bar, cancel, confirm, conflicts, emergency_body, entry, give, keep, lift,
-  load, open, open_at_102, operator, reader, return_with, supervisor, take_away, with_server,
+  access, ann_and_cy, ann_leaves, bar, cancel, confirm, conflicts, emergency_body, entry, give,
+  keep, lift, load, open, operator, reader, return_with, supervisor, take_away, with_server,
 }
 
 with scenarios
@@ -126,7 +126,7 @@ test "the pages list each of a recovery's changes once, in order, and none of an
 
 test "cancelling an emergency grant leaves the person's own, and shows both reasons" {
   with_server(() => {
-    open_at_102()
+    open(ann_and_cy, at: 102)
     path = "lab/cy/order"
     expect give(path).status() == 204 and keep(path).status() == 204
     expect cancel(path).status() == 204 and access(path) == "no limited"
@@ -154,7 +154,7 @@ test "cancelling an emergency grant leaves the person's own, and shows both reas
 
 test "a barred or stopped emergency grant can be cancelled, and a withdrawal then applies again" {
   with_server(() => {
-    open_at_102()
+    open(ann_and_cy, at: 102)
     (anns, dees) = ("icu/ann/prescribe", "er/dee/order")
     _ = (take_away(anns), give(anns, overrides: true), bar("ann"))
     expect cancel(anns).status() == 204 and cancel(anns).text_at("error") == "no_emergency_grant"
@@ -191,8 +191,8 @@ test "a cancellation is shown until a later change replaces it" {
 
 test "a cancelled grant neither flags a leaver nor hides one" {
   with_server(() => {
-    open_at_102()
-    load(scenes.ann_leaves(), journal_end: 104)
+    open(ann_and_cy, at: 102)
+    load(ann_leaves(), journal_end: 104)
     _ = (give("icu/ann/chart", overrides: true), keep("icu/ann/chart"), cancel("icu/ann/chart"))
     expect reader().get("/recoveries/r/people").json_at("people") == "[]"
     expect give("icu/ann/chart").text_at("error") == "withdrawn"
@@ -205,7 +205,7 @@ test "only a supervisor cancels, with a reason, and only an emergency grant" {
   with_server(() => {
     (route, path) = ("/recoveries/r/emergency/cancel", "er/dee/order")
     expect cancel(path).status() == 404
-    open_at_102()
+    open(ann_and_cy, at: 102)
     _ = (give(path), take_away("lab/cy/order"))
     body = emergency_body(path).put("reason", "why not").finish()
     expect anonymous().post(route, body).status() == 401
@@ -240,7 +240,7 @@ test "when two cancellations race with keeping, one is made, and the grant doesn
 
 test "each kind of emergency change refuses the fields of the others" {
   with_server(() => {
-    open_at_102()
+    open(ann_and_cy, at: 102)
     path = "er/dee/order"
     expect give(path).status() == 204
     with_reason = emergency_body(path).put("reason", "why").finish()
@@ -269,7 +269,7 @@ test "of several bad fields in an emergency change, the first that was sent is n
 
 test "the list leaves out what wasn't done, bounds its limit, and starts over at an unknown cursor" {
   with_server(() => {
-    open_at_102()
+    open(ann_and_cy, at: 102)
     expect give("er/dee/order").status() == 204
     route = "/recoveries/r/emergency"
     listed = reader().get(route)

@@ -3,7 +3,7 @@ import server/scenarios { kill, start }
 import ./journal { Checkpoint }
 import ./recoveries
 import ./scenes {
-  access, ann_leaves, entry, load, load_json, open, open_at_102, operator, reader, return_with,
+  access, ann_and_cy, ann_leaves, entry, load, load_json, open, operator, reader, return_with,
   revision, supervisor, take_away, try_load, with_server,
 }
 
@@ -100,7 +100,7 @@ test "a department that only a supervisor named leaves a withdrawal room to load
 
 test "a journal's end reveals a snapshot's number that was typed too high" {
   with_server(() => {
-    open(scenes.ann_and_cy, 10200)
+    open(ann_and_cy, at: 10200)
     before = reader().get("/recoveries/r").body
     reply = try_load(ann_leaves(), journal_end: 104)
     expect reply.status() == 409 and reply.text_at("error") == "end_before_snapshot"
@@ -111,7 +111,7 @@ test "a journal's end reveals a snapshot's number that was typed too high" {
 
 test "a fragment that ends before the snapshot is refused whole, and loads without its end" {
   with_server(() => {
-    open_at_102()
+    open(ann_and_cy, at: 102)
     entries = [entry(102, "-icu/ann/chart")]
     expect try_load(entries, journal_end: each(0, 101)).text_at("error") == "end_before_snapshot"
     expect access("icu/ann/chart") == "yes held"

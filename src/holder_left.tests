@@ -1,7 +1,7 @@
 import server/scenarios { kill, start }
 import ./scenes {
-  access, ann_leaves, bar, conflicts, entry, give, keep, load, open_at_102, open_with_ann_and_bo,
-  reader, return_with, take_away, with_server,
+  access, ann_and_bo, ann_and_cy, ann_leaves, bar, conflicts, entry, give, keep, load, open, reader,
+  return_with, take_away, with_server,
 }
 
 with scenarios
@@ -20,7 +20,7 @@ fn expect_ann_flagged(is_flagged: Bool) {
 
 test "a kept grant is a conflict if its holder has left, and a locum's isn't" {
   with_server(() => {
-    open_with_ann_and_bo()
+    open(ann_and_bo, at: 100)
     for person in ["ann", "bo", "dee"] { give_and_keep("er/{person}/order") }
     expect return_with(110, ["icu/bo/chart"]).status() == 204
     if each(false, true) {
@@ -36,7 +36,7 @@ test "a kept grant is a conflict if its holder has left, and a locum's isn't" {
 
 test "any entry names a holder, and an emergency change doesn't" {
   with_server(() => {
-    open_with_ann_and_bo()
+    open(ann_and_bo, at: 100)
     number = each(99, 101)
     load([entry(number, each("+lab/cy/order", "-lab/cy/order"))])
     if each(false, true) { load([entry(number, "+xray/eve/order")]) }
@@ -49,7 +49,7 @@ test "any entry names a holder, and an emergency change doesn't" {
 
 test "holder_left is the last kind of conflict, and is only for what was kept" {
   with_server(() => {
-    open_with_ann_and_bo()
+    open(ann_and_bo, at: 100)
     for path in ["icu/ann/chart", "er/bo/order"] { give_and_keep(path) }
     _ = (give("er/ann/order"), bar("bo"), return_with(110, []))
     expect conflicts() == ["er/bo/order holder_barred", "icu/ann/chart withdrawn_at_main"]
@@ -59,7 +59,7 @@ test "holder_left is the last kind of conflict, and is only for what was kept" {
 
 test "a leaver's emergency grant is flagged, and a withdrawn grant at the main site doesn't save it" {
   with_server(() => {
-    open_at_102()
+    open(ann_and_cy, at: 102)
     for person in ["ann", "dee"] { give_and_keep("er/{person}/order") }
     load([entry(103, "-icu/ann/chart")], journal_end: 103)
     expect_ann_flagged(false)
@@ -80,7 +80,7 @@ test "a leaver's emergency grant is flagged, and a withdrawn grant at the main s
 
 test "an override that's kept shows that its holder stays, and an emergency withdrawal makes no leaver" {
   with_server(() => {
-    open_at_102()
+    open(ann_and_cy, at: 102)
     load(ann_leaves(), journal_end: 104)
     give_and_keep("er/ann/order")
     give_and_keep("icu/ann/chart", overrides: true)
@@ -96,7 +96,7 @@ test "an override that's kept shows that its holder stays, and an emergency with
 
 test "an override that isn't kept, or that a newer withdrawal has stopped, doesn't hide a leaver" {
   with_server(() => {
-    open_at_102()
+    open(ann_and_cy, at: 102)
     load(ann_leaves(), journal_end: 104)
     give_and_keep("er/ann/order")
     expect give("icu/ann/chart", overrides: true).status() == 204

@@ -1,6 +1,6 @@
 import server/scenarios { anonymous, kill, start }
 import ./scenes {
-  bar, confirm, entry, give, lift, load, open, open_at_102, open_with_ann_and_bo, operator, reader,
+  ann_and_bo, ann_and_cy, bar, confirm, entry, give, lift, load, open, operator, reader,
   return_with, take_away, with_server,
 }
 
@@ -33,7 +33,7 @@ fn flagged() -> List<Text> {
 
 test "someone may have left while a gap cuts through their withdrawals" {
   with_server(() => {
-    open_with_ann_and_bo()
+    open(ann_and_bo, at: 100)
     load([entry(101, "-icu/ann/chart")], journal_end: 103)
     expect page("ann")
       == (:maybe_left, ["icu/chart withdrawn", "icu/prescribe limited", "lab/chart held"])
@@ -49,7 +49,7 @@ test "someone may have left while a gap cuts through their withdrawals" {
 
 test "a barred person's page has their later grants too, and outlasts a restart" {
   with_server(() => {
-    open_with_ann_and_bo()
+    open(ann_and_bo, at: 100)
     load([entry(101, "-icu/ann/chart")], journal_end: 103)
     _ = bar("ann")
     expect page("ann")
@@ -73,7 +73,7 @@ test "someone with no grants has a page once they've been barred, which shows th
   with_server(() => {
     path = "/recoveries/r/people/cy"
     expect reader().get(path).status() == 404
-    open_with_ann_and_bo()
+    open(ann_and_bo, at: 100)
     expect reader().get(path).text_at("error") == "not_found"
     _ = bar("cy")
     expect page("cy") == (:barred, []) and anonymous().get(path).status() == 401
@@ -110,7 +110,7 @@ test "after the return or the close, a bar's flag stays, and nobody may have lef
 
 test "someone who has nothing left isn't listed, and nor is anyone once their gap is filled" {
   with_server(() => {
-    open_with_ann_and_bo()
+    open(ann_and_bo, at: 100)
     load([entry(102, "-icu/ann/prescribe"), entry(103, "-icu/bo/chart")], journal_end: 104)
     expect flagged() == ["ann maybe_left"]
     load([entry(101, "+lab/cy/order")])
@@ -120,7 +120,7 @@ test "someone who has nothing left isn't listed, and nor is anyone once their ga
 
 test "only a grant's newest withdrawal counts, and only while it stands" {
   with_server(() => {
-    open_with_ann_and_bo()
+    open(ann_and_bo, at: 100)
     load([entry(102, "-icu/ann/chart")], journal_end: 103)
     expect flagged() == ["ann maybe_left"]
     load([entry(103, each("-icu/ann/chart", "+icu/ann/chart"))])
@@ -130,7 +130,7 @@ test "only a grant's newest withdrawal counts, and only while it stands" {
 
 test "a disputed number or an unknown end is a gap, and nothing up to the snapshot is" {
   with_server(() => {
-    open_with_ann_and_bo()
+    open(ann_and_bo, at: 100)
     load([entry(98, "-er/bo/order"), entry(100, "-icu/ann/chart")])
     expect flagged() == ["ann maybe_left"]
     load([entry(101, "+lab/cy/order")])
@@ -142,7 +142,7 @@ test "a disputed number or an unknown end is a gap, and nothing up to the snapsh
 
 test "nothing is missing after the largest number" {
   with_server(() => {
-    open_with_ann_and_bo()
+    open(ann_and_bo, at: 100)
     load([
       entry(grants.max_number - 1, "+lab/cy/order"),
       entry(grants.max_number, "-icu/ann/chart"),
@@ -153,7 +153,7 @@ test "nothing is missing after the largest number" {
 
 test "what's left may be the journal's grant or an emergency one, even over the withdrawal" {
   with_server(() => {
-    open_with_ann_and_bo()
+    open(ann_and_bo, at: 100)
     load([entry(102, "-icu/bo/chart")])
     expect flagged() == []
     _ = give("icu/bo/chart", overrides: true)
@@ -170,7 +170,7 @@ test "what's left may be the journal's grant or an emergency one, even over the 
 test "the pages list each flagged person once, by name" {
   with_server(() => {
     expect reader().get("/recoveries/r/people").status() == 404
-    open_with_ann_and_bo()
+    open(ann_and_bo, at: 100)
     _ = bar("cy")
     load([entry(101, "+icu/cy/chart")], journal_end: 101)
     _ = bar("bo")
@@ -189,7 +189,7 @@ test "the pages list each flagged person once, by name" {
 
 test "someone with an emergency grant may have left just while the journal leaves them no other" {
   with_server(() => {
-    open_at_102()
+    open(ann_and_cy, at: 102)
     load([entry(103, "-icu/ann/chart")], journal_end: 103)
     expect take_away("icu/ann/prescribe").status() == 200 and give("er/ann/order").status() == 204
     expect page("ann").0 is none and pages(200) == [[]]

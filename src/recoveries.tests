@@ -1,5 +1,7 @@
 import server/scenarios { anonymous, kill, start }
-import ./scenes { access, give, keep, operator, reader, return_with, supervisor, with_server }
+import ./scenes {
+  access, ann_and_cy, give, keep, operator, reader, return_with, supervisor, with_server,
+}
 
 with scenarios
 
@@ -57,11 +59,11 @@ test "a recovery isn't opened under an id that no path could reach" {
 
 test "a close before the return is final, and leaves no merge report" {
   with_server(() => {
-    scenes.open_at_102()
+    scenes.open(ann_and_cy, at: 102)
     expect give("er/dee/order").status() == 204 and keep("er/dee/order").status() == 204
     expect operator().post("/recoveries/r/close", "").status() == 204
     expect access("er/dee/order") == "no closed"
-    expect return_with(110, scenes.ann_and_cy).text_at("error") == "recovery_is_over"
+    expect return_with(110, ann_and_cy).text_at("error") == "recovery_is_over"
     expect reader().get("/recoveries/r/merge").text_at("error") == "not_returned"
     listed = reader().get("/recoveries/r/emergency")
     expect listed.text_at("changes.0.person") == "dee"

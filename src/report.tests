@@ -1,6 +1,6 @@
 import server/scenarios
 import ./scenes {
-  access, bar, conflicts, entry, give, grant, keep, lift, load, open, open_with_ann_and_bo, reader,
+  access, ann_and_bo, bar, conflicts, entry, give, grant, keep, lift, load, open, reader,
   return_with, take_away, with_server,
 }
 
@@ -59,10 +59,10 @@ test "a kept grant that the main site withdrew is a conflict, whether or not tha
 
 test "a barred person's grants are conflicts if the main directory has them or they were kept" {
   with_server(() => {
-    open_with_ann_and_bo()
+    open(ann_and_bo, at: 100)
     _ = (give("er/ann/order"), give("er/ann/results"), keep("er/ann/order"))
     load([entry(101, "-icu/ann/chart")])
-    _ = (bar("ann"), return_with(110, scenes.ann_and_bo))
+    _ = (bar("ann"), return_with(110, ann_and_bo))
     expect conflicts() == [
       "er/ann/order holder_barred",
       "icu/ann/chart withdrawn_in_journal",
@@ -80,7 +80,7 @@ test "a barred person's grants are conflicts if the main directory has them or t
 
 test "a bar covers what only the main directory has, and a withdrawal's conflict comes first" {
   with_server(() => {
-    open_with_ann_and_bo()
+    open(ann_and_bo, at: 100)
     _ = (give("icu/ann/chart"), keep("icu/ann/chart"), take_away("lab/ann/chart"))
     _ = (bar("ann"), bar("bo"), lift("bo"))
     _ = return_with(110, ["lab/ann/chart", "xray/ann/chart", "icu/bo/chart"])

@@ -1,8 +1,8 @@
 import tasks
 import server/scenarios
 import ./scenes {
-  access, ann_and_cy, confirm, emergency_body, entry, give, keep, load, load_json, open,
-  open_at_102, operator, recovery, return_with, supervisor, take_away, with_server,
+  access, ann_and_cy, confirm, emergency_body, entry, give, keep, load, load_json, open, operator,
+  recovery, return_with, supervisor, take_away, with_server,
 }
 
 with scenarios
@@ -104,7 +104,7 @@ test "when keeping races with the return, the grant lasts only if keeping succee
 
 test "the snapshot only passes as the main directory once the journal is known to end there" {
   with_server(() => {
-    open_at_102()
+    open(ann_and_cy, at: 102)
 
     // Neither of these says that nothing followed.
     if each(false, true) {
@@ -123,7 +123,7 @@ test "the snapshot only passes as the main directory once the journal is known t
 
 test "a later directory needs no end, and the other refusals come before end_not_known" {
   with_server(() => {
-    open_at_102()
+    open(ann_and_cy, at: 102)
     if each(false, true) {
       load([entry(103, "-icu/ann/chart")])
       expect return_with(102, ann_and_cy).text_at("error") == "main_is_behind"

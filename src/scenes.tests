@@ -32,29 +32,25 @@ pub fn grant(path: Str) -> Grant {
 }
 
 // Opens the recovery "r" from a snapshot. Its only essential permission is "chart".
-pub fn open(paths: [Str], snapshot_at: Position = 10) {
+pub fn open(paths: [Str], at: Position = 10) {
   body = json.object()
     .put("id", "r")
-    .put("snapshot_at", snapshot_at)
+    .put("snapshot_at", at)
     .put("essential", ["chart"])
     .put("grants", paths.map(path => grant(path)))
 
   expect operator().post("/recoveries", body.finish()).status() == 201
 }
 
-pub fn open_icu_at_100() {
-  open(["icu/ann/chart", "icu/ann/prescribe", "icu/bo/chart"], 100)
-}
-
+// The snapshots that several files share.
 pub const ann_and_bo = ["icu/ann/chart", "icu/ann/prescribe", "lab/ann/chart", "icu/bo/chart"]
-
-pub fn open_with_ann_and_bo() { open(ann_and_bo, 100) }
-
 pub const ann_and_cy = ["icu/ann/chart", "icu/ann/prescribe", "lab/cy/order"]
 
-pub fn open_at_102() { open(ann_and_cy, 102) }
+pub const three_wards = [
+  "icu/ann/chart", "icu/ann/order", "icu/cy/order", "lab/bo/order", "xray/cy/order",
+]
 
-// The entries that withdraw all that Ann has in that snapshot.
+// The entries that withdraw all that Ann has in `ann_and_cy`, if that's the snapshot at 102.
 pub fn ann_leaves() -> List<Entry> {
   [entry(103, "-icu/ann/chart"), entry(104, "-icu/ann/prescribe")]
 }
