@@ -1,8 +1,8 @@
 import tasks
 import server/scenarios { power_loss, start }
 import ./scenes {
-  access, ann_and_bo, ann_and_cy, bar, confirm, entry, give, keep, lift, load, open, operator,
-  reader, return_with, supervisor, take_away, with_server,
+  access, ann_and_bo, ann_and_cy, bar, close, confirm, entry, give, keep, lift, load, open,
+  operator, reader, return_with, supervisor, take_away, with_server,
 }
 
 with scenarios
@@ -111,7 +111,7 @@ test "nobody is barred, and no bar is lifted, once the recovery is over" {
     if each(false, true) {
       _ = return_with(20, [])
     } else {
-      _ = operator().post("/recoveries/r/close", "")
+      _ = close()
       expect access("icu/ann/chart") == "no closed"
     }
 

@@ -1,8 +1,9 @@
 import tasks
 import server/scenarios { anonymous, power_loss, start }
 import ./scenes {
-  access, ann_and_cy, bar, confirm, conflicts, correct, entry, give, keep, load, load_json, open,
-  operator, reader, recovery, return_with, revision, supervisor, take_away, trust, with_server,
+  access, ann_and_cy, bar, close, confirm, conflicts, correct, entry, flag, flagged, give, keep,
+  load, load_json, open, operator, reader, recovery, return_with, revision, supervisor, take_away,
+  trust, with_server,
 }
 
 with scenarios
@@ -10,10 +11,6 @@ with scenarios
 const path = "/recoveries/r/correct"
 
 fn load_slip() { load([entry(103, "-icu/ann/prescribe")], journal_end: 10300) }
-
-fn flag(person: Str) -> Text {
-  reader().get("/recoveries/r/people/{person}").json_at("flag")
-}
 
 fn expect_conflict(wrong: Int, right: Int, code: Str) {
   before = (reader().get("/recoveries/r").body, revision())
@@ -26,7 +23,7 @@ test "the gaps, trust, flags, access and return all follow a correction" {
   with_server(() => {
     open(ann_and_cy, at: 102)
     load_slip()
-    expect access("lab/cy/order") == "no limited" and flag("ann") == `"maybe_left"`
+    expect access("lab/cy/order") == "no limited" and flag("ann") == :maybe_left
     expect return_with(103, []).text_at("error") == "main_is_behind"
     expect correct(10300, 103).status() == 204
     if each(false, true) {
@@ -39,7 +36,7 @@ test "the gaps, trust, flags, access and return all follow a correction" {
       .starts_with(`{"wrong":10300,"right":103,"reason":"a typo","signed":{"by":"olga","at":"2027-`)
     expect trust("icu") == "complete" and trust("lab") == "complete" and revision() == 2
     expect access("lab/cy/order") == "yes held" and access("icu/ann/prescribe") == "no withdrawn"
-    expect flag("ann") == "null" and reader().get("/recoveries/r/people").json_at("people") == "[]"
+    expect flag("ann") is none and flagged() == []
     expect return_with(103, []).status() == 204
   })
 }
@@ -135,7 +132,7 @@ test "nothing is corrected after the close" {
   with_server(() => {
     open(ann_and_cy, at: 102)
     load_slip()
-    expect operator().post("/recoveries/r/close", "").status() == 204
+    expect close().status() == 204
     expect correct(10300, 10300).status() == 400
     expect_conflict(each(10300, 1030), 103, "recovery_is_over")
   })

@@ -2,8 +2,9 @@ import json
 import tasks
 import server/scenarios { anonymous, power_loss, start }
 import ./scenes {
-  access, ann_and_cy, ann_leaves, bar, cancel, confirm, conflicts, emergency_body, entry, give,
-  keep, lift, load, open, operator, reader, return_with, supervisor, take_away, with_server,
+  access, ann_and_cy, ann_leaves, bar, cancel, close, confirm, conflicts, emergency_body, entry,
+  flagged, give, keep, lift, load, open, operator, reader, return_with, supervisor, take_away,
+  with_server,
 }
 
 with scenarios
@@ -194,7 +195,7 @@ test "a cancelled grant neither flags a leaver nor hides one" {
     open(ann_and_cy, at: 102)
     load(ann_leaves(), journal_end: 104)
     _ = (give("icu/ann/chart", overrides: true), keep("icu/ann/chart"), cancel("icu/ann/chart"))
-    expect reader().get("/recoveries/r/people").json_at("people") == "[]"
+    expect flagged() == []
     expect give("icu/ann/chart").text_at("error") == "withdrawn"
     _ = (give("er/ann/order"), keep("er/ann/order"), return_with(104, ["icu/ann/chart"]))
     expect conflicts() == ["er/ann/order holder_left", "icu/ann/chart withdrawn_in_journal"]
@@ -219,7 +220,7 @@ test "only a supervisor cancels, with a reason, and only an emergency grant" {
     }
 
     expect access(path) == "yes emergency" and pages(200) == [["+{path}", "-lab/cy/order"]]
-    expect operator().post("/recoveries/r/close", "").status() == 204
+    expect close().status() == 204
     expect cancel(path).text_at("error") == "recovery_is_over"
   })
 }

@@ -1,21 +1,13 @@
 import server/scenarios { kill, start }
 import ./scenes {
-  access, ann_and_bo, ann_and_cy, ann_leaves, bar, conflicts, entry, give, keep, load, open, reader,
-  return_with, take_away, with_server,
+  access, ann_and_bo, ann_and_cy, ann_leaves, bar, conflicts, entry, flag, flagged, give, keep,
+  load, open, reader, return_with, take_away, with_server,
 }
 
 with scenarios
 
 fn give_and_keep(path: Str, overrides: Bool = false) {
   expect give(path, overrides).status() == 204 and keep(path).status() == 204
-}
-
-// Expects the list and Ann's page to agree on whether she may have left, and nobody else to.
-fn expect_ann_flagged(is_flagged: Bool) {
-  expect reader().get("/recoveries/r/people").json_at("people")
-    == if is_flagged { `[{"name":"ann","flag":"maybe_left"}]` } else { "[]" }
-  expect reader().get("/recoveries/r/people/ann").json_at("flag")
-    == if is_flagged { `"maybe_left"` } else { "null" }
 }
 
 test "a kept grant is a conflict if its holder has left, and a locum's isn't" {
@@ -62,9 +54,9 @@ test "a leaver's emergency grant is flagged, and a withdrawn grant at the main s
     open(ann_and_cy, at: 102)
     for person in ["ann", "dee"] { give_and_keep("er/{person}/order") }
     load([entry(103, "-icu/ann/chart")], journal_end: 103)
-    expect_ann_flagged(false)
+    expect flag("ann") is none and flagged() == []
     load(ann_leaves(), journal_end: 104)
-    expect_ann_flagged(true)
+    expect flag("ann") == :maybe_left and flagged() == ["ann maybe_left"]
     expect access("er/ann/order") == "yes emergency"
     expect return_with(104, ["icu/ann/chart", "lab/cy/order"]).status() == 204
     if each(false, true) {
@@ -74,7 +66,7 @@ test "a leaver's emergency grant is flagged, and a withdrawn grant at the main s
 
     expect conflicts() == ["er/ann/order holder_left", "icu/ann/chart withdrawn_in_journal"]
     expect access("er/ann/order") == "no conflict" and access("er/dee/order") == "yes kept"
-    expect_ann_flagged(false)
+    expect flag("ann") is none and flagged() == []
   })
 }
 
@@ -86,7 +78,7 @@ test "an override that's kept shows that its holder stays, and an emergency with
     give_and_keep("icu/ann/chart", overrides: true)
     _ = take_away("lab/cy/order")
     give_and_keep("er/cy/order")
-    expect_ann_flagged(true)
+    expect flag("ann") == :maybe_left and flagged() == ["ann maybe_left"]
     expect return_with(104, ["icu/ann/chart", "lab/cy/order"]).status() == 204
     expect conflicts() == ["lab/cy/order withdrawn_in_emergency"]
     expect access("icu/ann/chart") == "yes held"

@@ -6,8 +6,8 @@ import server/request_search
 import server/scenarios { Reply, power_loss, start }
 import ./journal { Fragment }
 import ./scenes {
-  access, bar, cancel, confirm, correct, entry, give, keep, load, open, operator, reader, recovery,
-  return_with, supervisor, take_away, with_server,
+  access, bar, cancel, close, confirm, correct, entry, give, keep, load, open, operator, reader,
+  recovery, return_with, supervisor, take_away, with_server,
 }
 import ./stretches
 
@@ -115,7 +115,7 @@ test "whatever a recovery or a department is allowed to be named, its routes can
 
       opening = `{"id":"ID","snapshot_at":0,"essential":[],"grants":[]}`.replace("ID", name)
       opened = operator().post("/recoveries", opening).status()
-      closed = operator().post("/recoveries/{name}/close", "").status()
+      closed = close(name).status()
       expect (opened, closed) == (201, 204) or (opened, closed) == (400, 400)
     }
   })

@@ -1,7 +1,7 @@
 import server/scenarios { anonymous, kill, start }
 import ./scenes {
-  ann_and_bo, ann_and_cy, bar, confirm, entry, give, lift, load, open, operator, reader,
-  return_with, take_away, with_server,
+  ann_and_bo, ann_and_cy, bar, close, confirm, entry, flag, flagged, flagged_pages, give, lift,
+  load, open, reader, return_with, take_away, with_server,
 }
 
 with scenarios
@@ -10,24 +10,13 @@ with scenarios
 fn page(name: Str) -> (Flag?, List<Text>) {
   body = reader().get("/recoveries/r/people/{name}").body
   view = json.decode<PersonView>(body) catch e { panic("{e}") }
-  (view.flag, view.grants.map(held => "{held.department}/{held.permission} {held.status.name}"))
+  (flag(name), view.grants.map(held => "{held.department}/{held.permission} {held.status.name}"))
 }
 
-// Follows `next` to the end, and returns each page's people, as in "ann barred".
-fn pages(limit: Int) -> List<List<Text>> {
-  var found = List<List<Text>>(), from = ""
-  loop {
-    reply = reader().get("/recoveries/r/people?limit={limit}&from={from}")
-    listed = json.decode<Summaries>(reply.body) catch e { panic("{e}") }
-    found.push(listed.people.map(person => "{person.name} {person.flag.name}"))
-    from = listed.next else return found
-  }
-}
-
-// The whole list, which has to agree with each person's page.
-fn flagged() -> List<Text> {
-  listed = pages(200).join([])
-  expect listed == ["ann", "bo"].filter_map(name => page(name).0.map(flag => "{name} {flag.name}"))
+// The whole list, which has to be just what Ann's and Bo's pages show.
+fn agreed_flags() -> List<Text> {
+  listed = flagged()
+  expect listed == ["ann", "bo"].filter_map(name => flag(name).map(kind => "{name} {kind.name}"))
   listed
 }
 
@@ -38,9 +27,9 @@ test "someone may have left while a gap cuts through their withdrawals" {
     expect page("ann")
       == (:maybe_left, ["icu/chart withdrawn", "icu/prescribe limited", "lab/chart held"])
     expect reader().get("/recoveries/r/people/ann").json_at("bar") == "null"
-    expect flagged() == ["ann maybe_left"]
+    expect agreed_flags() == ["ann maybe_left"]
     load([entry(102, "-icu/ann/prescribe"), entry(103, "-lab/ann/chart")])
-    expect flagged() == []
+    expect agreed_flags() == []
       and reader().get("/recoveries/r/people").body == `{"people":[],"next":null}`
     expect reader().get("/recoveries/r/people/bo").body
       == `{"name":"bo","flag":null,"grants":[{"department":"icu","permission":"chart","allowed":true,"status":"held"}],"bar":null}`
@@ -93,17 +82,17 @@ test "after the return or the close, a bar's flag stays, and nobody may have lef
     open(["icu/ann/chart", "icu/bo/chart"])
     load([entry(12, "-lab/bo/order")])
     _ = (give("er/ann/order"), bar("ann"))
-    expect flagged() == ["ann barred", "bo maybe_left"]
+    expect agreed_flags() == ["ann barred", "bo maybe_left"]
     if each(false, true) {
       _ = return_with(20, ["icu/bo/chart", "xray/ann/chart"])
       expect page("ann")
         == (:barred, ["er/order ended", "icu/chart withdrawn", "xray/chart conflict"])
       expect page("bo") == (none, ["icu/chart held", "lab/order withdrawn"])
-      expect flagged() == ["ann barred"]
+      expect agreed_flags() == ["ann barred"]
     }
 
-    _ = operator().post("/recoveries/r/close", "")
-    expect flagged() == ["ann barred"]
+    _ = close()
+    expect agreed_flags() == ["ann barred"]
     expect page("bo") == (none, ["icu/chart closed", "lab/order closed"])
   })
 }
@@ -112,9 +101,9 @@ test "someone who has nothing left isn't listed, and nor is anyone once their ga
   with_server(() => {
     open(ann_and_bo, at: 100)
     load([entry(102, "-icu/ann/prescribe"), entry(103, "-icu/bo/chart")], journal_end: 104)
-    expect flagged() == ["ann maybe_left"]
+    expect agreed_flags() == ["ann maybe_left"]
     load([entry(101, "+lab/cy/order")])
-    expect flagged() == []
+    expect agreed_flags() == []
   })
 }
 
@@ -122,9 +111,9 @@ test "only a grant's newest withdrawal counts, and only while it stands" {
   with_server(() => {
     open(ann_and_bo, at: 100)
     load([entry(102, "-icu/ann/chart")], journal_end: 103)
-    expect flagged() == ["ann maybe_left"]
+    expect agreed_flags() == ["ann maybe_left"]
     load([entry(103, each("-icu/ann/chart", "+icu/ann/chart"))])
-    expect flagged() == []
+    expect agreed_flags() == []
   })
 }
 
@@ -132,11 +121,11 @@ test "a disputed number or an unknown end is a gap, and nothing up to the snapsh
   with_server(() => {
     open(ann_and_bo, at: 100)
     load([entry(98, "-er/bo/order"), entry(100, "-icu/ann/chart")])
-    expect flagged() == ["ann maybe_left"]
+    expect agreed_flags() == ["ann maybe_left"]
     load([entry(101, "+lab/cy/order")])
-    expect flagged() == []
+    expect agreed_flags() == []
     load([entry(101, "+lab/dee/order")])
-    expect flagged() == ["ann maybe_left"]
+    expect agreed_flags() == ["ann maybe_left"]
   })
 }
 
@@ -147,7 +136,7 @@ test "nothing is missing after the largest number" {
       entry(grants.max_number - 1, "+lab/cy/order"),
       entry(grants.max_number, "-icu/ann/chart"),
     ])
-    expect flagged() == []
+    expect agreed_flags() == []
   })
 }
 
@@ -155,15 +144,15 @@ test "what's left may be the journal's grant or an emergency one, even over the 
   with_server(() => {
     open(ann_and_bo, at: 100)
     load([entry(102, "-icu/bo/chart")])
-    expect flagged() == []
+    expect agreed_flags() == []
     _ = give("icu/bo/chart", overrides: true)
-    expect flagged() == ["bo maybe_left"]
+    expect agreed_flags() == ["bo maybe_left"]
     _ = take_away("icu/bo/chart")
-    expect flagged() == []
+    expect agreed_flags() == []
     load([entry(103, "+lab/bo/order")])
-    expect flagged() == ["bo maybe_left"]
+    expect agreed_flags() == ["bo maybe_left"]
     _ = (bar("bo"), lift("bo"))
-    expect flagged() == ["bo maybe_left"]
+    expect agreed_flags() == ["bo maybe_left"]
   })
 }
 
@@ -174,11 +163,11 @@ test "the pages list each flagged person once, by name" {
     _ = bar("cy")
     load([entry(101, "+icu/cy/chart")], journal_end: 101)
     _ = bar("bo")
-    expect pages(1) == [["bo barred"], ["cy barred"]]
+    expect flagged_pages(1) == [["bo barred"], ["cy barred"]]
     load([entry(103, "-icu/ann/chart")])
     _ = (bar("~.."), bar("b@:_-"))
     all: List<Text> = [".. barred", "ann maybe_left", "b@:_- barred", "bo barred", "cy barred"]
-    for limit in 1..=6 { expect pages(limit).join([]) == all }
+    for limit in 1..=6 { expect flagged_pages(limit).join([]) == all }
     for route in ["people", "departments"] {
       path = "/recoveries/r/{route}"
       expect reader().get("{path}?from=nonsense").body == reader().get(path).body
@@ -192,10 +181,10 @@ test "someone with an emergency grant may have left just while the journal leave
     open(ann_and_cy, at: 102)
     load([entry(103, "-icu/ann/chart")], journal_end: 103)
     expect take_away("icu/ann/prescribe").status() == 200 and give("er/ann/order").status() == 204
-    expect page("ann").0 is none and pages(200) == [[]]
+    expect flag("ann") is none and flagged() == []
     load([entry(104, "-icu/ann/prescribe")], journal_end: 104)
-    expect page("ann").0 == :maybe_left and pages(200) == [["ann maybe_left"]]
+    expect flag("ann") == :maybe_left and flagged() == ["ann maybe_left"]
     load([entry(105, "+lab/ann/chart")], journal_end: 105)
-    expect page("ann").0 is none and pages(200) == [[]]
+    expect flag("ann") is none and flagged() == []
   })
 }

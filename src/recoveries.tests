@@ -36,10 +36,10 @@ test "a closed recovery lets nobody in, whether or not it had returned" {
     scenes.open(["icu/ann/chart"])
     if each(true, false) { expect return_with(20, ["icu/ann/chart"]).status() == 204 }
     expect supervisor().post("/recoveries/r/close", "").status() == 403
-    expect operator().post("/recoveries/r/close", "").status() == 204
+    expect scenes.close().status() == 204
     expect access("icu/ann/chart") == "no closed"
     expect give("icu/bo/chart").text_at("error") == "recovery_is_over"
-    expect operator().post("/recoveries/r/close", "").text_at("error") == "already_closed"
+    expect scenes.close().text_at("error") == "already_closed"
   })
 }
 
@@ -61,7 +61,7 @@ test "a close before the return is final, and leaves no merge report" {
   with_server(() => {
     scenes.open(ann_and_cy, at: 102)
     expect give("er/dee/order").status() == 204 and keep("er/dee/order").status() == 204
-    expect operator().post("/recoveries/r/close", "").status() == 204
+    expect scenes.close().status() == 204
     expect access("er/dee/order") == "no closed"
     expect return_with(110, ann_and_cy).text_at("error") == "recovery_is_over"
     expect reader().get("/recoveries/r/merge").text_at("error") == "not_returned"

@@ -1,14 +1,10 @@
 import server/scenarios
 import ./scenes {
-  access, ann_and_bo, bar, conflicts, entry, give, grant, keep, lift, load, open, reader,
-  return_with, take_away, with_server,
+  access, ann_and_bo, bar, conflicts, entry, fetch_report, give, grant, keep, lift, load, open,
+  reader, return_with, take_away, with_server,
 }
 
 with scenarios
-
-fn fetch() -> Report {
-  json.decode<Report>(reader().get("/recoveries/r/merge").body) catch e { panic("{e}") }
-}
 
 test "each kind of conflict is listed, and none of them works" {
   with_server(() => {
@@ -19,7 +15,7 @@ test "each kind of conflict is listed, and none of them works" {
     _ = keep("icu/cy/order")
     expect reader().get("/recoveries/r/merge").text_at("error") == "not_returned"
     _ = return_with(20, ["icu/ann/order", "icu/bo/order"])
-    expect fetch().conflicts.map(found => "{found.person} {found.kind.name}")
+    expect fetch_report().conflicts.map(found => "{found.person} {found.kind.name}")
       == ["ann withdrawn_in_journal", "bo withdrawn_in_emergency", "cy withdrawn_at_main"]
 
     for person in ["ann", "bo", "cy"] { expect access("icu/{person}/order") == "no conflict" }
@@ -34,7 +30,8 @@ test "where the sites agree there's no conflict, and emergency grants are kept o
     for person in ["cy", "dee", "eve"] { _ = give("icu/{person}/order") }
     _ = keep("icu/cy/order")
     _ = return_with(20, ["icu/eve/order"])
-    expect fetch() == Report { kept: [grant("icu/cy/order")], ended: [grant("icu/dee/order")] }
+    expect fetch_report()
+      == Report { kept: [grant("icu/cy/order")], ended: [grant("icu/dee/order")] }
     expect access("icu/eve/order") == "yes held"
   })
 }
@@ -52,7 +49,7 @@ test "a kept grant that the main site withdrew is a conflict, whether or not tha
       kind: :withdrawn_at_main,
     }
 
-    expect fetch() == Report { conflicts: [conflict] }
+    expect fetch_report() == Report { conflicts: [conflict] }
     expect access("icu/ann/order") == "no conflict"
   })
 }
@@ -71,7 +68,7 @@ test "a barred person's grants are conflicts if the main directory has them or t
     ]
 
     for listed in conflicts() { expect access(listed.cut(' ').0) == "no conflict" }
-    expect fetch().ended == [grant("er/ann/results")] and fetch().kept.is_empty()
+    expect fetch_report().ended == [grant("er/ann/results")] and fetch_report().kept.is_empty()
     expect access("er/ann/results") == "no ended" and access("er/ann/chart") == "no no_grant"
     expect access("icu/bo/chart") == "yes held"
     expect lift("ann").text_at("error") == "recovery_is_over"

@@ -1,6 +1,7 @@
 // Helpers for tests that run the real server on a simulated network, disk and clock.
 import json
 import server/scenarios { Reply, TestClient, as_user }
+import ./flags { Flag }
 import ./grants { Grant, Position }
 import ./journal { Entry, Fragment }
 import ./main
@@ -157,10 +158,41 @@ pub fn return_with(directory_at: Int, paths: [Str]) -> Reply {
   operator().post("/recoveries/r/return", body.finish())
 }
 
+pub fn close(id: Str = "r") -> Reply { operator().post("/recoveries/{id}/close", "") }
+
+// The flag on a person's page, which the list of flagged people has to agree with.
+pub fn flag(person: Str) -> Flag? {
+  shown = reader().get("/recoveries/r/people/{person}").json_at("flag")
+  found = json.decode<Flag?>(shown) catch e { panic("{e}") }
+  listed = flagged().first_where(line => line.starts_with("{person} "))
+  expect listed == found.map(kind => "{person} {kind.name}")
+  found
+}
+
+// Everyone who has a flag, as in "ann barred".
+pub fn flagged() -> List<Text> { flagged_pages(200).join([]) }
+
+// The same, page by page, following `next` to the end.
+pub fn flagged_pages(limit: Int) -> List<List<Text>> {
+  var found = List<List<Text>>(), from = ""
+  loop {
+    page = reader().get("/recoveries/r/people?limit={limit}&from={from}")
+    found.push(List.filled_by(page.int_at("people.size"), at => {
+      "{page.text_at("people.{at}.name")} {page.text_at("people.{at}.flag")}"
+    }))
+
+    if page.json_at("next") == "null" { return found }
+    from = page.text_at("next")
+  }
+}
+
+pub fn fetch_report() -> Report {
+  json.decode<Report>(reader().get("/recoveries/r/merge").body) catch e { panic("{e}") }
+}
+
 // The merge's conflicts, as in "icu/ann/chart holder_barred".
 pub fn conflicts() -> List<Text> {
-  merge = json.decode<Report>(reader().get("/recoveries/r/merge").body) catch e { panic("{e}") }
-  merge.conflicts.map(found => {
+  fetch_report().conflicts.map(found => {
     "{found.department}/{found.person}/{found.permission} {found.kind.name}"
   })
 }
