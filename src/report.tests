@@ -8,17 +8,25 @@ with scenarios
 
 test "each kind of conflict is listed, and none of them works" {
   with_server(() => {
-    open(["icu/ann/order", "icu/bo/order", "icu/cy/order"])
+    open(["icu/ann/order", "icu/bo/order", "icu/cy/order", "icu/dee/order", "lab/eve/order"])
     load([entry(12, "-icu/ann/order")])
-    _ = take_away("icu/bo/order")
-    _ = give("icu/cy/order")
-    _ = keep("icu/cy/order")
+    _ = (take_away("icu/bo/order"), bar("dee"))
+    for path in ["icu/cy/order", "icu/eve/order"] { _ = (give(path), keep(path)) }
     expect reader().get("/recoveries/r/merge").text_at("error") == "not_returned"
-    _ = return_with(20, ["icu/ann/order", "icu/bo/order"])
-    expect fetch_report().conflicts.map(found => "{found.person} {found.kind.name}")
-      == ["ann withdrawn_in_journal", "bo withdrawn_in_emergency", "cy withdrawn_at_main"]
+    _ = return_with(20, ["icu/ann/order", "icu/bo/order", "icu/dee/order"])
+    expect conflicts() == [
+      "icu/ann/order withdrawn_in_journal",
+      "icu/bo/order withdrawn_in_emergency",
+      "icu/cy/order withdrawn_at_main",
+      "icu/dee/order holder_barred",
+      "icu/eve/order holder_left",
+    ]
 
-    for person in ["ann", "bo", "cy"] { expect access("icu/{person}/order") == "no conflict" }
+    for kind in Conflict.all {
+      expect fetch_report().conflicts.any(found => found.kind == kind)
+    }
+
+    for listed in conflicts() { expect access(listed.cut(' ').0) == "no conflict" }
   })
 }
 
