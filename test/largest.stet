@@ -3,26 +3,14 @@
 import exec
 import io
 import json { Json }
-import settings
 import tasks
 import web
-
-const token = "token-of-olga-0123456789"
-const supervisor_token = "token-of-sam-0123456789"
-const grant_count = 200_000
-const fragment_size = 2_000
-const department_count = 2_000
+import ./built_server {
+  client, department_count, expect_no_room, fragment_size, get, grant_count, load, post, start,
+  stop, Entry,
+}
 
 data Grant is Json { department: Text, person: Text, permission: Text }
-
-data Entry is Json {
-  number: Int,
-  previous: Int,
-  action: Text,
-  department: Text,
-  person: Text,
-  permission: Text,
-}
 
 fn name(prefix: Str, index: Int) -> Text { "{prefix}{index}".pad_end(64, '_') }
 
@@ -56,45 +44,12 @@ fn cover(person: Int) -> json.Writer {
     .put("permission", "order")
 }
 
-fn fragment(entries: List<Entry>) -> Text { json.object().put("entries", entries).finish() }
-
-fn start() -> exec.Child {
-  program = settings.program("PROGRAM") else panic("PROGRAM isn't set")
-  options = exec.Start {
-    output: :pipe,
-    error: :inherit,
-    settings: [exec.EnvVar { name: "TOKENS", value: "tokens" }],
-    overrides: exec.any_environment(),
-  }
-
-  :started(server) = exec.start(program, options) else panic("the server didn't start")
-  if Exec.stream(server, :output)?.next() is none { panic("the server didn't start") }
-  server
-}
-
-fn send(api: web.Client, path: Url, call: web.Request, status: Int) -> web.Response {
-  :response(response) = api.send(path, call) else panic("no response")
-  if response.status != status { panic("expected {status}, and got {response.status}") }
-  response
-}
-
-fn post(api: web.Client, path: Url, body: Str, status: Int) {
-  _ = send(
-    api,
-    path,
-    web.Request { method: "POST", body: :bytes("application/json", body) },
-    status,
-  )
-}
-
 fn count(api: web.Client, path: Url, field: Str) -> Int {
-  send(api, path, web.Request { max_body: 256 << 20 }, 200).json().at(field).items().count()
+  get(api, path).json().at(field).items().count()
 }
 
 fn main() {
-  url = settings.url("URL") else panic("URL isn't set")
-  io.save("tokens", "olga 1 {token}\nsam 2 {supervisor_token}\n")
-  api = web.Client { site: web.site(url), auth: web.bearer_from_secret(token, url), timeout: 60s }
+  api = client("olga")
   var server = start()
 
   grants = List.filled_by(grant_count, index => grant(index))
@@ -103,26 +58,21 @@ fn main() {
   post(api, "/recoveries", opening.put("grants", grants).finish(), 201)
   for first in 0..grant_count by fragment_size {
     entries = List.filled_by(fragment_size, index => withdrawal(first + index))
-    post(api, "/recoveries/r/fragments", fragment(entries), 204)
+    load(api, entries)
   }
 
-  post(api, "/recoveries/r/fragments", fragment([withdrawal(grant_count)]), 409)
+  expect_no_room(api, withdrawal(grant_count))
 
   // Each department is in doubt for every gap. Confirming them all leaves room to load a fragment
   // that touches them all.
-  supervisor = web.Client {
-    site: web.site(url),
-    auth: web.bearer_from_secret(supervisor_token, url),
-    timeout: 60s,
-  }
-
+  supervisor = client("sam")
   reviewed = json.object().put("revision", grant_count / fragment_size).finish()
   for index in 0..department_count {
     post(supervisor, "/recoveries/r/departments/{name("d", index)}/confirm", reviewed, 204)
   }
 
   repeated = List.filled_by(fragment_size, index => withdrawal(index))
-  post(api, "/recoveries/r/fragments", fragment(repeated), 204)
+  load(api, repeated)
 
   _ = exec.stop(server, :kill, 0s)
   server = start()
@@ -189,5 +139,5 @@ fn main() {
     seconds += 1
   }
 
-  if exec.stop(server, :term, 60s) is not :exited(0) { panic("the server didn't stop cleanly") }
+  stop(server)
 }
