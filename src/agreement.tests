@@ -1,18 +1,15 @@
 // Takes drawn steps in both the service and the slow model, and expects the two to agree.
 import error
 import random
-import ./driver { accepts, doubts_in, expect_person, lost_in, opened, signed }
+import ./driver { accepts, doubts_in, expect_person, lost_in, open, opened, return_with, status_of }
 import ./fragments
-import ./grants
 import ./journal { Action }
 import ./lookup
 import ./model { Model }
-import ./recoveries
 import ./report
-import ./returning
 import ./state { State }
 import ./steps {
-  past_everything, snapshot_at, targets, DrawnLine, Person, Piece, Slip, Small, Step, Target, Ward,
+  load_entry, past_everything, snapshot_at, targets, Person, Piece, Slip, Small, Step, Target, Ward,
 }
 
 fn expect_agreement(snapshot: List<Target>, steps: [Step], main: [Target]) {
@@ -26,35 +23,22 @@ fn expect_agreement(snapshot: List<Target>, steps: [Step], main: [Target]) {
     }
 
     for target in targets {
-      expect lookup.status(state, "r", target.grant()).is_allowed == model.allows(target)
+      expect status_of(state, target).is_allowed == model.allows(target)
     }
 
     for person in Person.all { expect_person(state, person, model.flag(person)) }
   }
 
-  rosters = grants.rosters(main.map(target => target.grant()))
-  returning.return_to_main(edit state, "r", past_everything, rosters, signed)
+  return_with(edit state, main)
   merge = report.merge_report(state, "r")
   for person in Person.all {
     expect_person(state, person, if model.barred.has(person) { :barred } else { none })
   }
 
   for target in targets {
-    is_kept = model.is_given(target) and model.kept.has(target)
-    is_withdrawn = if is_kept {
-      model.holds(target) and not main.has(target)
-    } else if main.has(target) {
-      model.taken.has(target) or model.is_withdrawn(target)
-    } else {
-      model.kept.has(target)
-    }
-
-    is_conflict = is_withdrawn
-      or (model.barred.has(target.person()) and (main.has(target) or model.kept.has(target)))
-      or (model.kept.has(target) and model.has_left(target.person(), main))
-
+    (is_kept, is_conflict) = (model.is_kept(target), model.is_in_conflict(target, main))
     grant = target.grant()
-    expect lookup.status(state, "r", grant).is_allowed
+    expect status_of(state, target).is_allowed
       == ((is_kept or main.has(target)) and not is_conflict)
     expect merge.conflicts.any(
       listed => listed.department == grant.department and listed.permission == grant.permission
@@ -82,10 +66,7 @@ test "a recovery whose gaps fill one by one agrees with the model" (
   seed: u32,
 ) {
   var steps = copy others[..], rng = random.new(seed)
-  for before, (action, target) in changes {
-    line = DrawnLine { before, action, target, back: none }
-    steps.push(:load(Piece { drawn: [line], checkpoint: none, end: none }))
-  }
+  for before, (action, target) in changes { steps.push(load_entry(before + 1, action, target)) }
 
   rng.shuffle(edit steps)
   expect_agreement(snapshot, steps, main)
@@ -116,8 +97,8 @@ test "a recovery with kept grants and no gaps agrees with the model" (
 ) {
   var steps = List<Step>()
   for index, (action, changed, given, is_kept) in rounds {
-    line = DrawnLine { before: snapshot_at + index, action, target: changed, back: none }
-    steps.push(:load(Piece { drawn: [line], checkpoint: none, end: line.before + 1 }))
+    number = snapshot_at + index + 1
+    steps.push(load_entry(number, action, changed, end: number))
     steps.push(:give(given, true))
     if is_kept { steps.push(:keep(given)) }
   }
@@ -131,8 +112,7 @@ test "only the snapshot and the fragments use up the room for fragments" (
   steps: List<Step>,
 ) {
   var state = State {}, model = Model { snapshot }
-  rosters = grants.rosters(snapshot.map(target => target.grant()))
-  recoveries.open_recovery(edit state, "r", snapshot_at, ["chart"], rosters)
+  open(edit state, "r", snapshot)
   for step in steps {
     _ = model.accepts(step)
 

@@ -4,26 +4,29 @@ import ./bars
 import ./callers { Signature }
 import ./confirmations
 import ./corrections
+import ./decision { Status }
 import ./emergencies
 import ./flags { Flag }
 import ./fragments
-import ./grants { Grant, Name, Position }
+import ./grants { Grant, Name, Position, Roster }
 import ./holdings
 import ./journal { Checkpoint, Entry, Fragment }
 import ./lookup
 import ./recoveries
+import ./returning
 import ./state { Correction, State }
-import ./steps { past_everything, snapshot_at, Person, Piece, Slip, Step, Target, Ward }
+import ./steps { past_everything, snapshot_at, Line, Person, Piece, Slip, Step, Target, Ward }
 
-pub const signed = Signature { by: "sam", at: Moment.epoch() }
+const signed = Signature { by: "sam", at: Moment.epoch() }
+
+pub fn entry_of(line: Line) -> Entry {
+  Grant { department, person, permission } = line.target.grant()
+  previous = line.previous.map(number => Position(number))
+  Entry { number: line.number, action: line.action, department, person, permission, previous }
+}
 
 pub fn fragment_of(piece: Piece) -> Fragment {
-  entries = piece.lines().map(line => {
-    Grant { department, person, permission } = line.target.grant()
-    previous = line.previous.map(number => Position(number))
-    Entry { number: line.number, action: line.action, department, person, permission, previous }
-  })
-
+  entries = piece.lines().map(line => entry_of(line))
   var fragment = Fragment { entries, journal_end: piece.end.map(end => Position(end)) }
   if piece.checkpoint is some((ward, a, b)) {
     var latest = Map<Name, Position>()
@@ -34,12 +37,30 @@ pub fn fragment_of(piece: Piece) -> Fragment {
   fragment
 }
 
+fn rosters(directory: [Target]) -> Map<Name, Roster> {
+  grants.rosters(directory.map(target => target.grant()))
+}
+
+// Its only essential permission is "chart".
+pub fn open(edit state: State, id: Str, snapshot: [Target], at: Position = snapshot_at) {
+  recoveries.open_recovery(edit state, id, at, ["chart"], rosters(snapshot))
+}
+
+// The recovery "r", which the functions below act on, with each ward listed so that it can be
+// confirmed.
 pub fn opened(snapshot: [Target]) -> State {
   var state = State {}
-  rosters = grants.rosters(snapshot.map(target => target.grant()))
-  recoveries.open_recovery(edit state, "r", snapshot_at, ["chart"], rosters)
+  open(edit state, "r", snapshot)
   for ward in Ward.all { state.list_department("r", ward.name) }
   state
+}
+
+pub fn return_with(edit state: State, main: [Target]) {
+  returning.return_to_main(edit state, "r", past_everything, rosters(main), signed)
+}
+
+pub fn status_of(state: State, target: Target) -> Status {
+  lookup.status(state, "r", target.grant())
 }
 
 pub fn doubts_in(state: State, ward: Ward) -> List<Int> {

@@ -36,7 +36,7 @@ fn Model.withdrawals(self, target: Target) -> List<Int> {
     .map(line => line.number)
 }
 
-pub fn Model.holds(self, target: Target) -> Bool {
+fn Model.holds(self, target: Target) -> Bool {
   is_in_snapshot = @snapshot.has(target)
   var by_snapshot = is_in_snapshot, by_entry = false
   for number in 1..past_everything {
@@ -57,7 +57,7 @@ pub fn Model.holds(self, target: Target) -> Bool {
   by_snapshot or by_entry
 }
 
-pub fn Model.is_withdrawn(self, target: Target) -> Bool {
+fn Model.is_withdrawn(self, target: Target) -> Bool {
   not @holds(target) and not @withdrawals(target).is_empty()
 }
 
@@ -114,7 +114,7 @@ fn Model.is_limited(self, ward: Ward) -> Bool {
     or @lost(ward).any(number => not review.lost.has(number))
 }
 
-pub fn Model.is_given(self, target: Target) -> Bool {
+fn Model.is_given(self, target: Target) -> Bool {
   overridden = @given.get(target) else return false
   @holds(target) or @withdrawals(target).all(number => overridden.any(known => known >= number))
 }
@@ -143,14 +143,30 @@ pub fn Model.flag(self, person: Person) -> Flag? {
   if (is_cut and has_more) or has_only_cover { :maybe_left } else { none }
 }
 
-pub fn Model.has_left(self, person: Person, main: [Target]) -> Bool {
+pub fn Model.is_kept(self, target: Target) -> Bool { @is_given(target) and @kept.has(target) }
+
+fn Model.has_left(self, person: Person, main: [Target]) -> Bool {
   named = @snapshot + @lines().map(line => line.target)
-  counted =
-    main.filter(target => not @is_withdrawn(target) or (@is_given(target) and @kept.has(target)))
+  counted = main.filter(target => not @is_withdrawn(target) or @is_kept(target))
   named.any(target => target.person() == person)
     and counted.all(target => target.person() != person)
 }
 
+pub fn Model.is_in_conflict(self, target: Target, main: [Target]) -> Bool {
+  is_withdrawn = if @is_kept(target) {
+    @holds(target) and not main.has(target)
+  } else if main.has(target) {
+    @taken.has(target) or @is_withdrawn(target)
+  } else {
+    @kept.has(target)
+  }
+
+  is_withdrawn
+    or (@barred.has(target.person()) and (main.has(target) or @kept.has(target)))
+    or (@kept.has(target) and @has_left(target.person(), main))
+}
+
+// Takes the step, and returns whether it was accepted.
 pub fn Model.accepts(edit self, step: Step) -> Bool {
   match step {
     :load(piece) => {

@@ -2,20 +2,18 @@
 // service. Each compares two runs of the service, or one run with what really happened.
 import error
 import random
-import ./driver { accepts, doubts_in, expect_person, fragment_of, opened, signed }
+import ./driver {
+  accepts, doubts_in, entry_of, expect_person, fragment_of, open, opened, return_with, status_of,
+}
 import ./flags
 import ./fragments
-import ./grants { Grant, Name, Position }
+import ./grants { Name, Position }
 import ./holdings
-import ./journal { Action, Checkpoint, Entry, Fragment }
+import ./journal { Action, Checkpoint, Fragment }
 import ./lookup
-import ./recoveries
 import ./report
-import ./returning
 import ./state { State }
-import ./steps {
-  past_everything, snapshot_at, targets, DrawnLine, Person, Piece, Step, Target, Ward,
-}
+import ./steps { load_entry, snapshot_at, targets, Line, Person, Piece, Step, Target, Ward }
 
 test "fragments in any order, and loaded twice, give the same directory" (
   snapshot: List<Target>,
@@ -38,9 +36,7 @@ test "fragments in any order, and loaded twice, give the same directory" (
 
   expect lookup.recovery(one, "r").coverage == lookup.recovery(other, "r").coverage
   for ward in Ward.all { expect doubts_in(one, ward) == doubts_in(other, ward) }
-  for target in targets {
-    expect lookup.status(one, "r", target.grant()) == lookup.status(other, "r", target.grant())
-  }
+  for target in targets { expect status_of(one, target) == status_of(other, target) }
 }
 
 // All that callers can learn of a recovery that hasn't returned.
@@ -59,11 +55,10 @@ test "what happens in one recovery changes nothing in another" (
   piece: Piece,
 ) {
   var alone = State {}, beside = opened([])
-  rosters = grants.rosters(snapshot.map(target => target.grant()))
-  recoveries.open_recovery(edit alone, "r2", snapshot_at, ["chart"], rosters)
-  recoveries.open_recovery(edit beside, "r2", snapshot_at, ["chart"], rosters)
+  open(edit alone, "r2", snapshot)
+  open(edit beside, "r2", snapshot)
   for step in steps { _ = accepts(edit beside, step) }
-  returning.return_to_main(edit beside, "r", past_everything, rosters, signed)
+  return_with(edit beside, snapshot)
   fragments.apply(edit alone, "r2", fragment_of(piece)) catch _ { expect piece.ends_too_soon() }
   fragments.apply(edit beside, "r2", fragment_of(piece)) catch _ { expect piece.ends_too_soon() }
   expect picture(beside, "r2") == picture(alone, "r2")
@@ -71,7 +66,7 @@ test "what happens in one recovery changes nothing in another" (
 
 // All that a recovery decides, before the return or after it.
 fn outcome(state: State) -> Text {
-  statuses = targets.map(target => lookup.status(state, "r", target.grant()))
+  statuses = targets.map(target => status_of(state, target))
   flagged = flags.of_everyone(state, "r")
   for person in Person.all { expect_person(state, person, flagged.get(person.name)) }
   merge = if state.has_returned("r") { report.merge_report(state, "r") } else { report.Report {} }
@@ -105,9 +100,8 @@ test "once an emergency grant is cancelled, all goes on as if it had never been 
     expect outcome(made) == outcome(unmade)
   }
 
-  rosters = grants.rosters(main.map(target => target.grant()))
-  returning.return_to_main(edit made, "r", past_everything, rosters, signed)
-  returning.return_to_main(edit unmade, "r", past_everything, rosters, signed)
+  return_with(edit made, main)
+  return_with(edit unmade, main)
   expect outcome(made) == outcome(unmade)
 }
 
@@ -132,9 +126,9 @@ test "nothing that the main site withdrew works, unless it's essential and in a 
     }
 
     if number == snapshot_at { state = opened(truth.keys()) }
-    Grant { department, person, permission } = event.target.grant()
+    department = event.target.grant().department
     previous = if event.is_linked { latest.get(department) } else { none }
-    entry = Entry { number, action: event.action, department, person, permission, previous }
+    entry = entry_of(Line { number, action: event.action, target: event.target, previous })
     latest[department] = number
     if event.survives { survivors.push(Fragment { entries: [entry] }) }
     if event.has_checkpoint {
@@ -150,12 +144,19 @@ test "nothing that the main site withdrew works, unless it's essential and in a 
   missing = lookup.recovery(state, "r").missing()
   if is_end_known and events.all(event => event.survives) { expect missing.is_empty() }
   for target in targets {
-    is_allowed = lookup.status(state, "r", target.grant()).is_allowed
+    is_allowed = status_of(state, target).is_allowed
     if lookup.department(state, "r", target.ward.name).trust(missing) is :complete {
       expect is_allowed == truth.has(target)
     } else {
       expect target.permission is :chart or not is_allowed
     }
+  }
+}
+
+// Expects each grant to be withdrawn if that's the last thing that the journal did to it.
+fn expect_withdrawals_count(state: State, last_actions: Map<Target, Action>) {
+  for target, action in last_actions {
+    if action is :withdraw { expect status_of(state, target) is :withdrawn }
   }
 }
 
@@ -167,17 +168,12 @@ test "whatever the snapshot has, nothing works that a whole journal leaves withd
   if events.size < snapshot_at { return }
   var state = opened(snapshot), last_actions = Map<Target, Action>()
   for index, (action, target) in events {
-    Grant { department, person, permission } = target.grant()
-    entry = Entry { number: index + 1, action, department, person, permission }
+    entry = entry_of(Line { number: index + 1, action, target })
     fragments.apply(edit state, "r", Fragment { entries: [entry], journal_end: events.size })
     last_actions[target] = action
   }
 
-  for target, action in last_actions {
-    if action is :withdraw {
-      expect lookup.status(state, "r", target.grant()) is :withdrawn
-    }
-  }
+  expect_withdrawals_count(state, last_actions)
 }
 
 // The journal is whole from the snapshot's true number on, but any may have been typed.
@@ -186,17 +182,13 @@ test "whatever number the snapshot is given, a journal is refused or its withdra
   events: List<(Action, Target)>,
 ) {
   var state = State {}, last_actions = Map<Target, Action>()
-  rosters = grants.rosters(targets.map(target => target.grant()))
-  recoveries.open_recovery(edit state, "r", typed, ["chart"], rosters)
+  open(edit state, "r", targets, at: typed)
   journal_end = snapshot_at + events.size
   for index, (action, target) in events {
-    Grant { department, person, permission } = target.grant()
-    entry = Entry { number: snapshot_at + index + 1, action, department, person, permission }
+    entry = entry_of(Line { number: snapshot_at + index + 1, action, target })
     before = picture(state, "r")
-    fragments.apply(edit state, "r", Fragment {
-      entries: [entry],
-      journal_end,
-    }) catch error.Error { status: 409, .. } {
+    fragment = Fragment { entries: [entry], journal_end }
+    fragments.apply(edit state, "r", fragment) catch error.Error { status: 409, .. } {
       expect typed > journal_end and picture(state, "r") == before
       continue
     }
@@ -204,11 +196,7 @@ test "whatever number the snapshot is given, a journal is refused or its withdra
     last_actions[target] = action
   }
 
-  for target, action in last_actions {
-    if action is :withdraw {
-      expect lookup.status(state, "r", target.grant()) is :withdrawn
-    }
-  }
+  expect_withdrawals_count(state, last_actions)
 }
 
 // Ann is given one grant in an emergency, and the journal withdraws all of her others.
@@ -223,15 +211,14 @@ test "a leaver is flagged, and keeps nothing, whatever the main directory failed
   var state = opened(snapshot.filter(target => target != cover))
   var steps: List<Step> = [:give(cover, false)]
   for index, target in own {
-    line = DrawnLine { before: snapshot_at + index, action: :withdraw, target, back: none }
-    steps.push(:load(Piece { drawn: [line], checkpoint: none, end: line.before + 1 }))
+    number = snapshot_at + index + 1
+    steps.push(load_entry(number, :withdraw, target, end: number))
   }
 
   rng.shuffle(edit steps)
   for step in steps + [:keep(cover)] { expect accepts(edit state, step) }
   expect_person(state, :ann, :maybe_left)
-  stale = main.filter(target => target != cover).map(target => target.grant())
-  returning.return_to_main(edit state, "r", past_everything, grants.rosters(stale), signed)
+  return_with(edit state, main.filter(target => target != cover))
   expect holdings.of_person(state, "r", "ann").all(holding => not holding.allowed)
   expect report.merge_report(state, "r").kept.is_empty()
 }

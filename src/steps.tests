@@ -27,7 +27,7 @@ pub fn Target.grant(self) -> Grant {
   Grant { department: @ward.name, person: @person().name, permission: @permission.name }
 }
 
-pub data Line { number: Int, action: Action, target: Target, previous: Int? }
+pub data Line { number: Int, action: Action, target: Target, previous: Int? = none }
 pub data DrawnLine { before: Small, action: Action, target: Target, back: Small? }
 pub type DrawnLines = List<DrawnLine> where it.size <= 3
 pub data Piece { drawn: DrawnLines, checkpoint: (Ward, Small, Small)?, end: Small? }
@@ -55,3 +55,9 @@ pub type Step =
   | cancel(Target)
   | bar(Person)
   | lift(Person)
+
+// Loads a single entry, which has no link.
+pub fn load_entry(number: Int, action: Action, target: Target, end: Small? = none) -> Step {
+  line = DrawnLine { before: number - 1, action, target, back: none }
+  :load(Piece { drawn: [line], checkpoint: none, end })
+}
