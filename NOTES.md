@@ -33,10 +33,8 @@ These are the ones that neither SPEC.md nor README.md gives.
 - The highest `journal_end` counts, and only while no entry, checkpoint or snapshot is past it.
 - A fragment's refusals come in the order `recovery_is_over`, `end_before_snapshot`, `journal_too_large`.
 - A grant numbered up to the snapshot is ignored if the snapshot lacks it.
-- If fragments disagree about a number, it's disputed for good, and counts as missing if it's after the snapshot.
 
 ### Confirmations
-- The essential set is declared once, for all departments. It never gives a permission to someone who lacks it.
 - Only a limited department can be confirmed, and only if no fragment was loaded, and no end corrected, since the supervisor's review. Nothing else changes the revision.
 - A confirmation is suspended while the department has a missing stretch that it didn't cover, or a lost change that it didn't have when it was confirmed. It counts again if those entries turn up. It ends for good in two cases:
   - A later fragment has a new grant in the department: an entry that's newer than the snapshot, and than any known entry that makes the same grant.

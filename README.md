@@ -1,8 +1,39 @@
 # Access After a Restore
 
-An HTTP service that brings an old backup of staff access up to date from incomplete journals, so that failing over doesn't revive withdrawn credentials.
+When a hospital network switches to its recovery site, the staff directory there may be a day old. Using it as it is would let in people whose access has been withdrawn since. This HTTP service brings that backup up to date from whatever survived of the main site's journal of changes, and tells doors and other systems who may do what.
 
-An operator opens a *recovery* from a snapshot, and loads whatever fragments of the journal survived. A department that a missing stretch could have changed keeps only its essential permissions until a supervisor confirms it. A supervisor can also bar someone who has left, which stops all of their grants. When the main site returns, emergency changes are merged with its directory, and the conflicts are listed. NOTES.md has the rules and the open questions.
+Where a lost part of the journal could have changed a department, that department keeps only its essential permissions until a supervisor confirms it. Supervisors can also grant and withdraw access by hand. When the main site returns, the service merges their changes with its directory, and lists the conflicts.
+
+This page explains the words, walks through a failover, and gives the routes, the limits, and what's proved. NOTES.md has the rules that must always hold, and the finer points.
+
+## The words
+
+**Grants and people**
+- A *grant* is one person's permission in one department, such as Ann's `prescribe` in icu. A *directory* is a list of grants.
+- A *recovery* is one failover, or one drill. It starts from a *snapshot*, which is the backup of the directory. Recoveries are independent of each other.
+- The *essential* permissions are those that people keep while their department is in doubt. They're declared once for the whole recovery, and give nobody a grant that they lack.
+- An *operator* loads the data, and a *supervisor* decides who to trust. Neither can do the other's work.
+
+**The journal**
+- The *journal* is the main site's one sequence of numbered *entries*. Each entry makes or withdraws one grant. The snapshot should include every entry up to its number, `snapshot_at`.
+- A *fragment* is any piece of the journal that survived. Fragments may overlap, skip numbers, and be loaded in any order.
+- The `journal_end` is the last number that the main site wrote. An operator gives it with any fragment.
+- A number is *disputed*, for good, once fragments disagree about what happened at it, or about which department it changed.
+- A number after the snapshot is *missing* if no fragment has its entry, or it's disputed. A *stretch* is a run of numbers. Nothing is missing past the journal's end, but until that's known, all that might follow the last fragment is.
+- A withdrawal in the journal *stands* unless something undoes it. Only two things can. One is the newest entry that makes the same grant, if it's later and undisputed. If the snapshot lacks the grant, that entry has to be later than the snapshot too. The other is the snapshot, if it has the grant, and some number after the withdrawal, up to the snapshot's own, has no entry, and so may have granted it again.
+
+**Departments**
+- A *link* is an entry's optional `previous`: the number of its department's previous entry, or 0 if there's none. It shows that the numbers in between weren't that department's.
+- A *checkpoint* gives the `latest` entry of each department that it lists, as of the number `at`. It shows that the numbers after that entry, up to `at`, weren't that department's.
+- A department's *doubts* are the missing numbers that no link or checkpoint rules out for it. With none, it's `complete`. With any, it's `limited` to its essential permissions, until a supervisor reviews its grants and makes it `confirmed`. That's its *trust*. So every department starts out limited.
+- A department's *lost changes* are the missing numbers that an entry, a link or a checkpoint says were its own. One that comes to light after a confirmation limits the department again, until that entry turns up or a supervisor confirms again.
+- The *revision* counts a recovery's fragments and corrections. A supervisor sends it with a confirmation, to say what they reviewed.
+
+**Changes by hand, and the end**
+- An *emergency grant* or an *emergency withdrawal* is one that a supervisor makes. An emergency grant of something that was withdrawn is an *override*.
+- A *bar* stops every grant of one person, known or not, until a supervisor *lifts* it.
+- The *return* is when an operator loads the main site's directory again. Emergency grants end then, unless a supervisor has *kept* them. A grant that the two sites disagree about is a *conflict*, and doesn't work.
+- The *close* comes last, and refuses all access. A recovery is *over* once it has returned or been closed.
 
 ## Running it
 
@@ -10,53 +41,71 @@ An operator opens a *recovery* from a snapshot, and loads whatever fragments of 
     printf '%s\n' 'door 0 example-door-token' 'olga 1 example-olga-token' 'sam 2 example-sam-token' > tokens
     TOKENS=tokens tmp/main
 
-Each line of the tokens file is a name, a role and a token, or `sha256:` and its hash. Use long random tokens in real life. Role 1 is an operator and role 2 a supervisor. Neither can do the other's work, and every role can read. Changes to the file apply within seconds. But if it's missing, is empty or has a bad line, the old tokens all go on working, so check the log for `reload: done` after you revoke one.
+The last command holds the terminal until you stop it with Ctrl-C. Leave it running, and open a second terminal for the examples below. The server listens on `HOST` and `PORT` (127.0.0.1:8080), and keeps its data in `DATA` (data/).
 
-It listens on `HOST` and `PORT` (127.0.0.1:8080), and keeps its data in `DATA` (data/).
+Each line of the tokens file is a name, a role and a token, or `sha256:` and its hash. Use long random tokens in real life. Role 1 is an operator, role 2 is a supervisor, and every role can read. Changes to the file apply within seconds. But if it's missing, is empty or has a bad line, the old tokens all go on working, so check the log for `reload: done` after you revoke one.
 
 ## A failover
+Run the examples in order, in bash, with curl 7.82 or later. A recovery's `id` can only be used once, so to run them again, restart the server with another `DATA`. This function calls the service as one of the three users:
 
-    as() { who=$1; path=$2; shift 2; curl -s -H "Authorization: Bearer [REDACTED]" "127.0.0.1:8080/recoveries$path" "$@"; echo; }
+    as() { who=$1; route=$2; shift 2; curl -s -H "Authorization: Bearer [REDACTED]" "127.0.0.1:8080/recoveries$route" "$@"; echo; }
+
+Olga, the operator, opens the recovery `jan` from a snapshot that was taken at entry 100.
 
     as olga '' --json '{"id": "jan", "snapshot_at": 100, "essential": ["chart"], "grants": [
       {"department": "icu", "person": "ann", "permission": "prescribe"},
       {"department": "icu", "person": "bo", "permission": "chart"},
       {"department": "lab", "person": "cy", "permission": "order"}]}'
 
-    # Entries 101 and 102 are lost. The checkpoint shows that neither was the lab's.
+She loads the one fragment that survived, which withdraws Bo's chart. Entries 101 and 102 are missing, but a checkpoint shows that neither was the lab's. Like most changes, this prints an empty line when it succeeds.
+
     as olga /jan/fragments --json '{"journal_end": 103,
       "entries": [{"number": 103, "action": "withdraw", "department": "icu", "person": "bo", "permission": "chart"}],
       "checkpoint": {"at": 103, "latest": {"lab": 40}}}'
 
+A missing entry could have withdrawn Ann's prescribe, so it doesn't work yet.
+
     as door /jan/departments    # icu is limited, and lab is complete
     as door '/jan/access?department=icu&person=ann&permission=prescribe'    # {"allowed":false,"status":"limited"}
 
+Sam, the supervisor, reviews icu and confirms it. Ann can prescribe again, and Bo's chart stays withdrawn.
+
     as sam /jan/departments/icu    # its doubts, its lost changes, its grants and "revision":1
     as sam /jan/departments/icu/confirm --json '{"revision": 1}'
-    as sam /jan/emergency/grant --json '{"department": "icu", "person": "dee", "permission": "chart", "reason": "locum"}'
+    as door '/jan/access?department=icu&person=ann&permission=prescribe'    # {"allowed":true,"status":"held"}
+    as door '/jan/access?department=icu&person=bo&permission=chart'    # {"allowed":false,"status":"withdrawn"}
 
-    as sam /jan/people       # who is barred, or may have left
+Sam gives Dee an emergency grant, and bars Cy, who has left.
+
+    as sam /jan/emergency/grant --json '{"department": "icu", "person": "dee", "permission": "chart", "reason": "locum"}'
     as sam /jan/people/cy    # all of his grants
     as sam /jan/people/cy/bar --json '{"reason": "left on Friday"}'    # {"stopped":1}
+    as sam /jan/people    # {"people":[{"name":"cy","flag":"barred"}],"next":null}
 
-    # The main directory comes back, still with Bo's grant.
+The main site comes back, and Olga loads its directory. That still has Bo's grant, so the merge report lists it for someone to remove there.
+
     as olga /jan/return --json '{"directory_at": 103, "grants": [
       {"department": "icu", "person": "ann", "permission": "prescribe"},
       {"department": "icu", "person": "bo", "permission": "chart"}]}'
-
     as door /jan/merge    # Bo's grant is a conflict, and Dee's has ended
+
+Once every system has gone back to asking the main site, she closes the recovery.
+
     as olga /jan/close -X POST
 
 ## Correcting a journal's end
-A `journal_end` that's too high limits departments for entries that never existed, and makes the return fail with `main_is_behind`. If you typed 10300 for 103, correct it before the return:
+A `journal_end` that's too high limits departments for entries that never existed, and makes the return fail with `main_is_behind`. An operator can correct it until the recovery is over. Here Olga opens a new one, and types 10100 for 101.
 
-    as olga /jan    # "journal_end":10300
-    as olga /jan/correct --json '{"wrong": 10300, "right": 103, "reason": "two zeros too many"}'
-    as olga /jan    # "journal_end":103, and the correction
+    as olga '' --json '{"id": "feb", "snapshot_at": 100, "essential": ["chart"], "grants": []}'
+    as olga /feb/fragments --json '{"journal_end": 10100,
+      "entries": [{"number": 101, "action": "grant", "department": "lab", "person": "dee", "permission": "order"}]}'
+    as olga /feb    # "journal_end":10100, and 102 to 10100 are missing
+    as olga /feb/correct --json '{"wrong": 10100, "right": 101, "reason": "two zeros too many"}'
+    as olga /feb    # "journal_end":101, the correction, and nothing missing
 
-Entries, confirmations, emergency changes and bars all stay, and the revision goes up by one. It's refused as `not_the_end` unless the page shows `wrong`, and as `journal_goes_further` if the snapshot, an entry or a checkpoint is past `right`. If an end is too low, load a fragment with the true one instead.
+Entries, confirmations, emergency changes and bars all stay, and the revision goes up by one. A correction is refused as `not_the_end` unless the recovery's page shows `wrong`, and as `journal_goes_further` if the snapshot, an entry or a checkpoint is past `right`. If an end is too low, load a fragment with the true one instead.
 
-Look at the page afterward. If another fragment gave an end above `right`, that one now counts, and can be corrected in turn. Mend the mistyped fragment before you load it again, or its end comes back. Builds from before corrections saved only the highest end, so send again any lower one that they were given and that should count.
+Look at the page afterward. A correction replaces just the mistyped number, however many fragments gave it. If another fragment gave an end above `right`, that one now counts, and can be corrected in turn. Mend the mistyped fragment before you load it again, or its end comes back. Builds from before corrections saved only the highest end, so send again any lower one that they were given and that should count.
 
 ## A mistyped snapshot number
 A `snapshot_at` that's too high hides withdrawals, since they look older than the snapshot. Only a `journal_end` reveals this slip, and only if it's below the number that was typed, so give one as soon as you know it. A fragment whose end is below `snapshot_at` is refused as `end_before_snapshot`, with both numbers in the message. It's refused whole, withdrawals included.
@@ -64,7 +113,7 @@ A `snapshot_at` that's too high hides withdrawals, since they look older than th
 If `snapshot_at` is the wrong one, the cure is a new recovery: open another with the right number, and close this one. If it's the end, send the fragment again without it, or with the true one.
 
 ## Routes
-A *grant* is a `department`, a `person` and a `permission`. Each name is 1 to 64 of `a-z`, `0-9` and `._@:-`. Every path but the first is under `/recoveries/:id`. A path can't hold `.` or `..`, so an `id` can't be either, and a department or a person with such a name is written there as `~.` or `~..`.
+A grant is sent as a `department`, a `person` and a `permission`. Each name is 1 to 64 of `a-z`, `0-9` and `._@:-`. Every path but the first is under `/recoveries/:id`. A path can't hold `.` or `..`, so an `id` can't be either, and a department or a person with such a name is written there as `~.` or `~..`.
 
 | Route | Who | What |
 |-|-|-|
@@ -74,7 +123,7 @@ A *grant* is a `department`, a `person` and a `permission`. Each name is 1 to 64
 | `POST /correct` | operator | Replaces the `wrong` journal end with a lower, `right` one, given a `reason` |
 | `GET /access` | any | Whether the grant in the query is `allowed`, and its `status` |
 | `GET /departments` | any | Each one's `trust`: `complete`, `limited` or `confirmed` |
-| `GET /departments/:name` | any | Its `doubts`, its `lost` changes, its `grants` and the `revision` |
+| `GET /departments/:name` | any | Its `doubts`, its `lost` changes in rising order, its `grants` and the `revision` |
 | `POST /departments/:name/confirm` | supervisor | Lifts the limit, given the `revision` that was reviewed |
 | `POST /emergency/grant` | supervisor | A grant and a `reason`. One that was withdrawn needs `"overrides_withdrawal": true` |
 | `POST /emergency/withdraw` | supervisor | A grant and a `reason`. The reply says what its status `was` |
@@ -91,19 +140,34 @@ A *grant* is a `department`, a `person` and a `permission`. Each name is 1 to 64
 
 The three lists come in pages: pass a reply's `next` as `from`. A refusal is `{"error": code, "message": text}`. `GET /healthz` needs no token.
 
-**What clears a department.** A missing number could have been any department's, unless a fragment rules that out. An entry's optional `previous` is the number of its department's previous entry, or 0. A checkpoint's `latest` is each listed department's latest entry as of `at`. Until `journal_end` is given, all that might follow the last fragment is missing too, so every department is limited.
+**Statuses.** A grant has one of these:
 
-**Lost changes.** A department's `lost` is the missing numbers, disputed ones included, that any entry, link or checkpoint gives as its changes, in rising order. After the return there are none. One that comes to light after a confirmation limits the department again, until that entry turns up or a supervisor confirms again.
+| Status | Allowed | Meaning |
+|-|-|-|
+| `held` | yes | The snapshot and journal give it, or after the return, the main directory does |
+| `emergency` | yes | An emergency grant of it is in force |
+| `kept` | yes | It's an emergency grant that outlasted the return |
+| `limited` | no | It isn't essential, and its department is limited |
+| `withdrawn` | no | The journal, a supervisor or the main site took it away |
+| `no_grant` | no | Nothing gives it |
+| `barred` | no | Its holder is barred, and the recovery isn't over |
+| `ended` | no | It's an emergency grant that ended on the return |
+| `conflict` | no | The merge report lists it as a conflict |
+| `closed` | no | The recovery is closed |
 
-**Ending cover.** Cancel the emergency grant. Access, flags and the merge report are then as if it had none, so the person still has any grant of their own, and any earlier withdrawal applies again. Withdrawing it takes their own too, and makes that a conflict on the return.
+**To end an emergency grant early,** cancel it. Access, flags and the merge report are then as if it had none, so the person still has any grant of their own, and any earlier withdrawal applies again. Withdrawing it takes their own too, and makes that a conflict on the return.
 
-**Leavers.** Someone is `maybe_left` if a journal withdrawal of theirs stands next to a missing number, and they still have a grant that's `held`, `limited` or `emergency`. So is someone with an `emergency` grant, if a journal withdrawal of theirs stands, and the snapshot and journal alone leave them no grant. It's a hint, and changes no access. It misses anyone whose withdrawals were all lost. A bar stops every grant of theirs, known or not, and no emergency grant can be made or kept for them until it's lifted.
+**Leavers.** Someone has the flag `maybe_left` if a journal withdrawal of theirs stands next to a missing number, and they still have a grant that's `held`, `limited` or `emergency`. So is someone with an `emergency` grant, if a journal withdrawal of theirs stands, and the snapshot and journal alone leave them no grant. It's a hint, and changes no access. It misses anyone whose withdrawals were all lost. If they have left, bar them. No emergency grant can then be made or kept for them until the bar is lifted.
 
-**Statuses.** `held`, `emergency` and `kept` are allowed. `limited`, `withdrawn`, `no_grant`, `barred`, `ended`, `conflict` and `closed` aren't.
+**The return** is final, and nothing checks the directory's grants, so make sure that they're the main site's, and all there. Only `directory_at` is checked. It's `main_is_behind` if the snapshot or the known journal is past it, and otherwise `end_not_known` if it equals `snapshot_at` while the page's `journal_end` is null. If the journal really ended there, load that end first. A later directory needs no end. After the return, nothing is missing or lost, and access is answered from the merged directory.
 
-**The return** is final, and nothing checks the directory's grants, so make sure that they're the main site's, and all there. Only `directory_at` is checked. It's `main_is_behind` if the snapshot or the known journal is past it, and otherwise `end_not_known` if it equals `snapshot_at` while the page's `journal_end` is null. If the journal really ended there, load that end first. A later directory needs no end.
+**Conflicts.** A grant has the first of these kinds that applies:
+1. `withdrawn_in_emergency` or `withdrawn_in_journal`: the main directory has it, but a supervisor withdrew it, or a journal withdrawal of it stands. An override that was kept, and that no newer withdrawal has stopped, prevents these.
+2. `withdrawn_at_main`: a supervisor kept it, but the main site has taken it away.
+3. `holder_barred`: the main directory has it or a supervisor kept it, and its holder is barred.
+4. `holder_left`: a supervisor kept it, the snapshot or an entry names its holder, and the main directory has no grant of theirs. For that, a grant doesn't count if a journal withdrawal of it stands, unless a supervisor overrode that and kept the grant.
 
-**Conflicts.** The main directory has a grant that was `withdrawn_in_journal` or `withdrawn_in_emergency`, or a supervisor kept one that was `withdrawn_at_main`. Failing those, it's `holder_barred` if the main directory has it or a supervisor kept it, and its holder is barred. Last, it's `holder_left` if a supervisor kept it, the snapshot or an entry names its holder, and the main directory has no grant of theirs. For that, a grant doesn't count if a journal withdrawal of it stands, unless a supervisor overrode that and kept the grant. To bring the main site into line, remove the conflicts from it and add what was kept.
+To bring the main site into line, remove the conflicts from it and add what was kept.
 
 ## Limits
 - **Sizes.** A snapshot or a main directory may have 200,000 grants in 2,000 departments, a fragment 2,000 entries, and the essential set 1,000 permissions. A recovery's fragments may touch 200,000 grants and name 400,000 changes, and may bring it to 4,000 departments. A `previous` or a `latest` of 0 names no change, though its department counts, and a number that's given to two departments is two changes. Emergency changes and bars count toward none of these. A recovery at those limits takes about 600 MB of memory.
@@ -115,7 +179,7 @@ The three lists come in pages: pass a reply's `next` as `from`. A refusal is `{"
 - **Any new grant entry ends its department's confirmation,** even if it changes nobody's access. So load what you have before supervisors confirm.
 - **Any supervisor acts for any department.** An override doesn't name its withdrawal, so it includes one that arrived after the supervisor last looked.
 - **The withdrawal wins a conflict,** even if the main site granted it again in a missing stretch. Settle it at the main site.
-- **After the return, nothing can be withdrawn, and no bar made or lifted,** though access is answered until the recovery is closed. Close it once its callers have moved back.
+- **After the return, nothing can be loaded or changed.** Nothing can even be withdrawn, and no bar made or lifted, though access is answered until the recovery is closed. Close it once its callers have moved back.
 - **Each page of `GET /people` searches the whole recovery,** which takes up to about a second at the largest size.
 - **Going back to an older build may take a backup** of `DATA`. A newer build opens what an older one saved.
 
