@@ -170,18 +170,32 @@ The three lists come in pages: pass a reply's `next` as `from`. A refusal is `{"
 To bring the main site into line, remove the conflicts from it and add what was kept.
 
 ## Limits
+
+### Size and storage
 - **Sizes.** A snapshot or a main directory may have 200,000 grants in 2,000 departments, a fragment 2,000 entries, and the essential set 1,000 permissions. A recovery's fragments may touch 200,000 grants and name 400,000 changes, and may bring it to 4,000 departments. A `previous` or a `latest` of 0 names no change, though its department counts, and a number that's given to two departments is two changes. Emergency changes and bars count toward none of these. A recovery at those limits takes about 600 MB of memory.
 - **A fragment that doesn't fit is refused whole,** withdrawals included. If it's the recovery that's full, the error is `journal_too_large`. A supervisor can still withdraw by hand.
-- **No fragment can be removed.** To get rid of a wrong entry or checkpoint, open a new recovery, and load the fragments, confirm and make the emergency changes and bars again. Only its `journal_end` can be corrected.
-- **No recovery can be deleted.** A closed one still takes memory, so run large drills with another `DATA`.
-- **An entry is one grant.** Someone who leaves takes an entry for each of theirs. Without links or checkpoints, a gap limits every department.
-- **A checkpoint that's wrong about one department still clears the others.**
-- **Any new grant entry ends its department's confirmation,** even if it changes nobody's access. So load what you have before supervisors confirm.
-- **Any supervisor acts for any department.** An override doesn't name its withdrawal, so it includes one that arrived after the supervisor last looked.
-- **The withdrawal wins a conflict,** even if the main site granted it again in a missing stretch. Settle it at the main site.
-- **After the return, nothing can be loaded or changed.** Nothing can even be withdrawn, and no bar made or lifted, though access is answered until the recovery is closed. Close it once its callers have moved back.
+- **No recovery can be deleted,** and a closed one still takes memory. Closed drills can fill it until even a withdrawal, a bar or a close gets 507. So run large drills with another `DATA`. To allow more memory, restart the server with a higher `STET_MEMORY`, as in `STET_MEMORY=4G`.
 - **Each page of `GET /people` searches the whole recovery,** which takes up to about a second at the largest size.
 - **Going back to an older build may take a backup** of `DATA`. A newer build opens what an older one saved.
+
+### The snapshot and the journal
+- **No fragment can be removed.** To get rid of a wrong snapshot, entry or checkpoint, open a new recovery and close this one. Then load the fragments, confirm and make the emergency changes and bars again. Only its `journal_end` can be corrected.
+- **An entry is one grant.** Someone who leaves takes an entry for each of theirs. Without links or checkpoints, a gap limits every department.
+- **A checkpoint that's wrong about one department still clears the others.**
+- **A grant that the backup missed stays missing,** even with the whole journal. An entry that's numbered up to `snapshot_at` can't add a grant that the snapshot lacks. Until the return, a supervisor can give it as an emergency grant.
+- **A correction that's too low lifts limits, with no supervisor,** since the numbers past it no longer count as missing.
+
+### Supervisors
+- **Any new grant entry ends its department's confirmation,** even if it changes nobody's access. So load what you have before supervisors confirm.
+- **A confirmation covers all that was in doubt when it was made,** even under an end that was unknown or is corrected later. So one that's made before the end is known can still count when hundreds of entries turn out to be missing.
+- **Any supervisor acts for any department.** An override doesn't name its withdrawal, so it includes one that arrived after the supervisor last looked.
+- **A lifting or an override that's sent again can undo a later bar or withdrawal,** unless both sendings have the same `Idempotency-Key` header. A key is remembered for a day.
+- **`GET /emergency` doesn't say whether a grant is in force, and keeps no history.** It shows only each grant's latest changes. Ask `GET /access` whether one works.
+
+### The return and the close
+- **The withdrawal wins a conflict,** even if the main site granted it again in a missing stretch. Settle it at the main site.
+- **After the return, nothing can be loaded or changed.** Nothing can even be withdrawn, and no bar made or lifted, though access is answered until the recovery is closed. Close it once its callers have moved back.
+- **A close is final.** If it comes before the return, the return is refused, and there's no merge report.
 
 ## What's proved, and what's tested
 The proofs take the store's word for reading and writing rows. They're about calls that return, so they don't rule out a 500.
