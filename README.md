@@ -198,14 +198,27 @@ To bring the main site into line, remove the conflicts from it and add what was 
 - **A close is final.** If it comes before the return, the return is refused, and there's no merge report.
 
 ## What's proved, and what's tested
+A proof covers every input, and a test covers only those that it tries. `stet prove --thorough` checks the proofs, and `stet test --thorough --scripts` runs the tests.
+
+### In short
+These are proved of the code that decides access:
+- A grant whose withdrawal stands doesn't work, unless a supervisor overrode the withdrawal.
+- Fragments that fit the size limits give the same access in any order, if no other change comes between them.
+- Until the return, only essential and emergency grants work in a limited department.
+- No grant of a barred person works.
+- After the return, a grant works only if the main directory has it or a supervisor kept it, and the merge report lists every conflict.
+
+Who may make each change is checked as it's made, and isn't proved. Sign-in, reading requests, the flags, the size limits and surviving a crash are only tested. So is the promise that a `complete` department has just what the main site had.
+
+### In full
 The proofs take the store's word for reading and writing rows. They're about calls that return, so they don't rule out a 500.
 
 **Proved of `GET /access`,** from the stored tables, whatever they hold:
 - No grant of a barred person works, before the return or after it.
-- A grant that a fragment withdrew works only if the withdrawal is undone, or a supervisor overrode it or a later one. An entry undoes it only if it's the newest to make that grant, and is later and undisputed. The snapshot undoes it only if it has the grant, and some number after the withdrawal, up to the snapshot's own, has no entry. A withdrawal that isn't undone *stands*.
-- Before the return, for someone who isn't barred, an emergency grant works unless a withdrawal stands that its supervisor didn't override. Any other grant works exactly when the snapshot or a later entry has it, no withdrawal stands, no supervisor withdrew it, and it's essential or its department isn't limited.
-- A department is limited exactly when some missing number is neither ruled out for it nor covered by its confirmation, or it has a lost change that its confirmation doesn't allow for.
-- After the return, a grant works exactly when the main directory has it or it's a kept emergency grant that no withdrawal has stopped, and it's not in conflict. What nobody kept works only if the main directory has it and no withdrawal stands. What a supervisor kept either works or is in conflict.
+- A grant that a fragment withdrew works only if the withdrawal is undone, or a supervisor overrode it or a later one. An entry undoes it only if it's the newest to make that grant, and is later and undisputed. The snapshot undoes it only if it has the grant, and some number after the withdrawal, up to the snapshot's own, has no entry.
+- Until the recovery is over, for someone who isn't barred, an emergency grant works unless a withdrawal stands that its supervisor didn't override. Any other grant works exactly when the snapshot or a later entry has it, no withdrawal stands, no supervisor withdrew it, and it's essential or its department isn't limited.
+- For that, a department is limited exactly when some missing number is neither ruled out for it nor covered by its confirmation, or it has a lost change that its confirmation doesn't allow for.
+- From the return until the close, a grant works exactly when the main directory has it or it's a kept emergency grant that no withdrawal has stopped, and it's not in conflict. What nobody kept works only if the main directory has it and no withdrawal stands. What a supervisor kept either works or is in conflict.
 - A closed recovery lets nobody in. That `POST /close` closes it is only tested.
 
 **Proved of the function behind each change but the close,** along with exactly when that function refuses:
@@ -228,7 +241,7 @@ The proofs take the store's word for reading and writing rows. They're about cal
 For `holder_left`, these proofs take the word of a cache, which is filled on the return and at each start. It's proved to be right when it's filled, and nothing that it's worked out from can change after the return.
 
 **Proved of every route,** and also checked by the store on every change:
-- No change forgets a withdrawal, an emergency withdrawal, a dispute, or what a fragment said about when a department changed.
+- No change forgets a grant's newest withdrawal, that a supervisor withdrew it, a dispute, or what a fragment said about when a department changed.
 - An emergency withdrawal ends the emergency grant before it, so a grant that's beside one is the later. A grant is only kept by a change of its own.
 - A bar stands until it's lifted.
 - A recovery's snapshot, its `snapshot_at` and its essential set never change, a main directory is only saved by the return, and a recovery that's over can only be closed.
@@ -245,6 +258,6 @@ For `holder_left`, these proofs take the word of a cache, which is filled on the
 - The upgrade of an older confirmation or journal end.
 - That recoveries are independent of each other, and survive crashes and races.
 
-The tests also include a slow model of a whole recovery.
+The tests also compare whole recoveries, drawn at random, with the slow model in src/model.tests.
 
 Nothing can check that a link, a checkpoint, a `journal_end` or a correction is true. One that no other fragment contradicts is believed.
