@@ -32,7 +32,6 @@ These are the ones that neither SPEC.md nor README.md gives.
 - A link or a checkpoint clears nothing for a department if another fragment shows a change where it says that there was none. Nor do any others that name the same change of that department. Say that the lab has an entry at 13, and checkpoints at 12 and at 13 both give its latest as 3. The second is contradicted, so neither clears anything, and the lab is limited for a missing 11 and 12.
 - The highest `journal_end` counts, and only while no entry, checkpoint or snapshot is past it.
 - A fragment's refusals come in the order `recovery_is_over`, `end_before_snapshot`, `journal_too_large`.
-- A grant numbered up to the snapshot is ignored if the snapshot lacks it.
 
 ### Confirmations
 - Only a limited department can be confirmed, and only if no fragment was loaded, and no end corrected, since the supervisor's review. Nothing else changes the revision.
